@@ -1,0 +1,47 @@
+// Well-known rules and patterns, for the tests to share.
+import ./pattern { Cell, Pattern }
+import ./rule { Rule }
+
+pub const life = Rule { birth: 0b1000, survival: 0b1100 }
+pub const seeds = Rule { birth: 0b100, survival: 0 }
+
+// In Life, the glider heads southeast and the other two spaceships head east.
+pub const glider = drawn(".o./..o/ooo")
+pub const lightweight = drawn("o..o./....o/o...o/.oooo")
+pub const heavyweight = drawn("..oo.../o....o./......o/o.....o/.oooooo")
+pub const block = drawn("oo/oo")
+pub const blinker = drawn("ooo")
+pub const r_pentomino = drawn(".oo/oo./.o.")
+
+// In Seeds, this moves one cell east in every generation.
+pub const moon = drawn("o./.o/.o/o.")
+
+// Reads a drawing in which o is a live cell and a slash ends a row.
+pub fn drawn(drawing: Str) -> Pattern {
+  var cells = List<Cell>()
+  for y, row in drawing.split('/').list() {
+    for x, symbol in row.bytes {
+      if symbol == 'o' { cells.push(Cell { y, x }) }
+    }
+  }
+
+  Pattern(cells)
+}
+
+pub fn evolved(take pattern: Pattern, rule: Rule, generations: Int) -> Pattern {
+  for _ in 0..generations { pattern = pattern.next(rule) }
+  pattern
+}
+
+// Makes a generated rule into one that can be hunted, by taking away birth on 0 neighbors.
+pub fn huntable(rule: Rule) -> Rule { Rule { ..rule, birth: rule.birth & 0b1_1111_1110 } }
+
+// Makes a pattern of up to 8 by 8 cells from a generated number.
+pub fn from_bits(bits: u64) -> Pattern {
+  var cells = List<Cell>()
+  for i in 0..64 {
+    if (bits >> i) & 1 == 1 { cells.push(Cell { y: i / 8, x: i % 8 }) }
+  }
+
+  Pattern(cells)
+}
