@@ -1,0 +1,90 @@
+// Tells creatures that merely travel side by side from the parts of a single one.
+//
+// Distance can't tell them apart: a spaceship's loose sparks may be further from its body than
+// another spaceship is. So each piece is simulated alone, and pieces are joined wherever they do
+// something else together than they do apart.
+import ./pattern { Cell, Pattern }
+import ./rule { Rule }
+import ./species { Gait, Species }
+
+// Returns the species of each creature in a pattern. It's empty if the pattern doesn't travel.
+pub fn members(seen: Pattern, rule: Rule, max_period: Int) -> List<Species> {
+  whole = Species.identify(seen, rule, max_period) else return []
+
+  // Companions may touch in some phases, so each is tried. Starting from the portrait makes the
+  // answer the same however they were seen.
+  var phase = whole.portrait
+  for _ in 0..whole.gait.period {
+    parts = independent_parts(phase, rule, whole.gait)
+    if parts.size > 1 {
+      return parts.flat_map(part => members(part, rule, whole.gait.period))
+    }
+
+    phase = phase.next(rule)
+  }
+
+  [whole]
+}
+
+// Divides a traveler into parts that each make the same journey alone.
+fn independent_parts(whole: Pattern, rule: Rule, gait: Gait) -> List<Pattern> {
+  var parts = touching_pieces(whole)
+  while parts.size > 1 and first_dependence(parts, rule, gait) is some(indexes) {
+    join(edit parts, indexes)
+  }
+
+  parts
+}
+
+fn touching_pieces(whole: Pattern) -> List<Pattern> {
+  var pieces = List<Pattern>()
+  for cell in whole.cells {
+    pieces.push(Pattern([cell]))
+    join(edit pieces, owners(pieces, cell.block()))
+  }
+
+  pieces
+}
+
+// Follows the parts through one period, and returns the indexes of some that depend on each other.
+fn first_dependence(parts: [Pattern], rule: Rule, gait: Gait) -> List<Int>? {
+  var current = copy parts
+  for _ in 0..gait.period {
+    apart = current.map(part => part.next(rule))
+    together = Pattern.union(current).next(rule)
+
+    // Where many parts meet, some may be bystanders, so the smallest meeting goes first.
+    meetings = disagreements(apart, together).map(cell => owners(current, cell.block()))
+    if meetings.min_by(meeting => meeting.size) is some(smallest) { return smallest }
+    current = apart
+  }
+
+  // A spark affects nothing and dies, but it belongs to the part that throws it again.
+  for index, part in current {
+    var heirs = owners(parts, part.cells.map(cell => cell.minus(gait.step)))
+    heirs.push_unique(index)
+    if heirs.size > 1 { return heirs }
+  }
+
+  none
+}
+
+// Returns the cells where the parts don't add up to the whole.
+fn disagreements(parts: [Pattern], whole: Pattern) -> List<Cell> {
+  (Pattern.union(parts).cells + whole.cells).filter(
+    cell => parts.count(part => part.has(cell)) != Int(whole.has(cell))
+  )
+}
+
+// Returns the indexes of the parts that have any of these cells.
+fn owners(parts: [Pattern], cells: [Cell]) -> List<Int> {
+  List
+    .filled_by(parts.size, index => index)
+    .filter(index => cells.any(cell => parts[index].has(cell)))
+}
+
+fn join(edit parts: List<Pattern>, indexes: [Int]) {
+  var joined = List<Pattern>()
+  for index in reverse indexes.sorted() { joined.push(parts.remove(index)) }
+  parts.push(Pattern.union(joined))
+}

@@ -1,0 +1,61 @@
+import ./samples { evolved, glider, heavyweight, life, lightweight, moon, seeds }
+
+fn species_of(ship: Pattern, rule: Rule) -> Species {
+  Species.identify(ship, rule, 4) else panic("it travels")
+}
+
+test "a spaceship keeps its loose sparks" {
+  ship = each(glider, lightweight, heavyweight)
+  expect members(evolved(ship, life, each(0..4)), life, 4) == [species_of(ship, life)]
+}
+
+test "what doesn't travel has no members" {
+  expect members(each(samples.blinker, samples.r_pentomino), life, 9).is_empty()
+}
+
+// Tries the companion in every nearby place, and returns in how many the two left each other alone.
+fn expect_told_apart(leader: Pattern, companion: Pattern, rule: Rule) -> Int {
+  expected = [species_of(leader, rule), species_of(companion, rule)]
+  var formations = 0
+  for y in 0..8 {
+    for x in -7..8 {
+      ships = [leader, companion.moved(Cell { y, x })]
+      both = Pattern.union(ships)
+      is_peaceful = [0, 1, 2, 3, 4].all(age => {
+        ships.flat_map(ship => evolved(ship, rule, age).cells).sorted()
+          == evolved(both, rule, age).cells
+      })
+
+      if not is_peaceful { continue }
+      found = members(both, rule, 4)
+      expect found == expected or found.reversed() == expected
+      formations += 1
+    }
+  }
+
+  formations
+}
+
+test "two creatures in formation are two creatures, however close they fly" {
+  phase = each(0..4)
+  expect expect_told_apart(glider, evolved(glider, life, phase), life) > 0
+  expect expect_told_apart(lightweight, evolved(heavyweight, life, phase), life) > 0
+}
+
+test "so are two that move at the speed of light" {
+  expect expect_told_apart(moon, moon, seeds) > 0
+}
+
+test "a line of three is three" {
+  line = Pattern.union([0, 5, 10].map(x => glider.moved(Cell { y: 0, x })))
+  expect members(line, life, 4) == List.filled(3, species_of(glider, life))
+}
+
+test "the Schick engine is one creature, though its two escorts could fly alone" {
+  engine = samples.drawn(
+    ".o..o/o/o...o/oooo.........oo/......ooo.....oo/......oo.oo......ooo/"
+      + "......ooo.....oo/oooo.........oo/o...o/o/.o..o"
+  )
+
+  expect members(engine, life, 12).map(member => member.gait.period) == [12]
+}
