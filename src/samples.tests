@@ -1,6 +1,7 @@
 // Well-known rules and patterns, for the tests to share.
 import ./pattern { Cell, Pattern }
 import ./rule { Rule }
+import ./shape { Shape }
 
 pub const life = Rule { birth: 0b1000, survival: 0b1100 }
 pub const seeds = Rule { birth: 0b100, survival: 0 }
@@ -44,4 +45,10 @@ pub fn from_bits(bits: u64) -> Pattern {
   }
 
   Pattern(cells)
+}
+
+pub fn packed(pattern: Pattern) -> Shape {
+  var rows = List.filled(pattern.bounds().height, u64(0))
+  for cell in pattern.at_origin().cells { rows[cell.y] |= u64(1) << cell.x }
+  Shape { rows }
 }
