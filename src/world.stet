@@ -1,13 +1,8 @@
 // A world of 128 by 128 cells, packed as bits. Its edges wrap around, so that no cell is special.
 import ./adder { Circuit, Sum }
+import ./row { Coordinate, Row, side }
 
-pub const side = 128
 pub const cell_count = side * side
-
-pub type Coordinate = Int where 0 <= it < side
-
-// Column x is bit x of the west half, or bit x - 64 of the east half.
-pub data Row { west: u64 = 0, east: u64 = 0 }
 
 // One half of every row. The halves are stored apart, so that a vector holds the same columns of
 // several rows, and no bit ever has to move between its lanes.
@@ -25,7 +20,7 @@ pub fn World.set_row(edit self, y: Coordinate, row: Row) {
 }
 
 pub fn World.set_alive(edit self, x: Coordinate, y: Coordinate) {
-  if x < 64 { @west[y] |= u64(1) << x } else { @east[y] |= u64(1) << (x - 64) }
+  @set_row(y, @row(y).union(Row.only(x)))
 }
 
 pub simd fn World.population(self) -> Int {

@@ -1,0 +1,75 @@
+import random
+import ./pattern { Cell, Orientation, Pattern }
+import ./samples { block, drawn, glider, packed }
+
+fn world_of(pattern: Pattern) -> World {
+  var world = World()
+  for cell in pattern.cells {
+    world.set_alive(cell.x.floor_mod(128), cell.y.floor_mod(128))
+  }
+
+  world
+}
+
+fn all_clumps(pattern: Pattern) -> List<Shape> { stirring(world_of(pattern), World()) }
+
+test "a clump comes out whole, even across the edges or the middle" {
+  place = Cell { y: each(-2, -1, 0, 50), x: each(-2, -1, 0, 62, 63, 64) }
+  expect all_clumps(glider.moved(place)) == [packed(glider)]
+}
+
+test "a gap of one cell joins, and a gap of two separates" {
+  expect all_clumps(drawn(each("o.o", "o//o", "o//..o", "..o//o"))).size == 1
+  expect all_clumps(drawn(each("o..o", "o///o", "o//...o"))).size == 2
+}
+
+test "a clump with no new cell is left out, and one with any is kept whole" {
+  far_block = block.moved(Cell { y: 1, x: 20 })
+  now = world_of(Pattern.union([glider, far_block]))
+  earlier = world_of(Pattern.union([drawn(".o./..o/oo."), far_block]))
+  expect stirring(now, earlier) == [packed(glider)]
+}
+
+test "a clump over 62 cells across is left out" {
+  length = each(62, 63, 64, 65, 127, 128)
+  line = drawn("o".repeat(length)).oriented(each(Orientation.all)).moved(Cell { y: 100, x: 100 })
+  expect all_clumps(line).size == Int(length == 62)
+}
+
+// The plain version follows one cell at a time, and doesn't wrap the positions that it keeps.
+fn plain_clumps(pattern: Pattern) -> List<Shape> {
+  var left = Set.of(pattern.cells), found = List<Shape>()
+  for first in pattern.cells {
+    if not left.has(first) { continue }
+    left.swap_remove(first)
+    var cells: List<Cell> = [first], done = 0
+    while done < cells.size {
+      for i in 0..25 {
+        near = cells[done].plus(Cell { y: i / 5 - 2, x: i % 5 - 2 })
+        in_world = Cell { y: near.y.floor_mod(128), x: near.x.floor_mod(128) }
+        if left.has(in_world) {
+          left.swap_remove(in_world)
+          cells.push(near)
+        }
+      }
+
+      done += 1
+    }
+
+    clump = Pattern(cells)
+    if max(clump.bounds().width, clump.bounds().height) <= 62 { found.push(packed(clump)) }
+  }
+
+  found
+}
+
+test "the clumps are those of a plain search" (seed: u32) {
+  set_time_limit(120s)
+  var rng = random.new(seed)
+
+  // Toward the top of this range, clumps grow long and winding, and then circle the world.
+  scattered =
+    Pattern(List.filled_by(rng.below(4000), _ => Cell { y: rng.below(128), x: rng.below(128) }))
+  expect all_clumps(scattered).map(shape => shape.rows).sorted()
+    == plain_clumps(scattered).map(shape => shape.rows).sorted()
+}
