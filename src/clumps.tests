@@ -1,15 +1,6 @@
 import random
 import ./pattern { Cell, Orientation, Pattern }
-import ./samples { block, drawn, glider, packed }
-
-fn world_of(pattern: Pattern) -> World {
-  var world = World()
-  for cell in pattern.cells {
-    world.set_alive(cell.x.floor_mod(128), cell.y.floor_mod(128))
-  }
-
-  world
-}
+import ./samples { block, drawn, glider, packed, world_of }
 
 fn all_clumps(pattern: Pattern) -> List<Shape> { stirring(world_of(pattern), World()) }
 

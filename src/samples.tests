@@ -2,6 +2,7 @@
 import ./pattern { Cell, Pattern }
 import ./rule { Rule }
 import ./shape { Shape }
+import ./world { World }
 
 pub const life = Rule { birth: 0b1000, survival: 0b1100 }
 pub const seeds = Rule { birth: 0b100, survival: 0 }
@@ -51,4 +52,13 @@ pub fn packed(pattern: Pattern) -> Shape {
   var rows = List.filled(pattern.bounds().height, u64(0))
   for cell in pattern.at_origin().cells { rows[cell.y] |= u64(1) << cell.x }
   Shape { rows }
+}
+
+pub fn world_of(pattern: Pattern) -> World {
+  var world = World()
+  for cell in pattern.cells {
+    world.set_alive(cell.x.floor_mod(128), cell.y.floor_mod(128))
+  }
+
+  world
 }

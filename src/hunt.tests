@@ -1,0 +1,74 @@
+import ./pattern { Cell, Pattern }
+import ./samples { blinker, block, drawn, glider, life, lightweight, world_of }
+
+const ordinary = Plan { rule: life, seed: 1, worlds: 1, generations: 100, max_period: 30 }
+
+fn watched(start: Pattern, plan: Plan = ordinary) -> Findings {
+  var observer = Observer { plan, circuit: Circuit(plan.rule) }
+  observer.watch(world_of(start))
+}
+
+fn species_of(ship: Pattern) -> Species { Species.identify(ship, life, 4) else panic("it travels") }
+
+test "a glider is one sighting, however long it's watched" {
+  findings = watched(glider, Plan { ..ordinary, generations: each(1, 2, 3, 13, 14, 1100) })
+  expect findings.creatures
+    == Map.of_pairs([(species_of(glider), Sightings { individuals: 1, worlds: 1 })])
+}
+
+test "each individual is counted under its species, whatever its pose or company" {
+  findings = watched(Pattern.union([
+    glider,
+    glider.moved(Cell { y: 0, x: 5 }),
+    glider.next(life).oriented(:quarter_turn).moved(Cell { y: 0, x: 110 }),
+    lightweight.oriented(:mirror_x).moved(Cell { y: 80, x: 10 }),
+    blinker.moved(Cell { y: 100, x: 64 }),
+  ]))
+
+  expect findings.creatures == Map.of_pairs([
+    (species_of(glider), Sightings { individuals: 3, worlds: 1 }),
+    (species_of(lightweight), Sightings { individuals: 1, worlds: 1 }),
+  ])
+}
+
+test "a creature that crashes later is still a sighting" {
+  findings = watched(Pattern.union([glider, block.moved(Cell { y: 12, x: 12 })]))
+  expect findings.creatures.get(species_of(glider)) == Sightings { individuals: 1, worlds: 1 }
+}
+
+test "each world has one fate" {
+  expect watched(drawn("o")).fates.keys() == [:died_out]
+  expect watched(each(block, blinker)).fates.keys() == [:settled]
+  expect watched(glider).fates.keys() == [:active]
+}
+
+test "a replicator has overrun its world, though it cancels itself out around the edges" {
+  replicator = Rule.parse("B1357/S1357")
+  var world = world_of(glider)
+  world.advance(Circuit(replicator), 100)
+  expect world.population() == 0
+  patches =
+    Pattern.union([0, 1, 2, 3, 4, 5, 6, 7].map(i => glider.moved(Cell { y: 5 * i, x: 3 * i })))
+  expect watched(patches, Plan { ..ordinary, rule: replicator }).fates.keys() == [:overrun]
+}
+
+test "a hunt on all cores adds up to its worlds, each watched with no memory" {
+  set_time_limit(120s)
+  plan = Plan { ..ordinary, worlds: each(1, 35), generations: 60, max_period: 8 }
+  worlds = List.filled_by(plan.worlds, index => {
+    var observer = Observer { plan, circuit: Circuit(life), max_known: 0 }
+    observer.watch(patch.stirred_world(plan.seed, index))
+  })
+
+  findings = run(plan)
+  expect Set.of(findings.creatures.keys()) == Set.of(worlds.flat_map(one => one.creatures.keys()))
+  for species, sightings in findings.creatures {
+    expect sightings.worlds == worlds.count(one => one.creatures.has(species))
+    expect sightings.individuals
+      == worlds.sum(one => one.creatures.get(species)?.individuals else 0)
+  }
+
+  for ending in Fate.all {
+    expect (findings.fates.get(ending) else 0) == worlds.count(one => one.fates.has(ending))
+  }
+}
