@@ -1,0 +1,164 @@
+// Writes up a hunt as a field guide.
+import ./drawing
+import ./hunt { Fate, Findings, Plan, Sightings }
+import ./names
+import ./row
+import ./rule { Counts, Rule, listed }
+import ./shape
+import ./species { Gait, Species }
+
+const page_width = 80
+const indent = "   "
+const label_width = 11
+
+pub fn write(plan: Plan, findings: Findings) -> Text {
+  var sections: List<Text> = [title(plan.rule), expedition(plan, findings), verdict(plan, findings)]
+
+  // The commonest come first. No two have the same portrait, so that settles any tie.
+  creatures = findings.creatures.entry_list().sorted_by(creature => {
+    (
+      -creature.value.individuals,
+      creature.key.portrait.population(),
+      creature.key.portrait.cells[..],
+    )
+  })
+
+  for i, name in names.for_all(creatures.map(creature => creature.key)) {
+    sections.push(entry("{i + 1}. {name}", creatures[i].key, creatures[i].value, plan))
+  }
+
+  sections.join("\n\n")
+}
+
+// The whole guide to a rule with birth on 0 neighbors, which isn't hunted.
+pub fn without_empty_space(rule: Rule) -> Text {
+  """
+    {title(rule)}
+
+    This universe explodes everywhere at once, since cells are born from nothing.
+    It has no empty space for a creature to cross, so there was no hunt.
+    Try it without birth on 0.
+    """
+}
+
+fn title(rule: Rule) -> Text {
+  """
+    A FIELD GUIDE TO {rule.notation()}
+    {"═".repeat(page_width)}
+
+    Neighbors for birth: {in_words(rule.birth)}
+    Neighbors for survival: {in_words(rule.survival)}
+    """
+}
+
+fn in_words(counts: Counts) -> Text {
+  var digits = listed(counts)
+  last = digits.pop() else return "no number will do"
+  if digits.is_empty() { last } else { "{digits.join(", ")} or {last}" }
+}
+
+fn expedition(plan: Plan, findings: Findings) -> Text {
+  var text = """
+    We stirred up {counted(plan.worlds, "world")} of {row.side} by {row.side} cells, from seed {plan.seed}.
+    Within {counted(plan.generations, "generation")}:
+    """
+
+  for fate in Fate.all {
+    worlds = findings.fates.get(fate) else continue
+    text += "\n{indent}{worlds.with_commas().pad_start(plan.worlds.with_commas().size)} {outcome(fate)}"
+  }
+
+  text
+}
+
+table outcome(fate: Fate) -> Str {
+  :died_out => "died out"
+  :settled  => "settled down"
+  :active   => "stayed active"
+  :overrun  => "exploded"
+}
+
+fn verdict(plan: Plan, findings: Findings) -> Text {
+  count = findings.creatures.size
+  var lines: List<Text> = [
+    "We looked for creatures up to {shape.max_side} cells across, with periods up to {plan.max_period.with_commas()}.",
+    if count == 0 {
+      "Nothing was seen to travel."
+    } else {
+      "We found {count.with_commas()} species."
+    },
+  ]
+
+  usual_fate = Fate.all.first_where(fate => (findings.fates.get(fate) else 0) > plan.worlds / 2)
+  if remark(plan.rule, usual_fate, count > 0) is some(text) { lines.push(text) }
+  lines.join("\n")
+}
+
+// Explains an explosive rule or an empty guide, and says what to try next.
+fn remark(rule: Rule, usual_fate: Fate?, found_any: Bool) -> Str? {
+  // A cell outside a pattern's bounds has at most three neighbors in it, and on each side, one of
+  // those cells has exactly one.
+  if rule.lives(false, 1) {
+    return "With birth on 1, every pattern explodes in all directions, so nothing ever can."
+  }
+
+  if not rule.lives(false, 2) and not rule.lives(false, 3) {
+    return "Without birth on 2 or 3, no pattern leaves its bounds, so nothing ever can."
+  }
+
+  advice(usual_fate, found_any)
+}
+
+table advice(usual_fate: Fate?, found_any: Bool) -> Str? {
+  some(:overrun)  | true  => "This universe explodes, so its creatures have to keep ahead of the blast."
+  _               | true  => none
+  some(:overrun)  | false => "This universe explodes. Try fewer counts for birth or survival."
+  some(:died_out) | false => "This universe is barren. Try more counts for birth or survival."
+  _               | false => "Its creatures may just be rare. Try more --worlds, or another --seed."
+}
+
+fn entry(heading: Str, species: Species, sightings: Sightings, plan: Plan) -> Text {
+  gait = species.gait
+  columns = page_width - indent.size
+  seen = "{sightings.individuals.with_commas()} in {counted(sightings.worlds, "world")}"
+  var lines = drawing.film_strip(species, plan.rule, columns)
+  lines.push("")
+  lines.push(fact("Period", counted(gait.period, "generation")))
+  lines.push(fact("Speed", "{speed(gait)}: {stride(gait)} each period"))
+  lines.push(fact("Size", counted(species.portrait.population(), "cell")))
+  lines.push(fact("Sightings", "{seen} ({rarity(plan.worlds / sightings.worlds)})"))
+  for i, line in drawing.rle(species.portrait, plan.rule, columns - label_width) {
+    lines.push(fact(if i == 0 { "RLE" } else { "" }, line))
+  }
+
+  body = lines.map(line => if line.is_empty() { "" } else { "{indent}{line}" })
+  "{heading}\n{"─".repeat(page_width)}\n{body.join("\n")}"
+}
+
+fn fact(label: Str, value: Str) -> Text { label.pad_end(label_width) + value }
+
+// Gives a speed in lowest terms, where c is one cell in each generation.
+fn speed(gait: Gait) -> Text {
+  (x, y) = (gait.step.x, gait.step.y)
+  if y != 0 and y != x { return "({x},{y})c/{gait.period} oblique" }
+  divisor = x.gcd(gait.period)
+  cells = if x == divisor { "" } else { "{x / divisor}" }
+  generations = if gait.period == divisor { "" } else { "/{gait.period / divisor}" }
+  "{cells}c{generations} {if y == 0 { "orthogonal" } else { "diagonal" }}"
+}
+
+fn stride(gait: Gait) -> Text {
+  east = "{counted(gait.step.x, "cell")} east"
+  if gait.step.y == 0 { east } else { "{east} and {gait.step.y} south" }
+}
+
+table rarity(worlds_per_find: Int) -> Str {
+  1..=3    => "abundant"
+  4..=19   => "common"
+  20..=199 => "uncommon"
+  else     => "rare"
+}
+
+fn counted(count: Int, noun: Str) -> Text {
+  "{count.with_commas()} {noun}{if count == 1 { "" } else { "s" }}"
+}

@@ -1,0 +1,79 @@
+import ./pattern { Cell, Pattern }
+import ./samples { glider, heavyweight, life, lightweight }
+
+const ordinary = Plan { rule: life, seed: 7, worlds: 2000, generations: 500, max_period: 200 }
+
+fn sighted(ships: [(Pattern, Int)]) -> Findings {
+  var findings = Findings { fates: Map.of_pairs([(Fate.active, 1990), (Fate.died_out, 10)]) }
+  for (ship, worlds) in ships {
+    species = Species.identify(ship, life, 4) else panic("it travels")
+    findings.creatures[species] = Sightings { individuals: 2 * worlds, worlds }
+  }
+
+  findings
+}
+
+fn speed_of(x: Int, y: Int, period: Int) -> Text { speed(Gait { period, step: Cell { y, x } }) }
+
+test speed_of {
+  1, 1, 4  => "c/4 diagonal"
+  2, 0, 4  => "c/2 orthogonal"
+  4, 0, 4  => "c orthogonal"
+  4, 0, 10 => "2c/5 orthogonal"
+  2, 1, 6  => "(2,1)c/6 oblique"
+}
+
+test "an entry has a name, a portrait, a period, a speed and a count of sightings" {
+  expect write(ordinary, sighted([(glider, 1500)])) == """
+    A FIELD GUIDE TO B3/S23
+    {"═".repeat(80)}
+
+    Neighbors for birth: 3
+    Neighbors for survival: 2 or 3
+
+    We stirred up 2,000 worlds of 128 by 128 cells, from seed 7.
+    Within 500 generations:
+          10 died out
+       1,990 stayed active
+
+    We looked for creatures up to 62 cells across, with periods up to 200.
+    We found 1 species.
+
+    1. Rhombomorpha hirticornis
+    {"─".repeat(80)}
+       ██· ██·    · · ██·    · ██· ·    · · ██·    · · · ·
+       · ████·    ██· ██·    · · ████   · · · ██   · ██· ██
+       · ██· ·    · ████·    · ████·    · ██████   · · ████
+       · · · ·    · · · ·    · · · ·    · · · ·    · · ██·
+       gen 0      gen 1      gen 2      gen 3      gen 4
+
+       Period     4 generations
+       Speed      c/4 diagonal: 1 cell east and 1 south each period
+       Size       5 cells
+       Sightings  3,000 in 1,500 worlds (abundant)
+       RLE        x = 3, y = 3, rule = B3/S23
+                  obo$b2o$bo!
+    """
+}
+
+test "the commonest come first, and ties don't depend on which was found first" {
+  ships = [(heavyweight, 30), (glider, 1), (lightweight, 30)]
+  text = write(ordinary, sighted(ships))
+  expect text == write(ordinary, sighted(ships.reversed()))
+  expect text.lines().filter_map(line => line.strip_prefix("   Size       "))
+    == ["9 cells", "13 cells", "5 cells"]
+}
+
+test "an empty guide says why it's empty" {
+  (notation, fate, expected) = each(
+    ("B3/S12345", Fate.overrun, "This universe explodes."),
+    ("B3/S", Fate.died_out, "This universe is barren."),
+    ("B3/S23", Fate.settled, "Its creatures may just be rare."),
+    ("B13/S23", Fate.overrun, "With birth on 1,"),
+    ("B45/S23", Fate.settled, "Without birth on 2 or 3,"),
+  )
+
+  findings = Findings { fates: Map.of_pairs([(fate, 2000)]) }
+  text = write(Plan { ..ordinary, rule: Rule.parse(notation) }, findings)
+  expect text.contains("Nothing was seen to travel.\n{expected}")
+}
