@@ -72,3 +72,25 @@ test "a hunt on all cores adds up to its worlds, each watched with no memory" {
     expect (findings.fates.get(ending) else 0) == worlds.count(one => one.fates.has(ending))
   }
 }
+
+// This takes none of the shortcuts: it gives every clump to the plain simulation, with no pen.
+test "a world's sightings are those of a plain census" {
+  set_time_limit(120s)
+  start = patch.stirred_world(2, each(0..8))
+  var world = copy start, expected = Map<Species, Sightings>()
+  for generation in 1..=80 {
+    world.advance(Circuit(life), 1)
+    if generation % 13 != 0 and generation != 80 { continue }
+    seen =
+      clumps.stirring(world, World()).flat_map(clump => flock.members(clump.unpacked(), life, 4))
+    for species in seen {
+      individuals =
+        max(seen.count(other => other == species), expected.get(species)?.individuals else 0)
+      expected[species] = Sightings { individuals, worlds: 1 }
+    }
+  }
+
+  plan = Plan { ..ordinary, generations: 80, max_period: 4 }
+  var observer = Observer { plan, circuit: Circuit(life) }
+  expect observer.watch(start).creatures == expected
+}
