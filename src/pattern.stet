@@ -2,7 +2,6 @@
 //
 // This is the slow and obvious code, and it has the last word on each creature. It shares nothing
 // with the packed simulation that finds them.
-import arrays
 import ./rule { Rule }
 
 // A position, or the step from one to another. x grows to the east, and y to the south. Cells sort
@@ -16,7 +15,9 @@ pub fn Cell.minus(self, step: Cell) -> Cell { Cell { y: @y - step.y, x: @x - ste
 
 // Returns the cell and its eight neighbors.
 pub fn Cell.block(self) -> [Cell; 9] {
-  arrays.map([0, 1, 2, 3, 4, 5, 6, 7, 8], i => Cell { y: @y + i / 3 - 1, x: @x + i % 3 - 1 })
+  var cells = [self; 9]
+  for i in 0..9 { cells[i] = Cell { y: @y + i / 3 - 1, x: @x + i % 3 - 1 } }
+  cells
 }
 
 // The eight ways to turn or mirror the plane.
