@@ -9,9 +9,8 @@ const frame_gap = "   "
 // A frame with a longer side than this is drawn at half the scale.
 const max_full_scale_side = 16
 
-// Draws the portrait, and beside it as many evenly spaced moments of one period as fit in
-// `columns`. All frames show the same stretch of ground, so that the creature can be seen to cross
-// it.
+// Draws the portrait, and beside it as many moments of one period as fit in `columns`. All frames
+// show the same stretch of ground, so that the creature can be seen to cross it.
 pub fn film_strip(species: Species, rule: Rule, columns: Int) -> List<Text> {
   period = species.gait.period
   var phases: List<Pattern> = [species.portrait]
@@ -42,7 +41,7 @@ fn side_by_side(phases: [Pattern], ages: [Int]) -> List<Text> {
 }
 
 // A character is about twice as tall as it's wide, so a square cell is either two of them side by
-// side, or half of one.
+// side, or half of one. Half a character has no room for a dot, so there a fence marks the ground.
 fn picture(pattern: Pattern, ground: Bounds) -> List<Text> {
   is_full_scale = max(ground.width, ground.height) <= max_full_scale_side
   rows_per_line = if is_full_scale { 1 } else { 2 }
@@ -53,7 +52,7 @@ fn picture(pattern: Pattern, ground: Bounds) -> List<Text> {
       line += glyph(is_full_scale, pattern.has(cell), pattern.has(Cell { ..cell, y: cell.y + 1 }))
     }
 
-    line
+    if is_full_scale { line } else { "┊{line}┊" }
   })
 }
 

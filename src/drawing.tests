@@ -22,7 +22,7 @@ test "a narrow page gets fewer frames, but always the portrait" {
 
 test "a large creature is drawn at half the scale" {
   large = drawn("oo..............o/o.o/o")
-  expect picture(large, large.bounds()) == ["█▀▄             ▀", "▀                "]
+  expect picture(large, large.bounds()) == ["┊█▀▄             ▀┊", "┊▀                ┊"]
 }
 
 test "RLE counts runs, and breaks its lines between them" {
