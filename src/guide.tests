@@ -39,7 +39,7 @@ test "an entry has a name, a portrait, a period, a speed and a count of sighting
     We looked for creatures up to 62 cells across, with periods up to 200.
     We found 1 species.
 
-    1. Rhombomorpha hirticornis
+    1. Micronympha magnirostris
     {"─".repeat(80)}
        ██· ██·    · · ██·    · ██· ·    · · ██·    · · · ·
        · ████·    ██· ██·    · · ████   · · · ██   · ██· ██

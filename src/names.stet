@@ -1,5 +1,6 @@
 // Makes up a Latin name for each species. The genus comes from its velocity and the epithet from
 // its portrait, so a creature keeps its name from one hunt to the next.
+import random
 import ./species { Species }
 
 const genus_starts: List<Text> = [
@@ -44,10 +45,10 @@ fn latin_name(species: Species) -> Text {
   "{word(velocity, genus_starts, genus_ends)} {word(outline, epithet_starts, epithet_ends)}"
 }
 
-// Chooses the two halves of a word by a hash in the style of FNV-1a.
+// Chooses the two halves of a word, with a hash of the numbers as the seed.
 fn word(numbers: [Int], starts: [Text], ends: [Text]) -> Text {
   var hash: u64 = 0xcbf2_9ce4_8422_2325
   for n in numbers { hash = (hash ^ u64.wrap(n)) *% 0x100_0000_01b3 }
-  choice = Int(hash % u64(starts.size * ends.size))
-  starts[choice / ends.size] + ends[choice % ends.size]
+  var rng = random.new(hash)
+  starts[rng.below(starts.size)] + ends[rng.below(ends.size)]
 }
