@@ -12,3 +12,18 @@
 4. Creatures that only travel side by side aren't passed off as a new one.
 5. No individual is counted twice, however long it's watched.
 6. The same command prints the same guide, on any number of cores.
+
+## Other rules
+- A rule is written as B3/S23, in either case, and the slash is optional. 23/3 is refused, since
+  people disagree about which half comes first.
+- A world has "exploded" if at any census its population has doubled and fills an eighth of it. It's
+  still hunted to the end. It has "settled down" if it's the same as two generations before, and
+  "stayed active" covers the rest that live, including those with only slower oscillators.
+- A guide calls a universe explosive if over half of its worlds exploded. An empty guide calls it
+  barren if over half died out.
+- Travelers that affect each other, or that touch in every phase, count as one creature.
+- A portrait is the phase with the fewest cells, turned to head east, southeast or between the two.
+- Entries go from the most sighted to the least. A creature is abundant if it's in more than 1 world
+  in 4, common above 1 in 20, uncommon above 1 in 200, and otherwise rare.
+- A genus comes from the velocity and an epithet from the portrait, so names last from hunt to hunt.
+  If two in one guide would share a name, the later gets "var. 2".
