@@ -58,14 +58,16 @@ fn in_words(counts: Counts) -> Text {
 }
 
 fn expedition(plan: Plan, findings: Findings) -> Text {
+  world_size = "{row.side} by {row.side} cells"
   var text = """
-    We stirred up {counted(plan.worlds, "world")} of {row.side} by {row.side} cells, from seed {plan.seed}.
+    We stirred up {counted(plan.worlds, "world")} of {world_size}, from seed {plan.seed}.
     Within {counted(plan.generations, "generation")}:
     """
 
   for fate in Fate.all {
     worlds = findings.fates.get(fate) else continue
-    text += "\n{indent}{worlds.with_commas().pad_start(plan.worlds.with_commas().size)} {outcome(fate)}"
+    count = worlds.with_commas().pad_start(plan.worlds.with_commas().size)
+    text += "\n{indent}{count} {outcome(fate)}"
   }
 
   text
@@ -80,8 +82,9 @@ table outcome(fate: Fate) -> Str {
 
 fn verdict(plan: Plan, findings: Findings) -> Text {
   count = findings.creatures.size
+  longest = plan.max_period.with_commas()
   var lines: List<Text> = [
-    "We looked for creatures up to {shape.max_side} cells across, with periods up to {plan.max_period.with_commas()}.",
+    "We looked for creatures up to {shape.max_side} cells across, with periods up to {longest}.",
     if count == 0 {
       "Nothing was seen to travel."
     } else {
@@ -110,7 +113,7 @@ fn remark(rule: Rule, usual_fate: Fate?, found_any: Bool) -> Str? {
 }
 
 table advice(usual_fate: Fate?, found_any: Bool) -> Str? {
-  some(:overrun)  | true  => "This universe explodes, so its creatures have to keep ahead of the blast."
+  some(:overrun)  | true  => "This universe explodes, so its creatures have to outrun it."
   _               | true  => none
   some(:overrun)  | false => "This universe explodes. Try fewer counts for birth or survival."
   some(:died_out) | false => "This universe is barren. Try more counts for birth or survival."
