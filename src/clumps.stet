@@ -78,10 +78,11 @@ inline fn Flood.shape_around(self, x: Coordinate) -> Shape? {
   cut = wrapped(x + side / 2)
   gap = columns.starting_at(cut).first_column() else panic("a clump has its first cell")
   left = wrapped(cut + gap)
-  extent = columns.starting_at(left)
-  if extent.east != 0 or extent.west.bit_width() > max_side { return none }
+  if columns.starting_at(left).width() > max_side { return none }
 
-  Shape { rows: List.filled_by(height, i => @clump.row(wrapped(@top + i)).starting_at(left).west) }
+  Shape {
+    rows: List.filled_by(height, i => @clump.row(wrapped(@top + i)).starting_at(left).folded()),
+  }
 }
 
 inline fn Flood.clear_clump(edit self) {

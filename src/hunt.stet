@@ -1,6 +1,7 @@
 // Runs many worlds, and counts the creatures that turn up in them.
 import parallel
-import ./adder { Circuit }
+import ./adder
+import ./circuit { Circuit }
 import ./clumps
 import ./flock
 import ./patch
@@ -103,7 +104,7 @@ fn Observer.census(edit self, now: World, earlier: World) -> Map<Species, Int> {
   var counts = Map<Species, Int>()
   if @known.size >= @max_known { @known.clear() }
   for shape in clumps.stirring(now, earlier) {
-    for species in @known.get_or_insert_by(shape, () => creatures_in(shape, @plan, @circuit)) {
+    for species in @known.get_or_insert_by(shape, () => creatures_in(shape, @plan)) {
       counts.increment(species)
     }
   }
@@ -111,8 +112,8 @@ fn Observer.census(edit self, now: World, earlier: World) -> Map<Species, Int> {
   counts
 }
 
-fn creatures_in(shape: Shape, plan: Plan, circuit: Circuit) -> List<Species> {
-  period = pen.travel_period(shape, circuit, plan.max_period) else return []
+fn creatures_in(shape: Shape, plan: Plan) -> List<Species> {
+  period = pen.travel_period(shape, adder.Circuit(plan.rule), plan.max_period) else return []
   members = flock.members(shape.unpacked(), plan.rule, period)
   if members.is_empty() {
     panic("what travels in the pen travels in a plain simulation")

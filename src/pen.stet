@@ -42,8 +42,20 @@ type Height = Int where 1 <= it <= max_side
 
 inline fn Pen.new(start: Shape) -> Pen {
   var pen = Pen { height: start.rows.size }
-  for y, row in start.rows { pen.rows[margin + y] = row << 1 }
+  for y, row in start.rows {
+    pen.rows[margin + y] = (spread(row & 0xffff_ffff) << 1) | (spread(row >> 32) << 2)
+  }
+
   pen
+}
+
+// Moves bit n to bit 2n.
+inline fn spread(half: u64) -> u64 {
+  var bits = (half | (half << 16)) & 0x0000_ffff_0000_ffff
+  bits = (bits | (bits << 8)) & 0x00ff_00ff_00ff_00ff
+  bits = (bits | (bits << 4)) & 0x0f0f_0f0f_0f0f_0f0f
+  bits = (bits | (bits << 2)) & 0x3333_3333_3333_3333
+  (bits | (bits << 1)) & 0x5555_5555_5555_5555
 }
 
 inline fn Pen.has_same_shape(self, other: Pen) -> Bool {

@@ -4,32 +4,34 @@ pub const side = 128
 
 pub type Coordinate = Int where 0 <= it < side
 
-// Column x is bit x of the west half, or bit x - 64 of the east half.
-pub data Row { west: u64 = 0, east: u64 = 0 }
+// Column x is bit x / 2 of the even or the odd word. So one of a cell's two neighbors is already in
+// line with it, and it takes one rotation to line up the other.
+pub data Row { even: u64 = 0, odd: u64 = 0 }
 
 // Returns a row with one live cell.
 pub fn Row.only(x: Coordinate) -> Row {
-  if x < 64 { Row { west: u64(1) << x } } else { Row { east: u64(1) << (x - 64) } }
+  if x % 2 == 0 { Row { even: u64(1) << (x / 2) } } else { Row { odd: u64(1) << (x / 2) } }
 }
 
-pub fn Row.is_empty(self) -> Bool { @west | @east == 0 }
+pub fn Row.is_empty(self) -> Bool { @even | @odd == 0 }
 
 pub fn Row.first_column(self) -> Coordinate? {
-  if @west != 0 { return @west.trailing_zeros() }
-  if @east != 0 { return 64 + @east.trailing_zeros() }
-  none
+  Coordinate.of(min(2 * @even.trailing_zeros(), 2 * @odd.trailing_zeros() + 1))
 }
 
+// Counts the columns up to the last live cell.
+pub fn Row.width(self) -> Int { max(2 * @even.bit_width() - 1, 2 * @odd.bit_width()) }
+
 pub fn Row.union(self, other: Row) -> Row {
-  Row { west: @west | other.west, east: @east | other.east }
+  Row { even: @even | other.even, odd: @odd | other.odd }
 }
 
 pub fn Row.intersection(self, other: Row) -> Row {
-  Row { west: @west & other.west, east: @east & other.east }
+  Row { even: @even & other.even, odd: @odd & other.odd }
 }
 
 pub fn Row.without(self, other: Row) -> Row {
-  Row { west: @west & ~other.west, east: @east & ~other.east }
+  Row { even: @even & ~other.even, odd: @odd & ~other.odd }
 }
 
 // Adds the cells on both sides of each live one.
@@ -37,11 +39,11 @@ pub fn Row.widened(self) -> Row { @union(@starting_at(1)).union(@starting_at(sid
 
 // Turns the ring so that column x becomes column 0.
 pub inline fn Row.starting_at(self, x: Coordinate) -> Row {
-  (first, second) = if x < 64 { (@west, @east) } else { (@east, @west) }
-  shift = x % 64
-  if shift == 0 { return Row { west: first, east: second } }
-  Row {
-    west: (first >> shift) | (second <<% (64 - shift)),
-    east: (second >> shift) | (first <<% (64 - shift)),
-  }
+  (first, second) = if x % 2 == 0 { (@even, @odd) } else { (@odd, @even) }
+  Row { even: first.rotate_right(x / 2), odd: second.rotate_right((x + 1) / 2 % 64) }
 }
+
+// Returns the first 64 columns in one word, whose low half has the even ones.
+pub inline fn Row.folded(self) -> u64 { (@even & 0xffff_ffff) | (@odd <<% 32) }
+
+pub inline fn Row.unfolded(word: u64) -> Row { Row { even: word & 0xffff_ffff, odd: word >> 32 } }

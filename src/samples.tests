@@ -1,5 +1,6 @@
 // Well-known rules and patterns, for the tests to share.
 import ./pattern { Cell, Pattern }
+import ./row { Row }
 import ./rule { Rule }
 import ./shape { Shape }
 import ./world { World }
@@ -50,7 +51,7 @@ pub fn from_bits(bits: u64) -> Pattern {
 
 pub fn packed(pattern: Pattern) -> Shape {
   var rows = List.filled(pattern.bounds().height, u64(0))
-  for cell in pattern.at_origin().cells { rows[cell.y] |= u64(1) << cell.x }
+  for cell in pattern.at_origin().cells { rows[cell.y] |= Row.only(cell.x).folded() }
   Shape { rows }
 }
 

@@ -1,22 +1,30 @@
 // A world of 128 by 128 cells, packed as bits. Its edges wrap around, so that no cell is special.
-import ./adder { Circuit, Sum }
+import ./circuit { Circuit }
 import ./row { Coordinate, Row, side }
+import ./strip { Strip, lane_count, words }
 
 pub const cell_count = side * side
 
-// One half of every row. The halves are stored apart, so that a vector holds the same columns of
-// several rows, and no bit ever has to move between its lanes.
-type Half = [u64; side]
+// Each lane has a band of this many rows, so that no bit has to move between lanes inside a band.
+pub const band_height = side / lane_count
 
-pub type World { west: Half = [0; side], east: Half = [0; side] }
+// A band's rows are in strips 1 to 16. The first and last strips are copies of the rows beside it.
+pub type World { pub readonly strips: [Strip; band_height + 2] = [Strip {}; band_height + 2] }
 
 pub fn World.new() -> World { World {} }
 
-pub fn World.row(self, y: Coordinate) -> Row { Row { west: @west[y], east: @east[y] } }
+pub inline fn World.row(self, y: Coordinate) -> Row {
+  @strips[y % band_height + 1].row(y / band_height)
+}
 
-pub fn World.set_row(edit self, y: Coordinate, row: Row) {
-  @west[y] = row.west
-  @east[y] = row.east
+pub inline fn World.set_row(edit self, y: Coordinate, row: Row) {
+  (band, level) = (y / band_height, y % band_height)
+  @strips[level + 1].set_row(band, row)
+  if level == 0 {
+    @strips[band_height + 1].set_row((band + lane_count - 1) % lane_count, row)
+  }
+
+  if level == band_height - 1 { @strips[0].set_row((band + 1) % lane_count, row) }
 }
 
 pub fn World.set_alive(edit self, x: Coordinate, y: Coordinate) {
@@ -24,46 +32,30 @@ pub fn World.set_alive(edit self, x: Coordinate, y: Coordinate) {
 }
 
 pub simd fn World.population(self) -> Int {
-  var total = 0
-  for y in 0..side { total += @west[y].count_ones() + @east[y].count_ones() }
-  total
+  var counts = words(_ => 0)
+  for strip in @strips[1..=band_height] {
+    counts = words(k => counts[k] + u64(strip.even[k].count_ones() + strip.odd[k].count_ones()))
+  }
+
+  Int(counts.sum())
 }
 
 pub simd fn World.advance(edit self, circuit: Circuit, generations: Size) {
-  var west_sums = RowSums {}, east_sums = RowSums {}
-  for _ in 0..generations {
-    west_sums.fill(@west, @east)
-    east_sums.fill(@east, @west)
-    update(edit @west, west_sums, circuit)
-    update(edit @east, east_sums, circuit)
+  var between = World {}
+  for _ in 0..generations / 2 {
+    between.follow(self, circuit)
+    @follow(between, circuit)
+  }
+
+  if generations % 2 == 1 {
+    between.follow(self, circuit)
+    @strips = between.strips
   }
 }
 
-// For each cell of a Half, how many are alive of itself and the two beside it. Row y is at y + 1,
-// and each end has a copy of the row that's across the world's edge.
-type RowSums { ones: [u64; side + 2] = [0; side + 2], twos: [u64; side + 2] = [0; side + 2] }
-
-inline fn RowSums.fill(edit self, half: Half, other_half: Half) {
-  for y in 0..side { @set(y + 1, adder.add_across(half[y], other_half[y])) }
-  @set(0, @at(side))
-  @set(side + 1, @at(1))
-}
-
-inline fn RowSums.at(self, index: Size) -> Sum {
-  require index < side + 2
-
-  Sum { ones: @ones[index], twos: @twos[index] }
-}
-
-inline fn RowSums.set(edit self, index: Size, sum: Sum) {
-  require index < side + 2
-
-  @ones[index] = sum.ones
-  @twos[index] = sum.twos
-}
-
-inline fn update(edit half: Half, sums: RowSums, circuit: Circuit) {
-  for y in 0..side {
-    half[y] = circuit.next(half[y], sums.at(y), sums.at(y + 1), sums.at(y + 2))
-  }
+// Becomes the generation after `before`.
+inline fn World.follow(edit self, before: World, circuit: Circuit) {
+  circuit.advance(before.strips, edit @strips)
+  @strips[0] = @strips[band_height].lanes_turned(1)
+  @strips[band_height + 1] = @strips[1].lanes_turned(lane_count - 1)
 }

@@ -3,8 +3,10 @@ import ./rule { Rule }
 
 fn World.cells(self) -> List<Bool> {
   List.filled_by(cell_count, i => {
-    word = if i % side < 64 { @west[i / side] } else { @east[i / side] }
-    (word >> (i % 64)) & 1 == 1
+    (x, y) = (i % side, i / side)
+    strip = @strips[y % band_height + 1]
+    word = if x % 2 == 0 { strip.even[y / band_height] } else { strip.odd[y / band_height] }
+    (word >> (x / 2)) & 1 == 1
   })
 }
 

@@ -1,0 +1,179 @@
+// Applies a rule to 512 cells at once, by bit-sliced addition.
+//
+// A vector holds one bit for each of 512 cells, so a number for each cell takes a vector for each
+// of its binary digits. A cell's total counts all nine cells of its 3 by 3 block. With AVX-512, any
+// function of three vectors is one instruction, and a vector of cells takes about twelve of those.
+import ./rule { Rule }
+import ./strip { Strip, Words, lane_count, words }
+
+// Bit 2n of a table is for a dead cell whose total is n, and bit 2n + 1 is for a live one.
+type Table = u8
+
+// A rule, as the next state at totals 0 to 3, and the ways that the higher totals differ from
+// those.
+pub type Circuit {
+  under_four: Table,
+  flipped_by_four: Table,
+  flips_dead_eight: Bool,
+  flips_nine: Bool,
+}
+
+pub fn Circuit.new(rule: Rule) -> Circuit {
+  var states: u16 = 0
+  for total in 0..8 {
+    // A live cell's total is never 0, which leaves that bit free for a total of 8.
+    others = if total == 0 { 7 } else { total - 1 }
+    if rule.lives(false, total) { states |= u16(1) << (2 * total) }
+    if rule.lives(true, others) { states |= u16(2) << (2 * total) }
+  }
+
+  Circuit {
+    under_four: u8(states & 0xff),
+    flipped_by_four: u8((states >> 8) ^ (states & 0xff)),
+    flips_dead_eight: rule.lives(false, 8) != rule.lives(false, 0),
+    flips_nine: rule.lives(true, 8) != rule.lives(true, 0),
+  }
+}
+
+// Writes the generation after `now`, in which each lane is a stack of rows. The first and last
+// strips only serve as neighbors, and aren't written.
+pub simd fn Circuit.advance(self, now: [Strip], edit next: [Strip]) {
+  require now.size >= 2, now.size % 2 == 0, next.size == now.size
+
+  var above = add_across(now[0]), upper = add_across(now[1])
+  for y in 0..now.size - 3 by 2 {
+    (lower, below) = (add_across(now[y + 2]), add_across(now[y + 3]))
+    totals = [
+      add_down(upper[0], lower[0], above[0]),
+      add_down(upper[1], lower[1], above[1]),
+      add_down(upper[0], lower[0], below[0]),
+      add_down(upper[1], lower[1], below[1]),
+    ]
+
+    (above, upper) = (lower, below)
+    states = @apply(totals, [now[y + 1].even, now[y + 1].odd, now[y + 2].even, now[y + 2].odd])
+    next[y + 1] = Strip { even: states[0], odd: states[1] }
+    next[y + 2] = Strip { even: states[2], odd: states[3] }
+  }
+}
+
+// A number from 0 to 3 for each cell.
+data Sum { ones: Words, twos: Words }
+
+inline fn add(a: Words, b: Words, c: Words) -> Sum {
+  Sum {
+    ones: words(k => a[k] ^ b[k] ^ c[k]),
+    twos: words(k => (a[k] & b[k]) | (c[k] & (a[k] | b[k]))),
+  }
+}
+
+// Counts each cell along with the two beside it, for the even columns and then the odd ones.
+inline fn add_across(strip: Strip) -> [Sum; 2] {
+  [
+    add(words(k => strip.odd[k].rotate_left(1)), strip.even, strip.odd),
+    add(words(k => strip.even[k].rotate_right(1)), strip.even, strip.odd),
+  ]
+}
+
+// Three binary digits of a total, and the carry into the last. A total is 8 or 9 where that carry
+// has cleared `fours`.
+data Total { ones: Words, twos: Words, fours: Words, carry: Words }
+
+// Two rows that are next to each other have `upper` and `lower` in common, and so share the work
+// that's done on just those.
+inline fn add_down(upper: Sum, lower: Sum, third: Sum) -> Total {
+  low = add(upper.ones, lower.ones, third.ones)
+  high = add(low.twos, third.twos, words(k => upper.twos[k] ^ lower.twos[k]))
+  Total {
+    ones: low.ones,
+    twos: high.ones,
+    fours: words(k => high.twos[k] ^ (upper.twos[k] & lower.twos[k])),
+    carry: high.twos,
+  }
+}
+
+// This many vectors go through the rule together, which is all that the registers have room for.
+const batch = 4
+
+type Batch = [Words; batch]
+
+inline fn Circuit.apply(self, totals: [Total; batch], alive: Batch) -> Batch {
+  var states = look_up(@under_four, totals, alive)
+  flips = look_up(@flipped_by_four, totals, alive)
+  flip(edit states, (i, k) => totals[i].fours[k] & flips[i][k])
+  if @flips_dead_eight {
+    flip(edit states, (i, k) => totals[i].carry[k] & ~totals[i].fours[k] & ~alive[i][k])
+  }
+
+  if @flips_nine {
+    flip(edit states, (i, k) => totals[i].carry[k] & ~totals[i].fours[k] & totals[i].ones[k])
+  }
+
+  states
+}
+
+inline fn flip(edit states: Batch, cells: fn(Int, Int) -> u64) {
+  for i in 0..batch { states[i] = words(k => states[i][k] ^ cells(i, k)) }
+}
+
+// Looks each cell up by its state and the two low digits of its total. That's one instruction, but
+// only if the table is a constant. So there's code for each of the 256 tables, and this jumps to
+// the right piece. The jumps always go the same way, and cost far less than reading the table
+// would.
+inline fn look_up(entries: Table, totals: [Total; batch], alive: Batch) -> Batch {
+  var found: Batch = [[0; lane_count]; batch]
+  as_constant(entries & 15, low => as_constant(entries >> 4, high => {
+    for i in 0..batch {
+      found[i] = words(k => {
+        (ones, twos, state) = (totals[i].ones[k], totals[i].twos[k], alive[i][k])
+        gate(low, ones, state) ^ (twos & gate(low ^ high, ones, state))
+      })
+    }
+  }))
+
+  found
+}
+
+// Gives `use` a copy of its code for each number from 0 to 15.
+inline fn as_constant(number: Int, use: fn(Int)) {
+  match number {
+    0 => use(0)
+    1 => use(1)
+    2 => use(2)
+    3 => use(3)
+    4 => use(4)
+    5 => use(5)
+    6 => use(6)
+    7 => use(7)
+    8 => use(8)
+    9 => use(9)
+    10 => use(10)
+    11 => use(11)
+    12 => use(12)
+    13 => use(13)
+    14 => use(14)
+    else => use(15)
+  }
+}
+
+// Gives bit 2a + b of the entries, at each place in the words.
+inline fn gate(entries: Int, a: u64, b: u64) -> u64 {
+  match entries {
+    0b0000 => 0
+    0b0001 => ~(a | b)
+    0b0010 => ~a & b
+    0b0011 => ~a
+    0b0100 => a & ~b
+    0b0101 => ~b
+    0b0110 => a ^ b
+    0b0111 => ~(a & b)
+    0b1000 => a & b
+    0b1001 => ~(a ^ b)
+    0b1010 => b
+    0b1011 => ~a | b
+    0b1100 => a
+    0b1101 => a | ~b
+    0b1110 => a | b
+    else => u64.max_value()
+  }
+}

@@ -1,0 +1,35 @@
+// What the vector code works on: eight unrelated rows of cells, one in each lane.
+import ./row { Row }
+
+pub const lane_count = 8
+
+pub type Lane = Int where 0 <= it < lane_count
+
+// This fills the widest vector.
+pub type Words = [u64; lane_count]
+
+// Computes a vector, in one instruction for each operator in `word`. A loop that makes several
+// vectors at once isn't always vectorized whole, so each gets a call of its own.
+pub inline fn words(word: fn(Lane) -> u64) -> Words {
+  var all: Words = [0; lane_count]
+  for lane in 0..lane_count { all[lane] = word(lane) }
+  all
+}
+
+// Each lane has the two words of a Row.
+pub data Strip { even: Words = [0; lane_count], odd: Words = [0; lane_count] }
+
+pub inline fn Strip.row(self, lane: Lane) -> Row { Row { even: @even[lane], odd: @odd[lane] } }
+
+pub inline fn Strip.set_row(edit self, lane: Lane, row: Row) {
+  @even[lane] = row.even
+  @odd[lane] = row.odd
+}
+
+// Moves each row to a later lane, and the last ones around to the first.
+pub inline fn Strip.lanes_turned(self, distance: Lane) -> Strip {
+  Strip {
+    even: words(lane => @even[(lane + lane_count - distance) % lane_count]),
+    odd: words(lane => @odd[(lane + lane_count - distance) % lane_count]),
+  }
+}
