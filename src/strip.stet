@@ -33,3 +33,19 @@ pub inline fn Strip.lanes_turned(self, distance: Lane) -> Strip {
     odd: words(lane => @odd[(lane + lane_count - distance) % lane_count]),
   }
 }
+
+// Returns a bit for each lane that passes the test.
+pub inline fn lanes_where(test: fn(Lane) -> Bool) -> u8 {
+  var found: u8 = 0
+  for lane in 0..lane_count {
+    found |= if test(lane) { u8(1) << lane } else { 0 }
+  }
+
+  found
+}
+
+pub inline fn union_of(all: Words) -> u64 {
+  var union: u64 = 0
+  for lane in 0..lane_count { union |= all[lane] }
+  union
+}
