@@ -60,6 +60,10 @@ pub inline fn Frame.live_rows(self) -> [u64] { @rows[..@height] }
 
 pub inline fn Frame.shape(self) -> Shape { Shape { rows: copy @live_rows() } }
 
+pub inline fn Frame.is_same_as(self, shape: Shape) -> Bool {
+  @height == shape.rows.size and @rows[0] == shape.rows[0] and @live_rows() == shape.rows[..]
+}
+
 // Moves a folded row east, or west if the distance is negative. These are the rotations that bring
 // its new even columns, and its new odd ones, to the low half of a word.
 pub data Shift { to_even: Rotation, to_odd: Rotation }

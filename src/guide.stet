@@ -1,11 +1,12 @@
 // Writes up a hunt as a field guide.
 import ./drawing
-import ./hunt { Fate, Findings, Plan, Sightings }
+import ./hunt { Fate, Findings, Plan }
 import ./names
 import ./row
 import ./rule { Counts, Rule, listed }
 import ./shape
 import ./species { Gait, Species }
+import ./tally { Sightings }
 
 const page_width = 80
 const indent = "   "

@@ -1,11 +1,13 @@
+import ./flock
 import ./pattern { Cell, Pattern }
 import ./samples { blinker, block, drawn, glider, life, lightweight, world_of }
 
 const ordinary = Plan { rule: life, seed: 1, worlds: 1, generations: 100, max_period: 30 }
 
 fn watched(start: Pattern, plan: Plan = ordinary) -> Findings {
-  var observer = Observer { plan, circuit: Circuit(plan.rule) }
+  var observer = Observer(plan)
   observer.watch(world_of(start))
+  observer.findings()
 }
 
 fn species_of(ship: Pattern) -> Species { Species.identify(ship, life, 4) else panic("it travels") }
@@ -56,8 +58,9 @@ test "a hunt on all cores adds up to its worlds, each watched with no memory" {
   set_time_limit(120s)
   plan = Plan { ..ordinary, worlds: each(1, 35), generations: 60, max_period: 8 }
   worlds = List.filled_by(plan.worlds, index => {
-    var observer = Observer { plan, circuit: Circuit(life), max_known: 0 }
+    var observer = Observer { ..Observer(plan), max_remembered: 0 }
     observer.watch(patch.stirred_world(plan.seed, index))
+    observer.findings()
   })
 
   findings = run(plan)
@@ -91,6 +94,7 @@ test "a world's sightings are those of a plain census" {
   }
 
   plan = Plan { ..ordinary, generations: 80, max_period: 4 }
-  var observer = Observer { plan, circuit: Circuit(life) }
-  expect observer.watch(start).creatures == expected
+  var observer = Observer(plan)
+  observer.watch(start)
+  expect observer.findings().creatures == expected
 }

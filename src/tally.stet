@@ -1,0 +1,126 @@
+// Turns glimpses of travelers into each species' sightings.
+//
+// A creature is seen again at each census, so a world's sightings are the most that were seen there
+// at once. Only those are sure to be different individuals.
+import ./flock
+import ./rule { Rule }
+import ./shape { Shape }
+import ./species { Species }
+
+pub data Sightings { individuals: Int = 0, worlds: Int = 0 }
+
+pub fn Sightings.add(edit self, more: Sightings) {
+  @individuals += more.individuals
+  @worlds += more.worlds
+}
+
+// When a clump was seen. The caller numbers its worlds, and all of their censuses, in order.
+pub data Census { world: Int, number: Int }
+
+// Glimpses come in any order, and are kept until `settle` is called.
+pub type Tally {
+  rule: Rule,
+  glimpses: List<Glimpse> = [],
+
+  // Each traveler's index in `members`, which gives its creatures as indexes in `records`.
+  travelers: Map<Shape, Traveler> = Map(),
+  members: List<List<Int>> = [],
+  species_indexes: Map<Species, Int> = Map(),
+  records: List<Record> = [],
+
+  // The census that's being counted, and the species that have been seen in it and in its world.
+  census: Census = Census { world: -1, number: -1 },
+  in_census: List<Int> = [],
+  in_world: List<Int> = [],
+}
+
+pub type Traveler = u32
+
+data Glimpse { census: Census, traveler: Traveler, count: u32 }
+
+data Record { in_census: Int = 0, most_in_world: Int = 0, sightings: Sightings = Sightings {} }
+
+pub fn Tally.new(rule: Rule) -> Tally { Tally { rule } }
+
+// Finds out which creatures a traveling shape holds, unless it has been seen before.
+pub fn Tally.identify(edit self, shape: Shape, period: Int) -> Traveler {
+  if @travelers.get(shape) is some(traveler) { return traveler }
+  members = flock.members(shape.unpacked(), @rule, period)
+  if members.is_empty() { panic("what travels in a pen travels in a plain simulation") }
+
+  traveler = u32(@members.size)
+  @members.push(
+    members.map(species => @species_indexes.get_or_insert(species, @species_indexes.size))
+  )
+  @records.grow_to(@species_indexes.size, Record {})
+  @travelers[shape] = traveler
+  traveler
+}
+
+pub inline fn Tally.add(edit self, census: Census, traveler: Traveler) {
+  if edit @glimpses.last() is some(last) and last.census == census and last.traveler == traveler {
+    last.count += 1
+  } else {
+    @glimpses.push(Glimpse { census, traveler, count: 1 })
+  }
+}
+
+pub fn Tally.unsettled(self) -> Size { @glimpses.size }
+
+// Counts the glimpses so far. None may come later from these censuses, or from earlier ones.
+pub fn Tally.settle(edit self) {
+  var glimpses = replace(edit @glimpses, List())
+  glimpses.sort_by_int(glimpse => glimpse.census.number)
+  for glimpse in glimpses {
+    if glimpse.census.number != @census.number { @end_census() }
+    if glimpse.census.world != @census.world { @end_world() }
+    @census = glimpse.census
+    for index in @members[glimpse.traveler] {
+      if @records[index].in_census == 0 { @in_census.push(index) }
+      @records[index].in_census += glimpse.count
+    }
+  }
+
+  glimpses.clear()
+  @glimpses = glimpses
+}
+
+// Each traveler is remembered until this is called, which has to follow `settle`.
+pub fn Tally.forget_travelers(edit self) {
+  require @unsettled() == 0
+
+  @travelers.clear()
+  @members.clear()
+}
+
+pub fn Tally.traveler_count(self) -> Size { @members.size }
+
+pub fn Tally.totals(take self) -> Map<Species, Sightings> {
+  @settle()
+  @end_census()
+  @end_world()
+  var totals = Map<Species, Sightings>()
+  for species, index in @species_indexes { totals[species] = @records[index].sightings }
+  totals
+}
+
+fn Tally.end_census(edit self) {
+  for index in @in_census {
+    edit record = @records[index]
+    if record.most_in_world == 0 { @in_world.push(index) }
+    record.most_in_world = max(record.most_in_world, record.in_census)
+    record.in_census = 0
+  }
+
+  @in_census.clear()
+}
+
+fn Tally.end_world(edit self) {
+  for index in @in_world {
+    edit record = @records[index]
+    record.sightings.add(Sightings { individuals: record.most_in_world, worlds: 1 })
+    record.most_in_world = 0
+  }
+
+  @in_world.clear()
+}
