@@ -5,8 +5,9 @@ import ./clumps
 import ./frame { Frame }
 import ./patch
 import ./rule { Rule }
+import ./small { Key, Memory }
 import ./species { Species }
-import ./tally { Census, Sightings, Tally }
+import ./tally { Census, Sightings, Tally, Traveler }
 import ./trials { Trials }
 import ./world { World, cell_count }
 
@@ -60,12 +61,16 @@ fn Findings.add(edit self, more: Findings) {
 type Observer {
   plan: Plan,
   circuit: Circuit,
-  trials: Trials<Census>,
+  trials: Trials<Clump>,
   tally: Tally,
+  small_homebodies: Memory = Memory(),
+  small_travelers: Map<Key, Traveler> = Map(),
   fates: Map<Fate, Int> = Map(),
   census: Census = Census { world: 0, number: 0 },
   max_remembered: Size = 1 << 14,
 }
+
+data Clump { census: Census, key: Key? }
 
 fn Observer.new(plan: Plan) -> Observer {
   circuit = Circuit(plan.rule)
@@ -94,20 +99,37 @@ fn Observer.watch(edit self, start: World) {
 }
 
 simd fn Observer.take_census(edit self, now: World, earlier: World) {
-  for shape in clumps.stirring(now, earlier) { @trials.add(@census, Frame.of(shape)) }
+  for shape in clumps.stirring(now, earlier) { @examine(Frame.of(shape)) }
   @census.number += 1
   if @trials.has_backlog() { @hear_verdicts(to_the_end: false) }
   if @tally.unsettled() >= @max_remembered {
     @hear_verdicts(to_the_end: true)
     @tally.settle()
-    if @tally.traveler_count() >= @max_remembered { @tally.forget_travelers() }
+    if @tally.traveler_count() >= @max_remembered {
+      @tally.forget_travelers()
+      @small_travelers.clear()
+    }
   }
+}
+
+inline fn Observer.examine(edit self, shape: Frame) {
+  key = small.key_of(shape)
+  if key is some(known) {
+    if @small_homebodies.has(known) { return }
+    if @small_travelers.get(known) is some(traveler) { return @tally.add(@census, traveler) }
+  }
+
+  @trials.add(Clump { census: @census, key }, shape)
 }
 
 fn Observer.hear_verdicts(edit self, to_the_end: Bool) {
   for verdict in @trials.work(to_the_end) {
     if verdict.period is some(period) {
-      @tally.add(verdict.tag, @tally.identify(verdict.shape, period))
+      traveler = @tally.identify(verdict.shape, period)
+      @tally.add(verdict.tag.census, traveler)
+      if verdict.tag.key is some(key) { @small_travelers[key] = traveler }
+    } else if verdict.tag.key is some(key) {
+      @small_homebodies.add(key)
     }
   }
 }
