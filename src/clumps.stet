@@ -1,92 +1,214 @@
 // Cuts a world into clumps. Two live cells are in the same clump if they're at most two apart each
 // way, which is as far as they can be and still have a neighbor in common.
+//
+// A clump is flooded from one of its cells. Most fit in a window that stays in registers, and the
+// rest take sweeps over the whole world.
+import ./frame { Frame, even_columns }
 import ./row { Coordinate, Row, side }
-import ./shape { Shape, max_side }
-import ./world { World }
+import ./shape { max_side }
+import ./strip { Strip, Words, lane_count, lanes_where, words }
+import ./world { Bands, World, band_height }
 
-const reach = 2
-
-// Returns each clump that has a cell which was dead in `earlier`, and is small enough to be a
+// Passes on each clump that has a cell which was dead in `earlier`, and is small enough to be a
 // Shape. If `earlier` is two generations back, that cheaply leaves out most of what stays in one
 // place.
-pub simd fn stirring(now: World, earlier: World) -> List<Shape> {
-  var found = List<Shape>(), flood = Flood { unclaimed: now, clump: World() }
-  for y in 0..side {
-    while flood.unclaimed.row(y).without(earlier.row(y)).first_column() is some(x) {
-      flood.fill_from(x, y)
-      if flood.shape_around(x) is some(shape) { found.push(shape) }
-      flood.clear_clump()
+pub inline fn each_stirring(now: World, earlier: World, edit frame: Frame, found: fn(Frame)) {
+  cells = in_blocks(level => now.strips[level + 1])
+  var seeds = in_blocks(level => now.strips[level + 1].without(earlier.strips[level + 1]))
+  for block in 0..block_count {
+    loop {
+      lane = seeds[block].live_lanes().trailing_zeros()
+      if lane == lane_count { break }
+      x = seeds[block].row(lane).first_column() else panic("the row has a seed")
+      y = block * lane_count + lane
+      row_count = flood_window(cells, x, y, edit seeds, edit frame)
+        else flood_world(now, x, y, edit seeds, edit frame)
+      if frame.trim(row_count) is not none { found(frame) }
     }
   }
-
-  found
 }
 
-// A flood fill that moves cells from `unclaimed` to `clump`, a row at a time. The clump is in rows
-// `top` to `bottom`, whose numbers carry on past the world's edges.
-type Flood { unclaimed: World, clump: World, top: Int = 0, bottom: Int = 0 }
+// A world's rows in order, eight to a strip.
+type Blocks = [Strip; block_count]
 
-inline fn Flood.fill_from(edit self, x: Coordinate, y: Coordinate) {
-  (@top, @bottom) = (y, y)
-  @move_to_clump(y, Row.only(x))
+const block_count = side / lane_count
 
-  // Sweeping both ways crosses even a full world in a few passes.
-  var downward = true
-  while @sweep(downward) { downward = not downward }
-}
-
-// Grows each row that's in reach of the clump. Returns whether any of them gained a cell.
-inline fn Flood.sweep(edit self, downward: Bool) -> Bool {
-  var y = if downward { @top - reach } else { @bottom + reach }, grew = false
-  while @top - reach <= y <= @bottom + reach {
-    is_second_lap = y >= @top + side or y <= @bottom - side
-    if not is_second_lap and @grow_row(y) {
-      (@top, @bottom, grew) = (min(@top, y), max(@bottom, y), true)
-    }
-
-    y += if downward { 1 } else { -1 }
+inline fn in_blocks(band_strip: fn(Int) -> Strip) -> Blocks {
+  var blocks: Blocks = [Strip {}; block_count]
+  for half in 0..2 {
+    even = strip.transposed(i => band_strip(half * lane_count + i).even)
+    for band in 0..lane_count { blocks[2 * band + half].even = even[band] }
+    odd = strip.transposed(i => band_strip(half * lane_count + i).odd)
+    for band in 0..lane_count { blocks[2 * band + half].odd = odd[band] }
   }
 
-  grew
+  blocks
 }
 
-inline fn Flood.grow_row(edit self, y: Int) -> Bool {
-  var frontier = Row {}, grew = false
-  for dy in -reach..=reach { frontier = frontier.union(@clump.row(wrapped(y + dy))) }
+// Floods the clump that has cell (x, y), takes it out of the seeds and puts it in the frame.
+// Returns how many rows of the frame it used, or none if the clump comes too near the window's
+// edge.
+inline fn flood_window(
+  cells: Blocks,
+  x: Coordinate,
+  y: Coordinate,
+  edit seeds: Blocks,
+  edit frame: Frame,
+) -> Size? {
+  // Seeds are taken from the top down, so most of a clump is below its first.
+  top = y + side - 4
+  place = Place { first_block: top / lane_count, turn: (x / 2 + 48) % 64 }
+  seed = Row.only(32 + x % 2).folded()
+  var short = [words(_ => 0); 3]
+  for i in 0..2 {
+    short[i] =
+      words(k => if u64(i * lane_count + k) == u64(top % lane_count + 4) { seed } else { 0 })
+  }
+
+  if place.flood(cells, edit short) { return place.claim(short, edit seeds, edit frame) }
+
+  higher = Place { ..place, first_block: place.first_block - 1 }
+  var tall = [words(_ => 0), short[0], short[1], short[2], words(_ => 0), words(_ => 0)]
+  if higher.flood(cells, edit tall) { return higher.claim(tall, edit seeds, edit frame) }
+  none
+}
+
+// Where a window is. It has folded rows of 64 cells, starting at column 2 * turn.
+data Place { first_block: Size, turn: Int where 0 <= it < 64 }
+
+// The two columns at each side of a folded row.
+const side_columns: u64 = 0x8000_0001_8000_0001
+
+// Grows the clump until it's whole. Gives up and returns false as soon as it could reach outside.
+inline fn Place.flood<n>(self, cells: Blocks, edit clump: [Words; n]) -> Bool {
+  var window = [words(_ => 0); n]
+  for i in 0..n {
+    block = cells[(@first_block + i) % block_count]
+    window[i] = words(k => {
+      (block.even[k].rotate_right(@turn) & even_columns)
+        | (block.odd[k].rotate_right(@turn ^ 32) & ~even_columns)
+    })
+  }
+
   loop {
-    frontier = frontier.widened().widened().intersection(@unclaimed.row(wrapped(y)))
-    if frontier.is_empty() { return grew }
-    @move_to_clump(wrapped(y), frontier)
-    grew = true
+    var outside = words(k => {
+      (if k < 2 { clump[0][k] } else { 0 }) | (if k >= 6 { clump[n - 1][k] } else { 0 })
+    })
+
+    for i in 0..n {
+      outside = words(k => outside[k] | (clump[i][k] & side_columns))
+    }
+
+    if lanes_where(k => outside[k] != 0) != 0 { return false }
+
+    var above = words(_ => 0), gained = words(_ => 0)
+    for i in 0..n {
+      here = clump[i]
+      below = if i + 1 < n { clump[i + 1] } else { words(_ => 0) }
+      near = within_two_rows(above, here, below)
+      grown = words(k => within_two_columns(near[k]) & window[i][k])
+      gained = words(k => gained[k] | (grown[k] ^ here[k]))
+      (clump[i], above) = (grown, here)
+    }
+
+    if lanes_where(k => gained[k] != 0) == 0 { return true }
   }
 }
 
-inline fn Flood.move_to_clump(edit self, y: Coordinate, cells: Row) {
-  @unclaimed.set_row(y, @unclaimed.row(y).without(cells))
-  @clump.set_row(y, @clump.row(y).union(cells))
+inline fn within_two_rows(above: Words, here: Words, below: Words) -> Words {
+  (two_up, one_up) = (strip.spliced(above, here, 6), strip.spliced(above, here, 7))
+  (one_down, two_down) = (strip.spliced(here, below, 1), strip.spliced(here, below, 2))
+  words(k => two_up[k] | one_up[k] | here[k] | one_down[k] | two_down[k])
 }
 
-// Packs the clump, given one of its columns. Returns none if it's too large.
-inline fn Flood.shape_around(self, x: Coordinate) -> Shape? {
-  height = @bottom - @top + 1
-  if height > max_side { return none }
+// The row has no cell in its side columns, so none is shifted from one half to the other.
+inline fn within_two_columns(folded: u64) -> u64 {
+  other = folded.rotate_left(32)
+  (eastward, westward) = (folded | (other & even_columns), folded | (other & ~even_columns))
+  eastward | westward | (eastward <<% 1) | (westward >> 1)
+}
 
-  var columns = Row {}
-  for y in @top..=@bottom { columns = columns.union(@clump.row(wrapped(y))) }
-
-  // A clump that's narrow enough can't cross the column opposite x, so cut the ring there.
-  cut = wrapped(x + side / 2)
-  gap = columns.starting_at(cut).first_column() else panic("a clump has its first cell")
-  left = wrapped(cut + gap)
-  if columns.starting_at(left).width() > max_side { return none }
-
-  Shape {
-    rows: List.filled_by(height, i => @clump.row(wrapped(@top + i)).starting_at(left).folded()),
+inline fn Place.claim<n>(self, clump: [Words; n], edit seeds: Blocks, edit frame: Frame) -> Size {
+  for i in 0..n {
+    edit block = seeds[(@first_block + i) % block_count]
+    block.even = words(k => block.even[k] & ~(clump[i][k] & even_columns).rotate_left(@turn))
+    block.odd = words(k => block.odd[k] & ~(clump[i][k] >> 32).rotate_left(@turn))
+    for k in 0..lane_count { frame.rows[i * lane_count + k] = clump[i][k] }
   }
+
+  n * lane_count
 }
 
-inline fn Flood.clear_clump(edit self) {
-  for y in @top..=@bottom { @clump.set_row(wrapped(y), Row {}) }
+// Does what flood_window does, for any clump. It uses no rows if the clump is too large.
+simd fn flood_world(
+  now: World,
+  x: Coordinate,
+  y: Coordinate,
+  edit seeds: Blocks,
+  edit frame: Frame,
+) -> Size {
+  var bands: Bands = [Strip {}; band_height]
+  bands[y % band_height].set_row(y / band_height, Row.only(x))
+  while sweep(now, edit bands, 1) and sweep(now, edit bands, -1) {}
+
+  clump = in_blocks(level => bands[level])
+  var in_lanes = Strip {}
+  for i, block in clump {
+    seeds[i] = seeds[i].without(block)
+    in_lanes = in_lanes.union(block)
+  }
+
+  columns = Row { even: strip.union_of(in_lanes.even), odd: strip.union_of(in_lanes.odd) }
+
+  // A clump that's small enough can't cross the column or the row opposite its seed.
+  cut = (x + side / 2) % side
+  left = (cut + (columns.starting_at(cut).first_column() else panic("it has its seed"))) % side
+  if columns.starting_at(left).width() > max_side { return 0 }
+
+  var top = y + side / 2
+  while clump_row(clump, top).is_empty() { top += 1 }
+  for i in max_side..side {
+    if not clump_row(clump, top + i).is_empty() { return 0 }
+  }
+
+  for i in 0..max_side {
+    frame.rows[i] = clump_row(clump, top + i).starting_at(left).folded()
+  }
+
+  max_side
 }
 
-inline fn wrapped(position: Int) -> Coordinate { position.floor_mod(side) }
+inline fn clump_row(clump: Blocks, y: Size) -> Row {
+  clump[y / lane_count % block_count].row(y % lane_count)
+}
+
+// Grows the clump through all bands at once, a strip at a time, going down for a direction of 1 and
+// up for -1. Each strip builds on what the last one gained. Returns whether any did.
+inline fn sweep(now: World, edit clump: Bands, direction: Int) -> Bool {
+  first = if direction == 1 { 0 } else { band_height - 1 }
+  var gained = words(_ => 0)
+  var two_back = across_bands(clump, first - 2 * direction)
+  var one_back = across_bands(clump, first - direction)
+  var here = clump[first], one_on = clump[first + direction]
+  for step in 0..band_height {
+    level = first + step * direction
+    two_on = across_bands(clump, level + 2 * direction)
+    near = here.union(one_on).union(two_on).union(two_back).union(one_back)
+    grown = near.within_two_columns().intersection(now.strips[level + 1])
+    gained = words(k => gained[k] | (grown.even[k] ^ here.even[k]) | (grown.odd[k] ^ here.odd[k]))
+    clump[level] = grown
+    (two_back, one_back, here, one_on) = (one_back, grown, one_on, two_on)
+  }
+
+  lanes_where(k => gained[k] != 0) != 0
+}
+
+// Returns the rows at a level that may be a little above or below the bands.
+inline fn across_bands(bands: Bands, level: Int) -> Strip {
+  if level < 0 { return bands[level + band_height].lanes_turned(1) }
+  if level >= band_height {
+    return bands[level - band_height].lanes_turned(lane_count - 1)
+  }
+
+  bands[level]
+}

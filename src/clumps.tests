@@ -1,6 +1,7 @@
 import random
 import ./pattern { Cell, Orientation, Pattern }
-import ./samples { block, drawn, glider, packed, world_of }
+import ./samples { block, drawn, glider, packed, stirring, world_of }
+import ./shape { Shape }
 
 fn all_clumps(pattern: Pattern) -> List<Shape> { stirring(world_of(pattern), World()) }
 
@@ -25,6 +26,21 @@ test "a clump over 62 cells across is left out" {
   length = each(62, 63, 64, 65, 127, 128)
   line = drawn("o".repeat(length)).oriented(each(Orientation.all)).moved(Cell { y: 100, x: 100 })
   expect all_clumps(line).size == Int(length == 62)
+}
+
+test "a clump comes out whole, wherever it falls in a window or beyond one" {
+  (width, height) = (each(3, 29, 30, 31, 32, 62), each(3, 11, 18, 19, 34, 42, 43, 62))
+  corner = Pattern.union([drawn("o".repeat(width)), drawn("o/".repeat(height))])
+  for way in [Orientation.unchanged, :half_turn] {
+    for y in 123..131 {
+      placed = corner.oriented(way).moved(Cell { y, x: 13 * y })
+      expect all_clumps(placed) == [packed(placed)]
+
+      // Now the only cell that's stirring is the last.
+      all_but_last = Pattern(placed.cells[..placed.population() - 1])
+      expect stirring(world_of(placed), world_of(all_but_last)) == [packed(placed)]
+    }
+  }
 }
 
 // The plain version follows one cell at a time, and doesn't wrap the positions that it keeps.

@@ -99,7 +99,8 @@ fn Observer.watch(edit self, start: World) {
 }
 
 simd fn Observer.take_census(edit self, now: World, earlier: World) {
-  for shape in clumps.stirring(now, earlier) { @examine(Frame.of(shape)) }
+  var frame = Frame {}
+  clumps.each_stirring(now, earlier, edit frame, shape => @examine(shape))
   @census.number += 1
   if @trials.has_backlog() { @hear_verdicts(to_the_end: false) }
   if @tally.unsettled() >= @max_remembered {

@@ -85,7 +85,7 @@ test "a world's sightings are those of a plain census" {
     world.advance(Circuit(life), 1)
     if generation % 13 != 0 and generation != 80 { continue }
     seen =
-      clumps.stirring(world, World()).flat_map(clump => flock.members(clump.unpacked(), life, 4))
+      samples.stirring(world, World()).flat_map(clump => flock.members(clump.unpacked(), life, 4))
     for species in seen {
       individuals =
         max(seen.count(other => other == species), expected.get(species)?.individuals else 0)

@@ -30,13 +30,6 @@ pub fn Row.intersection(self, other: Row) -> Row {
   Row { even: @even & other.even, odd: @odd & other.odd }
 }
 
-pub fn Row.without(self, other: Row) -> Row {
-  Row { even: @even & ~other.even, odd: @odd & ~other.odd }
-}
-
-// Adds the cells on both sides of each live one.
-pub fn Row.widened(self) -> Row { @union(@starting_at(1)).union(@starting_at(side - 1)) }
-
 // Turns the ring so that column x becomes column 0.
 pub inline fn Row.starting_at(self, x: Coordinate) -> Row {
   (first, second) = if x % 2 == 0 { (@even, @odd) } else { (@odd, @even) }

@@ -1,4 +1,6 @@
 // Well-known rules and patterns, for the tests to share.
+import ./clumps
+import ./frame { Frame }
 import ./pattern { Cell, Pattern }
 import ./row { Row }
 import ./rule { Rule }
@@ -62,4 +64,10 @@ pub fn world_of(pattern: Pattern) -> World {
   }
 
   world
+}
+
+pub fn stirring(now: World, earlier: World) -> List<Shape> {
+  var found = List<Shape>(), frame = Frame {}
+  clumps.each_stirring(now, earlier, edit frame, clump => found.push(clump.shape()))
+  found
 }

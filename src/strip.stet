@@ -26,6 +26,29 @@ pub inline fn Strip.set_row(edit self, lane: Lane, row: Row) {
   @odd[lane] = row.odd
 }
 
+pub inline fn Strip.live_lanes(self) -> u8 { lanes_where(k => @even[k] | @odd[k] != 0) }
+
+pub inline fn Strip.union(self, other: Strip) -> Strip {
+  Strip { even: words(k => @even[k] | other.even[k]), odd: words(k => @odd[k] | other.odd[k]) }
+}
+
+pub inline fn Strip.intersection(self, other: Strip) -> Strip {
+  Strip { even: words(k => @even[k] & other.even[k]), odd: words(k => @odd[k] & other.odd[k]) }
+}
+
+pub inline fn Strip.without(self, other: Strip) -> Strip {
+  Strip { even: words(k => @even[k] & ~other.even[k]), odd: words(k => @odd[k] & ~other.odd[k]) }
+}
+
+// Adds the two cells on each side of every live one.
+pub inline fn Strip.within_two_columns(self) -> Strip {
+  pairs = words(k => @even[k] | @odd[k])
+  Strip {
+    even: words(k => pairs[k] | pairs[k].rotate_left(1) | @even[k].rotate_right(1)),
+    odd: words(k => pairs[k] | pairs[k].rotate_right(1) | @odd[k].rotate_left(1)),
+  }
+}
+
 // Moves each row to a later lane, and the last ones around to the first.
 pub inline fn Strip.lanes_turned(self, distance: Lane) -> Strip {
   Strip {
@@ -48,4 +71,27 @@ pub inline fn union_of(all: Words) -> u64 {
   var union: u64 = 0
   for lane in 0..lane_count { union |= all[lane] }
   union
+}
+
+// Returns the lanes of `first` from `start` on, and then those of `second`.
+pub inline fn spliced(first: Words, second: Words, start: Lane) -> Words {
+  words(k => if start + k < lane_count { first[start + k] } else { second[start + k - lane_count] })
+}
+
+// Returns the vectors whose lane i is from `vector(i)`.
+pub inline fn transposed(vector: fn(Lane) -> Words) -> [Words; lane_count] {
+  var all = [words(_ => 0); lane_count]
+  for i in 0..lane_count { all[i] = vector(i) }
+  zipped(zipped(zipped(all)))
+}
+
+// Interleaves each of the first four vectors with one of the last four.
+inline fn zipped(all: [Words; lane_count]) -> [Words; lane_count] {
+  var mixed = [words(_ => 0); lane_count]
+  for i in 0..lane_count {
+    (first, second, start) = (all[i / 2], all[i / 2 + 4], i % 2 * 4)
+    mixed[i] = words(k => if k % 2 == 0 { first[start + k / 2] } else { second[start + k / 2] })
+  }
+
+  mixed
 }

@@ -8,6 +8,8 @@ pub const cell_count = side * side
 // Each lane has a band of this many rows, so that no bit has to move between lanes inside a band.
 pub const band_height = side / lane_count
 
+pub type Bands = [Strip; band_height]
+
 // A band's rows are in strips 1 to 16. The first and last strips are copies of the rows beside it.
 pub type World { pub readonly strips: [Strip; band_height + 2] = [Strip {}; band_height + 2] }
 
