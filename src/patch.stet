@@ -3,7 +3,7 @@
 // No one recipe suits every rule. A lively rule needs room for creatures to get clear, and a quiet
 // one needs many patches to make any. So each world draws its own number, sizes and densities.
 import random { Rng }
-import ./row { side }
+import ./row { Row, side }
 import ./world { World }
 
 const min_patch_side = 6
@@ -20,32 +20,46 @@ pub fn stirred_world(seed: u64, index: Int) -> World {
   plot_side = side / plots_across
   for plot in 0..plots_across * plots_across {
     (left, top) = (plot % plots_across * plot_side, plot / plots_across * plot_side)
-    stir_patch(
-      edit rng,
-      min(plot_side / 2, max_patch_side),
-      (x, y) => world.set_alive(left + x, top + y),
-    )
+    size = rng.between(min_patch_side, min(plot_side / 2, max_patch_side))
+    for y, row in stirred_patch(edit rng, size)[..size] {
+      cells = Row.unfolded(row).starting_at((side - left) % side)
+      world.set_row(top + y, world.row(top + y).union(cells))
+    }
   }
 
   world
 }
 
-fn stir_patch(edit rng: Rng, max_side: Int, set_alive: fn(Int, Int)) {
-  size = rng.between(min_patch_side, max_side)
+// Returns folded rows. Nothing here branches on a random cell, which couldn't be predicted.
+inline fn stirred_patch(edit rng: Rng, size: Int) -> [u64; max_patch_side] {
+  require 1 <= size <= max_patch_side
+
   percent_alive = rng.between(15, 75)
   symmetry = Symmetry.all[rng.below(Symmetry.all.size)]
+  var rows = [u64(0); max_patch_side]
   for y in 0..size {
-    for x in 0..size {
-      (twin_x, twin_y) = match symmetry {
-        :lopsided => (x, y)
-        :mirrored => (size - 1 - x, y)
-        :diagonal => (y, x)
+    var row: u64 = 0
+    match symmetry {
+      :lopsided => for x in 0..size { row |= draw(edit rng, percent_alive) & column_bits[x] }
+      :mirrored => for x in 0..(size + 1) / 2 {
+        row |= draw(edit rng, percent_alive) & (column_bits[x] | column_bits[size - 1 - x])
       }
-
-      if x <= twin_x and rng.below(100) < percent_alive {
-        set_alive(x, y)
-        set_alive(twin_x, twin_y)
+      :diagonal => for x in 0..=y {
+        is_alive = draw(edit rng, percent_alive)
+        row |= is_alive & column_bits[x]
+        rows[x] |= is_alive & column_bits[y]
       }
     }
+
+    rows[y] = row
   }
+
+  rows
+}
+
+const column_bits = List.filled_by(max_patch_side, x => Row.only(x).folded())
+
+// Returns all ones for a live cell, and 0 for a dead one.
+inline fn draw(edit rng: Rng, percent_alive: Int) -> u64 {
+  0 -% u64(rng.below(100) < percent_alive)
 }
