@@ -9,8 +9,11 @@ import ./species { Gait, Species }
 
 // Returns the species of each creature in a pattern. It's empty if the pattern doesn't travel.
 pub fn members(seen: Pattern, rule: Rule, max_period: Int) -> List<Species> {
-  whole = Species.identify(seen, rule, max_period) else return []
+  split(Species.identify(seen, rule, max_period) else return [], rule)
+}
 
+// Does the same for a traveler that has been identified as if it were one creature.
+pub fn split(whole: Species, rule: Rule) -> List<Species> {
   // Companions may touch in some phases, so each is tried. Starting from the portrait makes the
   // answer the same however they were seen.
   var phase = whole.portrait

@@ -86,13 +86,30 @@ pub fn Pattern.oriented(self, orientation: Orientation) -> Pattern {
 pub fn Pattern.next(self, rule: Rule) -> Pattern {
   require not rule.fills_empty_space()
 
-  var totals = Map<Cell, Int>()
+  // This counts on a grid that has a spare cell around the bounds. A cell's entry is twice the
+  // number of its neighbors, and one more if it's alive.
+  bounds = @bounds()
+  corner = bounds.corner.minus(Cell { y: 1, x: 1 })
+  width = bounds.width + 2
+  var grid = List.filled(width * (bounds.height + 2), u8(0))
   for cell in @cells {
-    for near in cell.block() { totals.increment(near) }
+    center = (cell.y - corner.y) * width + cell.x - corner.x
+    for step in [-width - 1, -width, -width + 1, -1, 1, width - 1, width, width + 1] {
+      grid[center + step] += 2
+    }
+
+    grid[center] += 1
   }
 
-  Pattern(totals.filter_map((cell, total) => {
-    is_alive = @has(cell)
-    if rule.lives(is_alive, total - Int(is_alive)) { cell } else { none }
-  }))
+  var cells = List<Cell>()
+  cells.reserve(2 * @cells.size)
+  for y in 0..bounds.height + 2 {
+    for x, entry in grid[y * width..(y + 1) * width] {
+      if entry != 0 and rule.lives(entry % 2 == 1, entry / 2) {
+        cells.push(corner.plus(Cell { y, x }))
+      }
+    }
+  }
+
+  Pattern { cells }
 }

@@ -23,7 +23,9 @@ pub type Tally {
   glimpses: List<Glimpse> = [],
 
   // Each traveler's index in `members`, which gives its creatures as indexes in `records`.
+  // Splitting one up is slow, so all of its poses share an index.
   travelers: Map<Shape, Traveler> = Map(),
+  wholes: Map<Species, Traveler> = Map(),
   members: List<List<Int>> = [],
   species_indexes: Map<Species, Int> = Map(),
   records: List<Record> = [],
@@ -45,15 +47,21 @@ pub fn Tally.new(rule: Rule) -> Tally { Tally { rule } }
 // Finds out which creatures a traveling shape holds, unless it has been seen before.
 pub fn Tally.identify(edit self, shape: Shape, period: Int) -> Traveler {
   if @travelers.get(shape) is some(traveler) { return traveler }
-  members = flock.members(shape.unpacked(), @rule, period)
-  if members.is_empty() { panic("what travels in a pen travels in a plain simulation") }
+  whole = Species.identify(shape.unpacked(), @rule, period)
+    else panic("what travels in a pen travels in a plain simulation")
+  traveler = @wholes.get(whole) else @learn(whole)
+  @travelers[shape] = traveler
+  traveler
+}
 
+fn Tally.learn(edit self, whole: Species) -> Traveler {
   traveler = u32(@members.size)
+  creatures = flock.split(whole, @rule)
   @members.push(
-    members.map(species => @species_indexes.get_or_insert(species, @species_indexes.size))
+    creatures.map(species => @species_indexes.get_or_insert(species, @species_indexes.size))
   )
   @records.grow_to(@species_indexes.size, Record {})
-  @travelers[shape] = traveler
+  @wholes[whole] = traveler
   traveler
 }
 
@@ -90,10 +98,11 @@ pub fn Tally.forget_travelers(edit self) {
   require @unsettled() == 0
 
   @travelers.clear()
+  @wholes.clear()
   @members.clear()
 }
 
-pub fn Tally.traveler_count(self) -> Size { @members.size }
+pub fn Tally.traveler_count(self) -> Size { @travelers.size }
 
 pub fn Tally.totals(take self) -> Map<Species, Sightings> {
   @settle()
