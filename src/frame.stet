@@ -13,6 +13,7 @@ pub data Frame {
   rows: [u64; frame_side + lane_count] = [0; frame_side + lane_count],
   width: Extent = 1,
   height: Extent = 1,
+  columns: u64 = 0,  // This is the union of the rows.
 }
 
 pub type Extent = Int where 1 <= it <= max_side
@@ -34,12 +35,14 @@ pub inline fn Frame.trim(edit self, row_count: Size) -> Margin? {
   }
 
   if live_rows == 0 { return none }
-  columns = Row.unfolded(strip.union_of(in_lanes))
+  union = strip.union_of(in_lanes)
+  columns = Row.unfolded(union)
   left = columns.first_column() else panic("a live row has a live column")
   top = live_rows.trailing_zeros()
   @width = try Extent.of(columns.width() - left)
   @height = try Extent.of(live_rows.bit_width() - top)
   shift = Shift(-left)
+  @columns = shift.folded(union)
   for at in 0..@height by lane_count {
     rows = words(k => @rows[top + at + k])
     moved = words(k => shift.folded(rows[k]))

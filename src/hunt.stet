@@ -2,6 +2,7 @@
 import parallel
 import ./circuit { Circuit }
 import ./clumps
+import ./escape { Escape }
 import ./frame { Frame }
 import ./patch
 import ./rule { Rule }
@@ -74,7 +75,12 @@ data Clump { census: Census, key: Key? }
 
 fn Observer.new(plan: Plan) -> Observer {
   circuit = Circuit(plan.rule)
-  Observer { plan, circuit, trials: Trials(circuit, plan.max_period), tally: Tally(plan.rule) }
+  Observer {
+    plan,
+    circuit,
+    trials: Trials(circuit, Escape.under(plan.rule), plan.max_period),
+    tally: Tally(plan.rule),
+  }
 }
 
 fn Observer.watch(edit self, start: World) {
@@ -125,8 +131,8 @@ inline fn Observer.examine(edit self, shape: Frame) {
 
 fn Observer.hear_verdicts(edit self, to_the_end: Bool) {
   for verdict in @trials.work(to_the_end) {
-    if verdict.period is some(period) {
-      traveler = @tally.identify(verdict.shape, period)
+    if verdict.journey is some(journey) {
+      traveler = @tally.identify(journey.shape, journey.period)
       @tally.add(verdict.tag.census, traveler)
       if verdict.tag.key is some(key) { @small_travelers[key] = traveler }
     } else if verdict.tag.key is some(key) {

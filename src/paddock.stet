@@ -20,19 +20,17 @@ pub type PenHeight = Int where 4 <= it <= frame_side and it % 2 == 0
 pub data Likeness { at_even: u64, at_odd: u64 }
 
 pub inline fn Likeness.of(shape: Frame) -> Likeness {
-  var in_lanes = words(_ => 0), odd_in_lanes = words(_ => 0)
+  var odd_in_lanes = words(_ => 0)
   for at in 0..shape.height by lane_count {
-    in_lanes = words(k => in_lanes[k] | shape.rows[at + k])
     odd_in_lanes = words(k => odd_in_lanes[k] ^ shape.rows[at + k])
   }
 
   var parities: u64 = 0
   for k in 0..lane_count { parities ^= odd_in_lanes[k] }
-  columns = strip.union_of(in_lanes)
   east = Shift(1)
   Likeness {
-    at_even: folded_fingerprint(columns, parities),
-    at_odd: folded_fingerprint(east.folded(columns), east.folded(parities)),
+    at_even: folded_fingerprint(shape.columns, parities),
+    at_odd: folded_fingerprint(east.folded(shape.columns), east.folded(parities)),
   }
 }
 

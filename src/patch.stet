@@ -3,7 +3,7 @@
 // No one recipe suits every rule. A lively rule needs room for creatures to get clear, and a quiet
 // one needs many patches to make any. So each world draws its own number, sizes and densities.
 import random { Rng }
-import ./row { Row, side }
+import ./row { Row, column_bits, side }
 import ./world { World }
 
 const min_patch_side = 6
@@ -56,8 +56,6 @@ inline fn stirred_patch(edit rng: Rng, size: Int) -> [u64; max_patch_side] {
 
   rows
 }
-
-const column_bits = List.filled_by(max_patch_side, x => Row.only(x).folded())
 
 // Returns all ones for a live cell, and 0 for a dead one.
 inline fn draw(edit rng: Rng, percent_alive: Int) -> u64 {

@@ -40,3 +40,6 @@ pub inline fn Row.starting_at(self, x: Coordinate) -> Row {
 pub inline fn Row.folded(self) -> u64 { (@even & 0xffff_ffff) | (@odd <<% 32) }
 
 pub inline fn Row.unfolded(word: u64) -> Row { Row { even: word & 0xffff_ffff, odd: word >> 32 } }
+
+// Each column's bit in a folded row.
+pub const column_bits = List.filled_by(64, x => Row.only(x).folded())

@@ -5,29 +5,38 @@
 // out undecided. A paddock only runs when it's full, so verdicts come late, and in no fixed order.
 import masks
 import ./circuit { Circuit }
+import ./escape { Escape }
 import ./frame { Frame }
 import ./paddock { Departure, Guest, Likeness, Paddock, PenHeight, PenWidth, Yard }
 import ./shape { Shape }
 
-// `period` is the number of generations after which the shape is itself again in a new place. It's
-// none if that takes more than max_period, or if it outgrows a Shape on the way.
-pub data Verdict<T> { tag: T, shape: Shape, period: Int? }
+// After `period` generations, the shape is itself again in a new place.
+pub data Journey { shape: Shape, period: Int }
+
+// There's no journey if it would take more than max_period, or if the shape outgrows a Shape on the
+// way.
+pub data Verdict<T> { tag: T, journey: Journey? }
 
 // Each shape has a tag of the caller's, which comes back with its verdict.
 pub type Trials<T> { circuit: Circuit, paddocks: List<Box<Paddock>?>, docket: Docket<T> }
 
-// The rule has to leave empty space empty.
-pub fn Trials.new<T>(circuit: Circuit, max_period: Int) -> Trials<T> {
+// The rule has to leave empty space empty. Unless no escape is known, each shape has to be a clump.
+pub fn Trials.new<T>(circuit: Circuit, escape: Escape, max_period: Int) -> Trials<T> {
   require max_period >= 1
 
   Trials {
     circuit,
     paddocks: List.filled_by(size_count, _ => none),
-    docket: Docket { max_period, queues: List.filled_by(size_count, _ => Queue {}) },
+    docket: Docket { escape, max_period, queues: List.filled_by(size_count, _ => Queue {}) },
   }
 }
 
 pub inline fn Trials.add<T: Plain>(edit self, tag: T, shape: Frame) {
+  @docket.new_trials += 1
+  if @docket.escape.is_under_way(shape) {
+    return @docket.verdicts.push(Verdict { tag, journey: none })
+  }
+
   trial = Trial { tag, start: shape.shape(), likeness: Likeness.of(shape) }
   @docket.enqueue(@docket.file(trial), shape)
 }
@@ -90,6 +99,7 @@ const longest_stay = 256
 
 // The trials that are under way, and the shapes that are waiting for each size of pen.
 type Docket<T> {
+  escape: Escape,
   max_period: Int,
   queues: List<Queue>,
   trials: List<Trial<T>?> = [],
@@ -115,7 +125,6 @@ type Trial<T> {
 data Checkpoint { shape: Shape, age: Int }
 
 inline fn Docket.file<T>(edit self, take trial: Trial<T>) -> u32 {
-  @new_trials += 1
   ticket = @free_tickets.pop() else {
     @trials.push(trial)
     return u32(@trials.size - 1)
@@ -184,7 +193,9 @@ inline fn Docket.judge<T: Plain>(edit self, departure: Departure, shape: Frame) 
   if shape.is_same_as(trial.start) {
     period: Int? = if trial.x == 0 and trial.y == 0 { none } else { trial.age }
     @close(ticket, period)
-  } else if trial.age == @max_period or (trial.age >= longest_stay and trial.is_stuck(shape)) {
+  } else if trial.age == @max_period or @escape.is_under_way(shape) {
+    @close(ticket, none)
+  } else if trial.age >= longest_stay and trial.is_stuck(shape) {
     @close(ticket, none)
   } else {
     @enqueue(ticket, shape)
@@ -206,5 +217,11 @@ fn Trial.is_stuck<T>(edit self, shape: Frame) -> Bool {
 inline fn Docket.close<T: Plain>(edit self, ticket: u32, period: Int?) {
   trial = @trials[ticket].take() else panic("a ticket has a trial")
   @free_tickets.push(ticket)
-  @verdicts.push(Verdict { tag: trial.tag, shape: take trial.start, period })
+  journey: Journey? = if period is some(found) {
+    Journey { shape: take trial.start, period: found }
+  } else {
+    none
+  }
+
+  @verdicts.push(Verdict { tag: trial.tag, journey })
 }

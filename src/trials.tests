@@ -4,8 +4,8 @@ import ./rule { Rule }
 import ./samples { drawn, glider, life, packed }
 
 // Tries all the shapes together, as a hunt does.
-fn periods(shapes: [Shape], circuit: Circuit, max_period: Int) -> List<Int?> {
-  var trials = Trials<Int>(circuit, max_period), verdicts = List<Verdict<Int>>()
+fn periods(shapes: [Shape], circuit: Circuit, escape: Escape, max_period: Int) -> List<Int?> {
+  var trials = Trials<Int>(circuit, escape, max_period), verdicts = List<Verdict<Int>>()
   for index, shape in shapes {
     trials.add(index, Frame.of(shape))
     if index % 50 == 49 { verdicts.append(trials.work(to_the_end: false)) }
@@ -13,12 +13,16 @@ fn periods(shapes: [Shape], circuit: Circuit, max_period: Int) -> List<Int?> {
 
   verdicts.append(trials.work(to_the_end: true))
   verdicts.sort_by(verdict => verdict.tag)
-  expect verdicts.map(verdict => verdict.shape) == shapes
-  verdicts.map(verdict => verdict.period)
+  expect verdicts.map(verdict => verdict.tag) == List.filled_by(shapes.size, index => index)
+  for verdict in verdicts {
+    if verdict.journey is some(journey) { expect journey.shape == shapes[verdict.tag] }
+  }
+
+  verdicts.map(verdict => verdict.journey?.period)
 }
 
 fn travel_period(shape: Shape, circuit: Circuit, max_period: Int) -> Int? {
-  periods([shape], circuit, max_period)[0]
+  periods([shape], circuit, :nothing_known, max_period)[0]
 }
 
 test "spaceships travel, in every direction" {
@@ -82,7 +86,8 @@ fn expect_plain_periods(rule: Rule, seed: Int, count: Int, max_period: Int) -> L
     }))
   })
 
-  found = periods(patterns.map(pattern => packed(pattern)), Circuit(rule), max_period)
+  found =
+    periods(patterns.map(pattern => packed(pattern)), Circuit(rule), Escape.under(rule), max_period)
   expect found == patterns.map(pattern => plain_period(pattern, rule, max_period))
   found
 }
