@@ -83,29 +83,62 @@ fn Observer.new(plan: Plan) -> Observer {
   }
 }
 
-fn Observer.watch(edit self, start: World) {
+// This many of a world's latest censuses are kept, which shows up cycles of up to 16 generations.
+const history_size = 17
+
+simd fn Observer.watch(edit self, start: World) {
+  // The world as it was at census n is at n % history_size, and so is its population.
+  var history = [World(); history_size], populations = [-1; history_size]
+  var earlier = World(), scratch = World(), frame = Frame {}
+  (history[0], populations[0]) = (start, start.population())
+
   // A world is overrun once its population has doubled and fills an eighth of it. That stands even
   // if it dies later, as a replicator does when it meets itself around the edges.
-  overrun_population = max(2 * start.population(), cell_count / 8)
-  var world = start, remaining: Int = @plan.generations, is_settled = false, is_overrun = false
+  overrun_population = max(2 * populations[0], cell_count / 8)
+  var now = 0, remaining: Int = @plan.generations, is_settled = false, is_overrun = false
   while remaining > 0 and not is_settled {
     stride = min(remaining, census_interval)
     look_back = min(stride, 2)
-    world.advance(@circuit, stride - look_back)
-    earlier = world
-    world.advance(@circuit, look_back)
+    earlier.succeed(history[now], @circuit, stride - look_back, edit scratch)
+    now = (now + 1) % history_size
+    history[now].succeed(earlier, @circuit, look_back, edit scratch)
+    populations[now] = history[now].population()
     remaining -= stride
-    is_settled = world == earlier
-    is_overrun = is_overrun or world.population() >= overrun_population
-    @take_census(world, earlier)
+    is_settled = history[now].is_same_as(earlier)
+    is_overrun = is_overrun or populations[now] >= overrun_population
+    @take_census(history[now], earlier, edit frame)
+
+    // Once a world is in a cycle, its censuses only repeat, apart from one that's cut short at the
+    // end.
+    if not is_settled
+        and remaining >= census_interval
+        and cycle_length(history, populations, now) is some(length) {
+      now = (now + history_size - length + remaining / census_interval % length) % history_size
+      remaining %= census_interval
+    }
   }
 
-  @fates.increment(fate(is_overrun, world.population(), is_settled))
+  @fates.increment(fate(is_overrun, populations[now], is_settled))
   @census.world += 1
 }
 
-simd fn Observer.take_census(edit self, now: World, earlier: World) {
-  var frame = Frame {}
+// Returns how many censuses ago the world was as it is now.
+inline fn cycle_length(
+  history: [World; history_size],
+  populations: [Int; history_size],
+  now: Int,
+) -> Int? {
+  for length in 1..history_size {
+    then = (now + history_size - length) % history_size
+    if populations[then] == populations[now] and history[then].is_same_as(history[now]) {
+      return length
+    }
+  }
+
+  none
+}
+
+simd fn Observer.take_census(edit self, now: World, earlier: World, edit frame: Frame) {
   clumps.each_stirring(now, earlier, edit frame, shape => @examine(shape))
   @census.number += 1
   if @trials.has_backlog() { @hear_verdicts(to_the_end: false) }

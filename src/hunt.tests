@@ -1,6 +1,6 @@
 import ./flock
 import ./pattern { Cell, Pattern }
-import ./samples { blinker, block, drawn, glider, life, lightweight, world_of }
+import ./samples { advanced, blinker, block, drawn, glider, life, lightweight, world_of }
 
 const ordinary = Plan { rule: life, seed: 1, worlds: 1, generations: 100, max_period: 30 }
 
@@ -46,9 +46,7 @@ test "each world has one fate" {
 
 test "a replicator has overrun its world, though it cancels itself out around the edges" {
   replicator = Rule.parse("B1357/S1357")
-  var world = world_of(glider)
-  world.advance(Circuit(replicator), 100)
-  expect world.population() == 0
+  expect advanced(world_of(glider), replicator, 100).population() == 0
   patches =
     Pattern.union([0, 1, 2, 3, 4, 5, 6, 7].map(i => glider.moved(Cell { y: 5 * i, x: 3 * i })))
   expect watched(patches, Plan { ..ordinary, rule: replicator }).fates.keys() == [:overrun]
@@ -82,7 +80,7 @@ test "a world's sightings are those of a plain census" {
   start = patch.stirred_world(2, each(0..8))
   var world = copy start, expected = Map<Species, Sightings>()
   for generation in 1..=80 {
-    world.advance(Circuit(life), 1)
+    world = advanced(world, life, 1)
     if generation % 13 != 0 and generation != 80 { continue }
     seen =
       samples.stirring(world, World()).flat_map(clump => flock.members(clump.unpacked(), life, 4))
@@ -97,4 +95,37 @@ test "a world's sightings are those of a plain census" {
   var observer = Observer(plan)
   observer.watch(start)
   expect observer.findings().creatures == expected
+}
+
+// The plain version watches every generation, even of a world that's in a cycle.
+fn plain_fate(start: World, plan: Plan) -> Fate {
+  var worlds: List<World> = [start], last_census = 0, is_overrun = false
+  for generation in 1..=plan.generations {
+    worlds.push(advanced(worlds[generation - 1], plan.rule, 1))
+    if generation % 13 != 0 and generation != plan.generations { continue }
+    population = worlds[generation].population()
+    is_overrun = is_overrun or population >= max(2 * start.population(), 2048)
+    if worlds[generation] == worlds[max(generation - 2, last_census)] {
+      return fate(is_overrun, population, true)
+    }
+
+    last_census = generation
+  }
+
+  fate(is_overrun, worlds[plan.generations].population(), false)
+}
+
+test "a world that's in a cycle has the fate that it would have if it were watched" {
+  set_time_limit(120s)
+  plan = Plan { ..ordinary, rule: Rule.parse("B368/S245"), generations: each(130, 131, 132, 200) }
+  start = patch.stirred_world(1, each(0..12))
+  var observer = Observer(plan)
+  observer.watch(start)
+  expect observer.findings().fates.keys() == [plain_fate(start, plan)]
+}
+
+test "a world that's in a cycle takes no time, however long it's watched" {
+  becomes_pulsar = drawn("ooooo.ooooo")
+  findings = watched(becomes_pulsar, Plan { ..ordinary, generations: Int.max_value() })
+  expect findings == Findings { fates: Map.of_pairs([(:active, 1)]) }
 }

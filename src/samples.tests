@@ -1,4 +1,5 @@
 // Well-known rules and patterns, for the tests to share.
+import ./circuit { Circuit }
 import ./clumps
 import ./frame { Frame }
 import ./pattern { Cell, Pattern }
@@ -70,4 +71,10 @@ pub fn stirring(now: World, earlier: World) -> List<Shape> {
   var found = List<Shape>(), frame = Frame {}
   clumps.each_stirring(now, earlier, edit frame, clump => found.push(clump.shape()))
   found
+}
+
+pub fn advanced(before: World, rule: Rule, generations: Size) -> World {
+  var after = World(), scratch = World()
+  after.succeed(before, Circuit(rule), generations, edit scratch)
+  after
 }

@@ -1,7 +1,7 @@
 // A world of 128 by 128 cells, packed as bits. Its edges wrap around, so that no cell is special.
 import ./circuit { Circuit }
 import ./row { Coordinate, Row, side }
-import ./strip { Strip, lane_count, words }
+import ./strip { Strip, lane_count, lanes_where, words }
 
 pub const cell_count = side * side
 
@@ -33,7 +33,7 @@ pub fn World.set_alive(edit self, x: Coordinate, y: Coordinate) {
   @set_row(y, @row(y).union(Row.only(x)))
 }
 
-pub simd fn World.population(self) -> Int {
+pub inline fn World.population(self) -> Int {
   var counts = words(_ => 0)
   for strip in @strips[1..=band_height] {
     counts = words(k => counts[k] + u64(strip.even[k].count_ones() + strip.odd[k].count_ones()))
@@ -42,16 +42,44 @@ pub simd fn World.population(self) -> Int {
   Int(counts.sum())
 }
 
-pub simd fn World.advance(edit self, circuit: Circuit, generations: Size) {
-  var between = World {}
-  for _ in 0..generations / 2 {
-    between.follow(self, circuit)
-    @follow(between, circuit)
+pub inline fn World.is_same_as(self, other: World) -> Bool {
+  for level in 1..=band_height by 4 {
+    var differences = words(_ => 0)
+    for i in level..level + 4 {
+      (one, another) = (@strips[i], other.strips[i])
+      differences =
+        words(k => differences[k] | (one.even[k] ^ another.even[k]) | (one.odd[k] ^ another.odd[k]))
+    }
+
+    if lanes_where(k => differences[k] != 0) != 0 { return false }
+  }
+
+  true
+}
+
+// Becomes what `before` will be in some generations. They take turns in this world and the scratch.
+pub simd fn World.succeed(
+  edit self,
+  before: World,
+  circuit: Circuit,
+  generations: Size,
+  edit scratch: World,
+) {
+  if generations == 0 {
+    @strips = before.strips
+    return
   }
 
   if generations % 2 == 1 {
-    between.follow(self, circuit)
-    @strips = between.strips
+    @follow(before, circuit)
+  } else {
+    scratch.follow(before, circuit)
+    @follow(scratch, circuit)
+  }
+
+  for _ in 0..(generations - 1) / 2 {
+    scratch.follow(self, circuit)
+    @follow(scratch, circuit)
   }
 }
 

@@ -1,5 +1,6 @@
 import random
 import ./rule { Rule }
+import ./samples { advanced, life }
 
 fn World.cells(self) -> List<Bool> {
   List.filled_by(cell_count, i => {
@@ -34,7 +35,7 @@ fn expect_plain_generations(rule: Rule, seed: Int, strides: [Size]) {
   }
 
   for stride in strides {
-    world.advance(Circuit(rule), stride)
+    world = advanced(world, rule, stride)
     for _ in 0..stride { cells = plain_generation(cells, rule) }
     expect world.cells() == cells
     expect world.population() == cells.count(is_alive => is_alive)
@@ -56,9 +57,14 @@ test "a glider crosses both edges and comes home" {
   var world = World()
   for (x, y) in [(1, 0), (2, 1), (0, 2), (1, 2), (2, 2)] { world.set_alive(x, y) }
   home = world
-  life = Circuit(Rule.parse("B3/S23"))
-  world.advance(life, 2 * side)
-  expect world != home and world.population() == 5
-  world.advance(life, 2 * side)
-  expect world == home
+  world = advanced(world, life, 2 * side)
+  expect not world.is_same_as(home) and world.population() == 5
+  world = advanced(world, life, 2 * side)
+  expect world == home and world.is_same_as(home)
+}
+
+test "worlds that differ in any one cell aren't the same" (x: Coordinate, y: Coordinate) {
+  var world = World()
+  world.set_alive(x, y)
+  expect not world.is_same_as(World())
 }
