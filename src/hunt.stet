@@ -1,4 +1,5 @@
 // Runs many worlds, and counts the creatures that turn up in them.
+import cores
 import parallel
 import ./circuit { Circuit }
 import ./clumps
@@ -30,24 +31,60 @@ pub data Findings { creatures: Map<Species, Sightings> = Map(), fates: Map<Fate,
 // This is a prime, so that successive censuses catch a creature in different phases.
 const census_interval = 13
 
-// The worlds are shared among the cores in this many batches.
-const batch_count = 4
-
 pub fn run(plan: Plan) -> Findings {
   require not plan.rule.fills_empty_space()
 
-  batches = parallel.filled_by(batch_count, batch => {
-    var observer = Observer(plan)
-    for index in batch..plan.worlds by batch_count {
-      observer.watch(patch.stirred_world(plan.seed, index))
+  // The findings are sums over worlds, so it doesn't matter which observer gets which.
+  finished = parallel.work_through(
+    Expedition { plan },
+    at_once: cores.count(),
+    next: (edit expedition) => expedition.next_job(),
+    run: (take job) => job.run(plan),
+    finish: (edit expedition, take report) => expedition.file(report),
+  )
+
+  finished.findings
+}
+
+// Hands out a few worlds at a time, so that the cores finish together even if some are slower.
+type Expedition {
+  plan: Plan,
+  next_world: Int = 0,
+  idle: List<Box<Observer>> = [],
+  findings: Findings = Findings {},
+}
+
+const worlds_per_job = 32
+
+type Job = watch(observer: Box<Observer>?, first: Int, end: Int) | conclude(Box<Observer>)
+type Report = idle(Box<Observer>) | concluded(Findings)
+
+fn Expedition.next_job(edit self) -> Job? {
+  if @next_world == @plan.worlds { return :conclude(try @idle.pop()) }
+  first = @next_world
+  @next_world += min(worlds_per_job, @plan.worlds - first)
+  :watch(@idle.pop(), first, @next_world)
+}
+
+fn Job.run(take self, plan: Plan) -> Report {
+  match take self {
+    :watch(idle, first, end) => {
+      var observer = take idle else Box.of(Observer(plan))
+      for index in first..end { observer.watch(patch.stirred_world(plan.seed, index)) }
+      :idle(observer)
     }
+    :conclude(idle) => {
+      var observer = take idle
+      :concluded(observer.findings())
+    }
+  }
+}
 
-    observer.findings()
-  })
-
-  var total = Findings {}
-  for findings in batches { total.add(findings) }
-  total
+fn Expedition.file(edit self, take report: Report) {
+  match take report {
+    :idle(observer) => @idle.push(observer)
+    :concluded(findings) => @findings.add(findings)
+  }
 }
 
 fn Findings.add(edit self, more: Findings) {
@@ -174,7 +211,7 @@ fn Observer.hear_verdicts(edit self, to_the_end: Bool) {
   }
 }
 
-fn Observer.findings(take self) -> Findings {
+fn Observer.findings(edit self) -> Findings {
   @hear_verdicts(to_the_end: true)
   Findings { creatures: @tally.totals(), fates: @fates }
 }

@@ -104,7 +104,7 @@ pub fn Tally.forget_travelers(edit self) {
 
 pub fn Tally.traveler_count(self) -> Size { @travelers.size }
 
-pub fn Tally.totals(take self) -> Map<Species, Sightings> {
+pub fn Tally.totals(edit self) -> Map<Species, Sightings> {
   @settle()
   @end_census()
   @end_world()
