@@ -1,7 +1,7 @@
 // A scratch copy of a small pattern, which can be examined without allocating a Shape.
 import ./row { Row }
 import ./shape { Shape, max_side }
-import ./strip { lane_count, words }
+import ./strip { Words, lane_count, words }
 
 pub const frame_side = 64
 
@@ -60,6 +60,10 @@ pub fn Frame.of(shape: Shape) -> Frame {
 }
 
 pub inline fn Frame.live_rows(self) -> [u64] { @rows[..@height] }
+
+pub inline fn Frame.push_rows(self, edit vectors: List<Words>) {
+  for at in 0..@height by lane_count { vectors.push(words(k => @rows[at + k])) }
+}
 
 pub inline fn Frame.shape(self) -> Shape { Shape { rows: copy @live_rows() } }
 

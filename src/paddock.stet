@@ -14,7 +14,7 @@ const max_pens = max_pens_across * lane_count
 pub type Pen = Int where 0 <= it < max_pens
 
 pub type PenWidth = Int where 16 <= it <= frame_side and it % 2 == 0
-pub type PenHeight = Int where 4 <= it <= frame_side and it % 2 == 0
+pub type PenHeight = Int where 8 <= it <= frame_side and it % lane_count == 0
 
 // What a shape's fingerprint is if its first column is an even one, and if it's an odd one.
 pub data Likeness { at_even: u64, at_odd: u64 }
@@ -58,12 +58,20 @@ pub data News { still: u64, notable: u64 }
 // Holds the last three generations of the paddock that's being run. All paddocks share one, since a
 // local variable is aligned for vectors, and this one stays in the processor's cache.
 pub type Yard {
-  generations: [[Strip; frame_side + 2]; 3] = [[Strip {}; frame_side + 2]; 3],
+  generations: [[Strip; yard_height]; 3] = [[Strip {}; yard_height]; 3],
   now: Generation = 0,
+
+  // A pattern's words on their way in. They start halfway along, after enough empty ones to pad it.
+  evens: [u64; 2 * frame_side] = [0; 2 * frame_side],
+  odds: [u64; 2 * frame_side] = [0; 2 * frame_side],
+
   // The pens whose patterns have been in the yard for fewer than two generations, and for none.
   recent: u64 = 0,
   newest: u64 = 0,
 }
+
+// The tallest pen has an empty strip above and below it.
+const yard_height = frame_side + 2
 
 type Generation = Int where 0 <= it < 3
 
@@ -76,9 +84,16 @@ pub type Paddock {
   height: PenHeight,
   pens_across: Int where 1 <= it <= max_pens_across,
   west_edges: u64,
+  east_edges: u64,
+
+  // The bits that each pen has, in both words of a row.
+  bits: [u64; max_pens_across],
   parked: List<Strip>,
   vacant: u64,
   occupied: u64 = 0,
+
+  // The vacant pens that still have their last pattern. Nearly all are simply overwritten.
+  soiled: u64 = 0,
   clock: u64 = 0,
   likenesses_at_even: PenWords = [[0; lane_count]; max_pens_across],
   likenesses_at_odd: PenWords = [[0; lane_count]; max_pens_across],
@@ -90,13 +105,19 @@ data Stay { ticket: u32 = 0, max_stay: u16 = 0, left: u8 = 0, top: u8 = 0 }
 
 pub fn Paddock.new(width: PenWidth, height: PenHeight) -> Paddock {
   pens_across = 128 / width
-  var west_edges: u64 = 0
-  for across in 0..pens_across { west_edges |= u64(1) << (across * width / 2) }
+  var west_edges: u64 = 0, bits = [u64(0); max_pens_across]
+  for across in 0..pens_across {
+    west_edges |= u64(1) << (across * width / 2)
+    bits[across] = ((u64(1) << (width / 2)) - 1) << (across * width / 2)
+  }
+
   Paddock {
     width,
     height,
     pens_across,
     west_edges,
+    east_edges: west_edges << (width / 2 - 1),
+    bits,
     parked: List.filled(height, Strip {}),
     vacant: u64.max_value() >> (max_pens - pens_across * lane_count),
   }
@@ -116,25 +137,40 @@ pub inline fn Paddock.park(edit self, yard: Yard) {
   @parked.copy_from(yard.generations[yard.now][1..=@height])
 }
 
-// The bits that a pen has in each word of a row start here.
-inline fn Paddock.first_bit(self, across: Int) -> Int { across * (@width / 2) }
-
-inline fn Paddock.bits(self, across: Int) -> u64 {
-  ((u64(1) << (@width / 2)) - 1) << @first_bit(across)
-}
-
-// Puts a pattern in the middle of a vacant pen.
-pub inline fn Paddock.admit(edit self, edit yard: Yard, guest: Guest, rows: [u64]) {
-  require @vacant != 0, guest.width + 2 <= @width, rows.size + 2 <= @height
+// Puts a pattern in the middle of a vacant pen. Its rows come eight at a time, with any extra
+// empty.
+pub inline fn Paddock.admit(edit self, edit yard: Yard, guest: Guest, rows: [Words]) {
+  require @vacant != 0, guest.width + 2 <= @width, guest.height + 2 <= @height
+  require rows.size <= frame_side / lane_count
 
   pen: Pen = @vacant.trailing_zeros()
   (across, lane, bit) = (pen / lane_count, pen % lane_count, u64(1) << pen)
-  (left, top) = ((@width - guest.width) / 2, (@height - rows.size) / 2)
-  (shift, bits) = (Shift(across * @width + left), @bits(across))
-  edit strips = yard.generations[yard.now][top + 1..top + 1 + rows.size]
-  for y, row in rows {
-    strips[y].even[lane] |= row.rotate_left(shift.to_even) & bits
-    strips[y].odd[lane] |= row.rotate_left(shift.to_odd) & bits
+  (left, top) = ((@width - guest.width) / 2, (@height - guest.height) / 2)
+  (shift, bits) = (Shift(across * @width + left), @bits[across])
+  for at in 0..@height by lane_count {
+    eight = rows[min(at / lane_count, rows.size - 1)]
+    kept = bits & (0 -% u64(at < guest.height))
+    for k in 0..lane_count {
+      yard.evens[frame_side + at + k] = eight[k].rotate_left(shift.to_even) & kept
+    }
+
+    for k in 0..lane_count {
+      yard.odds[frame_side + at + k] = eight[k].rotate_left(shift.to_odd) & kept
+    }
+  }
+
+  edit strips = yard.generations[yard.now]
+  (evens, odds, others) = (
+    yard.evens[frame_side - top..][..frame_side],
+    yard.odds[frame_side - top..][..frame_side],
+    ~bits,
+  )
+  for y in 0..@height - 3 by 4 {
+    edit four = strips[y + 1..y + 5]
+    four_times(i => {
+      four[i].even[lane] = (four[i].even[lane] & others) | evens[y + i]
+      four[i].odd[lane] = (four[i].odd[lane] & others) | odds[y + i]
+    })
   }
 
   @likenesses_at_even[across][lane] = guest.likeness.at_even
@@ -149,7 +185,16 @@ pub inline fn Paddock.admit(edit self, edit yard: Yard, guest: Guest, rows: [u64
 
   @vacant ^= bit
   @occupied |= bit
+  @soiled &= ~bit
   yard.newest |= bit
+}
+
+// The compiler would leave this as a loop, and spend more on addresses than on the work.
+inline fn four_times(step: fn(Int)) {
+  step(0)
+  step(1)
+  step(2)
+  step(3)
 }
 
 // Still patterns are looked for once in this many generations.
@@ -157,6 +202,7 @@ const stillness_interval = 4
 
 // Runs one generation. Each pen in the news has to be vacated before the next.
 pub inline fn Paddock.advance(edit self, edit yard: Yard, circuit: Circuit) -> News {
+  if @soiled != 0 { @clean(edit yard) }
   before = yard.now
   yard.now = (before + 1) % 3
   yard.generations.edit_two(before, yard.now, (edit last, edit next) => {
@@ -170,6 +216,19 @@ pub inline fn Paddock.advance(edit self, edit yard: Yard, circuit: Circuit) -> N
   News { still: still & ~notable & @occupied, notable: notable & @occupied }
 }
 
+inline fn Paddock.clean(edit self, edit yard: Yard) {
+  var kept = words(_ => u64.max_value())
+  for pen in 0..@pens_across * lane_count {
+    if (@soiled >> pen) & 1 == 1 { kept[pen % lane_count] &= ~@bits[pen / lane_count] }
+  }
+
+  for edit strip in yard.generations[yard.now][1..=@height] {
+    strip = strip.intersection(Strip { even: kept, odd: kept })
+  }
+
+  @soiled = 0
+}
+
 inline fn Paddock.unchanged(self, yard: Yard) -> u64 {
   (now, earlier) = (yard.generations[yard.now][..], yard.generations[(yard.now + 1) % 3][..])
   var even = words(_ => 0), odd = words(_ => 0)
@@ -180,7 +239,7 @@ inline fn Paddock.unchanged(self, yard: Yard) -> u64 {
 
   var found: u64 = 0
   for across in 0..@pens_across {
-    bits = @bits(across)
+    bits = @bits[across]
     found |= u64(lanes_where(k => (even[k] | odd[k]) & bits == 0)) << (across * lane_count)
   }
 
@@ -200,10 +259,9 @@ inline fn Paddock.notable(self, strips: [Strip]) -> u64 {
   }
 
   (north, south) = (strips[0], strips[strips.size - 1])
-  east_edges = @west_edges << (@width / 2 - 1)
   at_edge = words(k => {
     (columns.even[k] & @west_edges)
-      | (columns.odd[k] & east_edges)
+      | (columns.odd[k] & @east_edges)
       | north.even[k]
       | north.odd[k]
       | south.even[k]
@@ -212,7 +270,7 @@ inline fn Paddock.notable(self, strips: [Strip]) -> u64 {
 
   var found: u64 = 0
   for across in 0..@pens_across {
-    bits = @bits(across)
+    bits = @bits[across]
     prints = words(k => {
       fingerprint(
         (columns.even[k] | columns.odd[k]) & bits,
@@ -239,21 +297,17 @@ inline fn Paddock.notable(self, strips: [Strip]) -> u64 {
 pub data Departure { ticket: u32, generations: Size, step: Margin? }
 
 // Vacates a pen, and leaves its pattern in the frame.
-pub inline fn Paddock.release(
-  edit self,
-  edit yard: Yard,
-  pen: Pen,
-  edit frame: Frame,
-) -> Departure {
+pub inline fn Paddock.release(edit self, yard: Yard, pen: Pen, edit frame: Frame) -> Departure {
   (across, lane) = (pen / lane_count, pen % lane_count)
-  (first, bits) = (@first_bit(across) & 63, @bits(across))
-  edit strips = yard.generations[yard.now]
-  for y in 0..@height {
-    edit strip = strips[y + 1]
-    (even, odd) = (strip.even[lane] & bits, strip.odd[lane] & bits)
-    strip.even[lane] ^= even
-    strip.odd[lane] ^= odd
-    frame.rows[y] = (even | odd.rotate_left(32)).rotate_right(first)
+  (first, bits) = (((across * @width) >> 1) & 63, @bits[across])
+  strips = yard.generations[yard.now]
+  for at in 0..@height - 7 by lane_count {
+    eight = strips[at + 1..at + 9]
+    (even, odd) =
+      (strip.gathered(i => eight[i].even[lane]), strip.gathered(i => eight[i].odd[lane]))
+    for k in 0..lane_count {
+      frame.rows[at + k] = ((even[k] & bits) | (odd[k] & bits).rotate_left(32)).rotate_right(first)
+    }
   }
 
   stay = @stays[pen]
@@ -266,19 +320,10 @@ pub inline fn Paddock.release(
   }
 }
 
-// Vacates a pen whose pattern isn't wanted, and returns its ticket.
-pub inline fn Paddock.discard(edit self, edit yard: Yard, pen: Pen) -> u32 {
-  (lane, others) = (pen % lane_count, ~@bits(pen / lane_count))
-  for edit strip in yard.generations[yard.now][1..=@height] {
-    strip.even[lane] &= others
-    strip.odd[lane] &= others
-  }
-
-  @vacate(pen)
-}
-
-inline fn Paddock.vacate(edit self, pen: Pen) -> u32 {
+// Returns the ticket of the pattern that was there.
+pub inline fn Paddock.vacate(edit self, pen: Pen) -> u32 {
   @vacant |= u64(1) << pen
   @occupied ^= u64(1) << pen
+  @soiled |= u64(1) << pen
   @stays[pen].ticket
 }

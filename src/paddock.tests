@@ -13,7 +13,9 @@ fn Paddock.admit_pattern(edit self, edit yard: Yard, pattern: Pattern, ticket: I
     likeness: Likeness.of(shape),
   }
 
-  @admit(edit yard, guest, shape.live_rows())
+  var rows = List<Words>()
+  shape.push_rows(edit rows)
+  @admit(edit yard, guest, rows)
 }
 
 // Fills every pen with a random pattern, and follows each with a plain simulation until it's in the
@@ -33,7 +35,7 @@ fn expect_plain_stays(rule: Rule, width: PenWidth, height: PenHeight, seed: Int)
   for age in 1..=9 {
     if rng.chance(0.2) {
       paddock.park(yard)
-      yard.generations = [[Strip { even: [u64.max_value(); 8] }; 66]; 3]
+      yard.generations = [[Strip { even: [u64.max_value(); 8] }; yard_height]; 3]
       for edit strips in yard.generations { strips[0] = Strip {} }
       paddock.open(edit yard)
     }
@@ -47,7 +49,7 @@ fn expect_plain_stays(rule: Rule, width: PenWidth, height: PenHeight, seed: Int)
       history.push(now)
       if (news.still >> pen) & 1 == 1 {
         expect now == history[age - 2]
-        expect paddock.discard(edit yard, pen) == u32(pen)
+        expect paddock.vacate(pen) == u32(pen)
       } else if (news.notable >> pen) & 1 == 1 {
         bounds = now.bounds()
         fits = 1 <= max(bounds.width, bounds.height) <= 62
@@ -57,7 +59,7 @@ fn expect_plain_stays(rule: Rule, width: PenWidth, height: PenHeight, seed: Int)
           none
         }
 
-        expect paddock.release(edit yard, pen, edit frame)
+        expect paddock.release(yard, pen, edit frame)
           == Departure { ticket: u32(pen), generations: age, step }
         if fits { expect frame.shape() == packed(now) }
       } else {
@@ -72,11 +74,11 @@ fn expect_plain_stays(rule: Rule, width: PenWidth, height: PenHeight, seed: Int)
 test "each pen matches a plain simulation, under any rule" (rule: Rule, seed: u32) {
   set_time_limit(120s)
   var rng = random.new(seed)
-  expect_plain_stays(samples.huntable(rule), 2 * rng.between(8, 32), 2 * rng.between(2, 32), seed)
+  expect_plain_stays(samples.huntable(rule), 2 * rng.between(8, 32), 8 * rng.between(1, 8), seed)
 }
 
 test "so does each pen of Life, in the narrowest and the widest paddock" {
-  expect_plain_stays(life, each(16, 42, 64), each(6, 64), 1)
+  expect_plain_stays(life, each(16, 42, 64), each(8, 64), 1)
 }
 
 test "a pattern is left alone until it's back, at an edge, due or still" {

@@ -95,3 +95,26 @@ inline fn zipped(all: [Words; lane_count]) -> [Words; lane_count] {
 
   mixed
 }
+
+// Makes a vector of words that are far apart in memory. Storing them side by side and then loading
+// them together would stall the processor.
+pub inline fn gathered(word: fn(Lane) -> u64) -> Words {
+  var all = words(_ => 0)
+  for lane in 0..lane_count {
+    one = word(lane)
+    all = words(k => all[k] | (one & only_lane[lane][k]))
+  }
+
+  all
+}
+
+const only_lane: [Words; lane_count] = [
+  [~u64(0), 0, 0, 0, 0, 0, 0, 0],
+  [0, ~u64(0), 0, 0, 0, 0, 0, 0],
+  [0, 0, ~u64(0), 0, 0, 0, 0, 0],
+  [0, 0, 0, ~u64(0), 0, 0, 0, 0],
+  [0, 0, 0, 0, ~u64(0), 0, 0, 0],
+  [0, 0, 0, 0, 0, ~u64(0), 0, 0],
+  [0, 0, 0, 0, 0, 0, ~u64(0), 0],
+  [0, 0, 0, 0, 0, 0, 0, ~u64(0)],
+]

@@ -9,6 +9,7 @@ import ./escape { Escape }
 import ./frame { Frame }
 import ./paddock { Departure, Guest, Likeness, Paddock, PenHeight, PenWidth, Yard }
 import ./shape { Shape }
+import ./strip { Words, lane_count }
 
 // After `period` generations, the shape is itself again in a new place.
 pub data Journey { shape: Shape, period: Int }
@@ -77,13 +78,13 @@ pub simd fn Trials.work<T: Plain>(edit self, to_the_end: Bool) -> List<Verdict<T
 const min_queue = 16
 
 // The sizes of pen. Each width is the most that lets some number of pens share a row.
-const widths: [PenWidth; 6] = [16, 20, 24, 32, 42, 64]
-const heights: [PenHeight; 10] = [12, 16, 20, 24, 28, 32, 40, 48, 56, 64]
+const widths: [PenWidth; 4] = [20, 32, 42, 64]
+const heights: [PenHeight; 6] = [16, 24, 32, 40, 48, 64]
 const size_count = widths.size * heights.size
 
 // Besides its edges, a new pen has this many spare columns and rows if it can. More would waste
 // work on empty cells, and fewer on moving from pen to pen.
-const room_to_grow = 6
+const room_to_grow = 8
 
 const width_choices = List.filled_by(63, extent => first_with_room(widths.map(n => Int(n)), extent))
 
@@ -102,14 +103,14 @@ type Docket<T> {
   escape: Escape,
   max_period: Int,
   queues: List<Queue>,
-  trials: List<Trial<T>?> = [],
+  trials: List<Trial<T>> = [],
   free_tickets: List<u32> = [],
   new_trials: Int = 0,
   verdicts: List<Verdict<T>> = [],
 }
 
 // `rows` has each guest's rows in turn.
-type Queue { guests: List<Guest> = [], rows: List<u64> = [] }
+type Queue { guests: List<Guest> = [], rows: List<Words> = [] }
 
 // x and y say how far the shape's corner has moved in `age` generations.
 type Trial<T> {
@@ -135,9 +136,9 @@ inline fn Docket.file<T>(edit self, take trial: Trial<T>) -> u32 {
 }
 
 inline fn Docket.enqueue<T>(edit self, ticket: u32, shape: Frame) {
-  trial = @trials[ticket] else panic("a ticket has a trial")
+  trial = @trials[ticket]
   edit queue = @queues[Int(height_choices[shape.height]) * widths.size + width_choices[shape.width]]
-  queue.rows.extend(shape.live_rows())
+  shape.push_rows(edit queue.rows)
   queue.guests.push(Guest {
     ticket,
     width: shape.width,
@@ -160,7 +161,7 @@ inline fn Docket.run<T: Plain>(
   loop {
     edit queue = @queues[size]
     while paddock.has_vacancy() and queue.guests.pop() is some(guest) {
-      first_row = queue.rows.size - guest.height
+      first_row = queue.rows.size - guest.height.ceil_div(lane_count)
       paddock.admit(edit yard, guest, queue.rows[first_row..])
       queue.rows.truncate(first_row)
     }
@@ -168,12 +169,12 @@ inline fn Docket.run<T: Plain>(
     if paddock.has_vacancy() and (paddock.is_empty() or not to_the_end) { break }
     var news = paddock.advance(edit yard, circuit)
     while news.still != 0 {
-      @close(paddock.discard(edit yard, news.still.trailing_zeros()), none)
+      @close(paddock.vacate(news.still.trailing_zeros()), none)
       news.still = masks.clear_first_set_bit(news.still)
     }
 
     while news.notable != 0 {
-      departure = paddock.release(edit yard, news.notable.trailing_zeros(), edit frame)
+      departure = paddock.release(yard, news.notable.trailing_zeros(), edit frame)
       @judge(departure, frame)
       news.notable = masks.clear_first_set_bit(news.notable)
     }
@@ -186,7 +187,7 @@ inline fn Docket.run<T: Plain>(
 inline fn Docket.judge<T: Plain>(edit self, departure: Departure, shape: Frame) {
   ticket = departure.ticket
   step = departure.step else return @close(ticket, none)
-  edit trial = @trials[ticket] else panic("a ticket has a trial")
+  edit trial = @trials[ticket]
   trial.age += departure.generations
   trial.x += step.left
   trial.y += step.top
@@ -215,10 +216,10 @@ fn Trial.is_stuck<T>(edit self, shape: Frame) -> Bool {
 }
 
 inline fn Docket.close<T: Plain>(edit self, ticket: u32, period: Int?) {
-  trial = @trials[ticket].take() else panic("a ticket has a trial")
+  trial = @trials[ticket]
   @free_tickets.push(ticket)
   journey: Journey? = if period is some(found) {
-    Journey { shape: take trial.start, period: found }
+    Journey { shape: trial.start, period: found }
   } else {
     none
   }
