@@ -10,7 +10,8 @@ import ./rule { Rule }
 import ./small { Key, Memory }
 import ./species { Species }
 import ./tally { Census, Sightings, Tally, Traveler }
-import ./trials { Trials }
+import ./trials { Ticket, Trials }
+import ./twins { Build }
 import ./world { World, cell_count }
 
 pub type Positive = Int where it >= 1, "must be at least 1"
@@ -103,12 +104,14 @@ type Observer {
   tally: Tally,
   small_homebodies: Memory = Memory(),
   small_travelers: Map<Key, Traveler> = Map(),
+  new_trials: List<(Build, Ticket)> = [],  // These are from this census.
   fates: Map<Fate, Int> = Map(),
   census: Census = Census { world: 0, number: 0 },
   max_remembered: Size = 1 << 14,
 }
 
-data Clump { census: Census, key: Key? }
+// A clump that's on trial, and how many of it or its twins were in the census.
+data Clump { census: Census, key: Key?, count: u32 = 1 }
 
 fn Observer.new(plan: Plan) -> Observer {
   circuit = Circuit(plan.rule)
@@ -178,6 +181,7 @@ inline fn cycle_length(
 simd fn Observer.take_census(edit self, now: World, earlier: World, edit frame: Frame) {
   clumps.each_stirring(now, earlier, edit frame, shape => @examine(shape))
   @census.number += 1
+  @new_trials.clear()
   if @trials.has_backlog() { @hear_verdicts(to_the_end: false) }
   if @tally.unsettled() >= @max_remembered {
     @hear_verdicts(to_the_end: true)
@@ -193,17 +197,29 @@ inline fn Observer.examine(edit self, shape: Frame) {
   key = small.key_of(shape)
   if key is some(known) {
     if @small_homebodies.has(known) { return }
-    if @small_travelers.get(known) is some(traveler) { return @tally.add(@census, traveler) }
+    if @small_travelers.get(known) is some(traveler) { return @tally.add(@census, traveler, 1) }
   }
 
-  @trials.add(Clump { census: @census, key }, shape)
+  build = Build.of(shape)
+  for (other_build, ticket) in @new_trials {
+    if other_build == build and twins.are_twins(shape, @trials.shape(ticket)) {
+      @trials.tag(ticket).count += 1
+      return
+    }
+  }
+
+  if @trials.add(Clump { census: @census, key }, shape) is some(ticket) {
+    @new_trials.push((build, ticket))
+  } else if key is some(known) {
+    @small_homebodies.add(known)
+  }
 }
 
 fn Observer.hear_verdicts(edit self, to_the_end: Bool) {
   for verdict in @trials.work(to_the_end) {
     if verdict.journey is some(journey) {
       traveler = @tally.identify(journey.shape, journey.period)
-      @tally.add(verdict.tag.census, traveler)
+      @tally.add(verdict.tag.census, traveler, verdict.tag.count)
       if verdict.tag.key is some(key) { @small_travelers[key] = traveler }
     } else if verdict.tag.key is some(key) {
       @small_homebodies.add(key)

@@ -33,6 +33,14 @@ test "each individual is counted under its species, whatever its pose or company
   ])
 }
 
+test "a creature and its mirror image are two, though only one is tried" {
+  ship = each(glider, samples.heavyweight)
+  twin = ship.oriented(each(:mirror_x, :mirror_diagonal)).moved(Cell { y: 40, x: 70 })
+  findings = watched(Pattern.union([ship, twin]), Plan { ..ordinary, generations: 4 })
+  expect findings.creatures
+    == Map.of_pairs([(species_of(ship), Sightings { individuals: 2, worlds: 1 })])
+}
+
 test "a creature that crashes later is still a sighting" {
   findings = watched(Pattern.union([glider, block.moved(Cell { y: 12, x: 12 })]))
   expect findings.creatures.get(species_of(glider)) == Sightings { individuals: 1, worlds: 1 }

@@ -65,11 +65,11 @@ fn Tally.learn(edit self, whole: Species) -> Traveler {
   traveler
 }
 
-pub inline fn Tally.add(edit self, census: Census, traveler: Traveler) {
+pub inline fn Tally.add(edit self, census: Census, traveler: Traveler, count: u32) {
   if edit @glimpses.last() is some(last) and last.census == census and last.traveler == traveler {
-    last.count += 1
+    last.count += count
   } else {
-    @glimpses.push(Glimpse { census, traveler, count: 1 })
+    @glimpses.push(Glimpse { census, traveler, count })
   }
 }
 

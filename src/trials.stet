@@ -32,15 +32,19 @@ pub fn Trials.new<T>(circuit: Circuit, escape: Escape, max_period: Int) -> Trial
   }
 }
 
-pub inline fn Trials.add<T: Plain>(edit self, tag: T, shape: Frame) {
-  @docket.new_trials += 1
-  if @docket.escape.is_under_way(shape) {
-    return @docket.verdicts.push(Verdict { tag, journey: none })
-  }
-
-  trial = Trial { tag, start: shape.shape(), likeness: Likeness.of(shape) }
-  @docket.enqueue(@docket.file(trial), shape)
+// Returns the trial's ticket, which is good until `work` is called. Returns none, and gives no
+// verdict, if it's already plain that the shape doesn't travel.
+pub inline fn Trials.add<T: Plain>(edit self, tag: T, shape: Frame) -> Ticket? {
+  if @docket.escape.is_under_way(shape) { return none }
+  ticket = @docket.file(Trial { tag, start: shape.shape(), likeness: Likeness.of(shape) })
+  @docket.enqueue(ticket, shape)
+  ticket
 }
+
+pub type Ticket = u32
+
+pub inline fn Trials.shape<T>(self, ticket: Ticket) -> read Shape { @docket.trials[ticket].start }
+pub inline fn Trials.tag<T>(self, ticket: Ticket) -> edit T { @docket.trials[ticket].tag }
 
 // Whether so many shapes are waiting that it's worth calling `work`.
 pub inline fn Trials.has_backlog<T>(self) -> Bool { @docket.new_trials >= 256 }
@@ -104,7 +108,7 @@ type Docket<T> {
   max_period: Int,
   queues: List<Queue>,
   trials: List<Trial<T>> = [],
-  free_tickets: List<u32> = [],
+  free_tickets: List<Ticket> = [],
   new_trials: Int = 0,
   verdicts: List<Verdict<T>> = [],
 }
@@ -125,7 +129,8 @@ type Trial<T> {
 
 data Checkpoint { shape: Shape, age: Int }
 
-inline fn Docket.file<T>(edit self, take trial: Trial<T>) -> u32 {
+inline fn Docket.file<T>(edit self, take trial: Trial<T>) -> Ticket {
+  @new_trials += 1
   ticket = @free_tickets.pop() else {
     @trials.push(trial)
     return u32(@trials.size - 1)
@@ -135,7 +140,7 @@ inline fn Docket.file<T>(edit self, take trial: Trial<T>) -> u32 {
   ticket
 }
 
-inline fn Docket.enqueue<T>(edit self, ticket: u32, shape: Frame) {
+inline fn Docket.enqueue<T>(edit self, ticket: Ticket, shape: Frame) {
   trial = @trials[ticket]
   edit queue = @queues[Int(height_choices[shape.height]) * widths.size + width_choices[shape.width]]
   shape.push_rows(edit queue.rows)
@@ -215,7 +220,7 @@ fn Trial.is_stuck<T>(edit self, shape: Frame) -> Bool {
   false
 }
 
-inline fn Docket.close<T: Plain>(edit self, ticket: u32, period: Int?) {
+inline fn Docket.close<T: Plain>(edit self, ticket: Ticket, period: Int?) {
   trial = @trials[ticket]
   @free_tickets.push(ticket)
   journey: Journey? = if period is some(found) {

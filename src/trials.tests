@@ -7,7 +7,10 @@ import ./samples { drawn, glider, life, packed }
 fn periods(shapes: [Shape], circuit: Circuit, escape: Escape, max_period: Int) -> List<Int?> {
   var trials = Trials<Int>(circuit, escape, max_period), verdicts = List<Verdict<Int>>()
   for index, shape in shapes {
-    trials.add(index, Frame.of(shape))
+    if trials.add(index, Frame.of(shape)) is none {
+      verdicts.push(Verdict { tag: index, journey: none })
+    }
+
     if index % 50 == 49 { verdicts.append(trials.work(to_the_end: false)) }
   }
 

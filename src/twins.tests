@@ -1,0 +1,22 @@
+import random
+import ./pattern { Cell, Orientation, Pattern }
+import ./samples { packed }
+
+test "twins are just the shapes that are mirrored east to west, or in the diagonal" (seed: u32) {
+  var rng = random.new(seed)
+  (width, height) = (rng.between(1, 62), rng.between(1, 62))
+  one = Pattern(List.filled_by(rng.between(1, 30), _ => Cell {
+    y: rng.below(height),
+    x: rng.below(width),
+  }))
+
+  frame = Frame.of(packed(one))
+  twins = [packed(one.oriented(:mirror_x)), packed(one.oriented(:mirror_diagonal))]
+  for way in Orientation.all {
+    other = packed(one.oriented(way))
+    expect Build.of(Frame.of(other)) == Build.of(frame)
+    expect are_twins(frame, other) == twins.has(other)
+  }
+
+  expect Build.of(frame).population == u16(one.population())
+}
