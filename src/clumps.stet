@@ -6,15 +6,27 @@
 import ./frame { Frame, even_columns }
 import ./row { Coordinate, Row, side }
 import ./shape { max_side }
+import ./specks
 import ./strip { Strip, Words, lane_count, lanes_where, words }
-import ./world { Bands, World, band_height }
+import ./world { Bands, World, across_bands, band_height }
 
 // Passes on each clump that has a cell which was dead in `earlier`, and is small enough to be a
 // Shape. If `earlier` is two generations back, that cheaply leaves out most of what stays in one
-// place.
-pub inline fn each_stirring(now: World, earlier: World, edit frame: Frame, found: fn(Frame)) {
-  cells = in_blocks(level => now.strips[level + 1])
-  var seeds = in_blocks(level => now.strips[level + 1].without(earlier.strips[level + 1]))
+// place. With `skips_specks`, it leaves out the clumps of one or two cells too.
+pub inline fn each_stirring(
+  now: World,
+  earlier: World,
+  skips_specks: Bool,
+  edit frame: Frame,
+  found: fn(Frame),
+) {
+  var cells: Blocks = [Strip {}; block_count], seeds: Blocks = [Strip {}; block_count]
+  if skips_specks {
+    sort_into_blocks(specks.all_but_specks(now), earlier, edit cells, edit seeds)
+  } else {
+    sort_into_blocks(now.bands(), earlier, edit cells, edit seeds)
+  }
+
   for block in 0..block_count {
     loop {
       lane = seeds[block].live_lanes().trailing_zeros()
@@ -33,16 +45,25 @@ type Blocks = [Strip; block_count]
 
 const block_count = side / lane_count
 
-inline fn in_blocks(band_strip: fn(Int) -> Strip) -> Blocks {
-  var blocks: Blocks = [Strip {}; block_count]
+simd fn sort_into_blocks(now: [Strip], earlier: World, edit cells: Blocks, edit seeds: Blocks) {
+  require now.size == band_height
+
+  each_block(level => now[level], (i, block) => { cells[i] = block })
+  each_block(
+    level => now[level].without(earlier.bands()[level]),
+    (i, block) => { seeds[i] = block },
+  )
+}
+
+// Given the strip at each level of the bands, passes on each block with its index.
+inline fn each_block(band_strip: fn(Int) -> Strip, use: fn(Int, Strip)) {
   for half in 0..2 {
     even = strip.transposed(i => band_strip(half * lane_count + i).even)
-    for band in 0..lane_count { blocks[2 * band + half].even = even[band] }
     odd = strip.transposed(i => band_strip(half * lane_count + i).odd)
-    for band in 0..lane_count { blocks[2 * band + half].odd = odd[band] }
+    for band in 0..lane_count {
+      use(2 * band + half, Strip { even: even[band], odd: odd[band] })
+    }
   }
-
-  blocks
 }
 
 // Floods the clump that has cell (x, y), takes it out of the seeds and puts it in the frame.
@@ -131,8 +152,11 @@ inline fn within_two_columns(folded: u64) -> u64 {
 inline fn Place.claim<n>(self, clump: [Words; n], edit seeds: Blocks, edit frame: Frame) -> Size {
   for i in 0..n {
     edit block = seeds[(@first_block + i) % block_count]
-    block.even = words(k => block.even[k] & ~(clump[i][k] & even_columns).rotate_left(@turn))
-    block.odd = words(k => block.odd[k] & ~(clump[i][k] >> 32).rotate_left(@turn))
+    block = block.without(Strip {
+      even: words(k => (clump[i][k] & even_columns).rotate_left(@turn)),
+      odd: words(k => (clump[i][k] >> 32).rotate_left(@turn)),
+    })
+
     for k in 0..lane_count { frame.rows[i * lane_count + k] = clump[i][k] }
   }
 
@@ -151,12 +175,15 @@ simd fn flood_world(
   bands[y % band_height].set_row(y / band_height, Row.only(x))
   while sweep(now, edit bands, 1) and sweep(now, edit bands, -1) {}
 
-  clump = in_blocks(level => bands[level])
-  var in_lanes = Strip {}
-  for i, block in clump {
-    seeds[i] = seeds[i].without(block)
-    in_lanes = in_lanes.union(block)
-  }
+  var clump: Blocks = [Strip {}; block_count], in_lanes = Strip {}
+  each_block(
+    level => bands[level],
+    (i, block) => {
+      clump[i] = block
+      seeds[i] = seeds[i].without(block)
+      in_lanes = in_lanes.union(block)
+    },
+  )
 
   columns = Row { even: strip.union_of(in_lanes.even), odd: strip.union_of(in_lanes.odd) }
 
@@ -201,14 +228,4 @@ inline fn sweep(now: World, edit clump: Bands, direction: Int) -> Bool {
   }
 
   lanes_where(k => gained[k] != 0) != 0
-}
-
-// Returns the rows at a level that may be a little above or below the bands.
-inline fn across_bands(bands: Bands, level: Int) -> Strip {
-  if level < 0 { return bands[level + band_height].lanes_turned(1) }
-  if level >= band_height {
-    return bands[level - band_height].lanes_turned(lane_count - 1)
-  }
-
-  bands[level]
 }

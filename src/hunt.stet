@@ -179,7 +179,8 @@ inline fn cycle_length(
 }
 
 simd fn Observer.take_census(edit self, now: World, earlier: World, edit frame: Frame) {
-  clumps.each_stirring(now, earlier, edit frame, shape => @examine(shape))
+  skips_specks = @plan.rule.lives(false, 2)
+  clumps.each_stirring(now, earlier, skips_specks, edit frame, shape => @examine(shape))
   @census.number += 1
   @new_trials.clear()
   if @trials.has_backlog() { @hear_verdicts(to_the_end: false) }

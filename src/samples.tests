@@ -69,7 +69,7 @@ pub fn world_of(pattern: Pattern) -> World {
 
 pub fn stirring(now: World, earlier: World) -> List<Shape> {
   var found = List<Shape>(), frame = Frame {}
-  clumps.each_stirring(now, earlier, edit frame, clump => found.push(clump.shape()))
+  clumps.each_stirring(now, earlier, false, edit frame, clump => found.push(clump.shape()))
   found
 }
 

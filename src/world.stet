@@ -15,6 +15,20 @@ pub type World { pub readonly strips: [Strip; band_height + 2] = [Strip {}; band
 
 pub fn World.new() -> World { World {} }
 
+pub inline fn World.bands(self) -> [Strip] { @strips[1..=band_height] }
+
+// Returns the rows at a level that may be a little above or below the bands.
+pub inline fn across_bands(bands: [Strip], level: Int) -> Strip {
+  require bands.size == band_height
+
+  if level < 0 { return bands[level + band_height].lanes_turned(1) }
+  if level >= band_height {
+    return bands[level - band_height].lanes_turned(lane_count - 1)
+  }
+
+  bands[level]
+}
+
 pub inline fn World.row(self, y: Coordinate) -> Row {
   @strips[y % band_height + 1].row(y / band_height)
 }
@@ -35,7 +49,7 @@ pub fn World.set_alive(edit self, x: Coordinate, y: Coordinate) {
 
 pub inline fn World.population(self) -> Int {
   var counts = words(_ => 0)
-  for strip in @strips[1..=band_height] {
+  for strip in @bands() {
     counts = words(k => counts[k] + u64(strip.even[k].count_ones() + strip.odd[k].count_ones()))
   }
 
