@@ -3,6 +3,8 @@
 // A vector holds one bit for each of 512 cells, so a number for each cell takes a vector for each
 // of its binary digits. A cell's total counts all nine cells of its 3 by 3 block. With AVX-512, any
 // function of three vectors is one instruction, and a vector of cells takes about twelve of those.
+import hint
+import ./constant { as_constant }
 import ./rule { Rule }
 import ./strip { Strip, Words, lane_count, words }
 
@@ -101,12 +103,15 @@ inline fn Circuit.apply(self, totals: [Total; batch], alive: Batch) -> Batch {
   var states = look_up(@under_four, totals, alive)
   flips = look_up(@flipped_by_four, totals, alive)
   flip(edit states, (i, k) => totals[i].fours[k] & flips[i][k])
-  if @flips_dead_eight {
-    flip(edit states, (i, k) => totals[i].carry[k] & ~totals[i].fours[k] & ~alive[i][k])
-  }
+  if @flips_dead_eight | @flips_nine {
+    hint.cold_path()
+    if @flips_dead_eight {
+      flip(edit states, (i, k) => totals[i].carry[k] & ~totals[i].fours[k] & ~alive[i][k])
+    }
 
-  if @flips_nine {
-    flip(edit states, (i, k) => totals[i].carry[k] & ~totals[i].fours[k] & totals[i].ones[k])
+    if @flips_nine {
+      flip(edit states, (i, k) => totals[i].carry[k] & ~totals[i].fours[k] & totals[i].ones[k])
+    }
   }
 
   states
@@ -122,38 +127,17 @@ inline fn flip(edit states: Batch, cells: fn(Int, Int) -> u64) {
 // would.
 inline fn look_up(entries: Table, totals: [Total; batch], alive: Batch) -> Batch {
   var found: Batch = [[0; lane_count]; batch]
-  as_constant(entries & 15, low => as_constant(entries >> 4, high => {
+  as_constant(entries, known => {
+    (low, high) = (known & 15, known >> 4)
     for i in 0..batch {
       found[i] = words(k => {
         (ones, twos, state) = (totals[i].ones[k], totals[i].twos[k], alive[i][k])
         gate(low, ones, state) ^ (twos & gate(low ^ high, ones, state))
       })
     }
-  }))
+  })
 
   found
-}
-
-// Gives `use` a copy of its code for each number from 0 to 15.
-inline fn as_constant(number: Int, use: fn(Int)) {
-  match number {
-    0 => use(0)
-    1 => use(1)
-    2 => use(2)
-    3 => use(3)
-    4 => use(4)
-    5 => use(5)
-    6 => use(6)
-    7 => use(7)
-    8 => use(8)
-    9 => use(9)
-    10 => use(10)
-    11 => use(11)
-    12 => use(12)
-    13 => use(13)
-    14 => use(14)
-    else => use(15)
-  }
 }
 
 // Gives bit 2a + b of the entries, at each place in the words.
