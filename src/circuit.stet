@@ -3,7 +3,6 @@
 // A vector holds one bit for each of 512 cells, so a number for each cell takes a vector for each
 // of its binary digits. A cell's total counts all nine cells of its 3 by 3 block. With AVX-512, any
 // function of three vectors is one instruction, and a vector of cells takes about twelve of those.
-import hint
 import ./constant { as_constant }
 import ./rule { Rule }
 import ./strip { Strip, Words, lane_count, words }
@@ -104,7 +103,6 @@ inline fn Circuit.apply(self, totals: [Total; batch], alive: Batch) -> Batch {
   flips = look_up(@flipped_by_four, totals, alive)
   flip(edit states, (i, k) => totals[i].fours[k] & flips[i][k])
   if @flips_dead_eight | @flips_nine {
-    hint.cold_path()
     if @flips_dead_eight {
       flip(edit states, (i, k) => totals[i].carry[k] & ~totals[i].fours[k] & ~alive[i][k])
     }

@@ -38,7 +38,7 @@ inline fn swap_bits(word: u64, chosen: u64, distance: Int) -> u64 {
   word ^ differences ^ (differences <<% distance)
 }
 
-const slot_bits = 16
+const slot_bits = 15
 
 // A set of keys that has a fixed size, and so forgets some. A key has just one slot that it can be
 // in.
