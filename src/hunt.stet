@@ -107,7 +107,7 @@ type Observer {
   new_trials: List<(Build, Ticket)> = [],  // These are from this census.
   fates: Map<Fate, Int> = Map(),
   census: Census = Census { world: 0, number: 0 },
-  max_remembered: Size = 1 << 14,
+  max_remembered: Size = 1 << 13,
 }
 
 // A clump that's on trial, and how many of it or its twins were in the census.

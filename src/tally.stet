@@ -17,7 +17,7 @@ pub fn Sightings.add(edit self, more: Sightings) {
 // When a clump was seen. The caller numbers its worlds, and all of their censuses, in order.
 pub data Census { world: Int, number: Int }
 
-// Glimpses come in any order, and are kept until `settle` is called.
+// Glimpses come in any order, and are kept in order of census until `settle` is called.
 pub type Tally {
   rule: Rule,
   glimpses: List<Glimpse> = [],
@@ -65,11 +65,13 @@ fn Tally.learn(edit self, whole: Species) -> Traveler {
   traveler
 }
 
+// A glimpse is seldom very late, so its place is looked for from the end.
 pub inline fn Tally.add(edit self, census: Census, traveler: Traveler, count: u32) {
-  if edit @glimpses.last() is some(last) and last.census == census and last.traveler == traveler {
-    last.count += count
+  before = @glimpses.find_last_where(glimpse => glimpse.census.number <= census.number) else -1
+  if before >= 0 and @glimpses[before].census == census and @glimpses[before].traveler == traveler {
+    @glimpses[before].count += count
   } else {
-    @glimpses.push(Glimpse { census, traveler, count })
+    @glimpses.insert(before + 1, Glimpse { census, traveler, count })
   }
 }
 
@@ -78,7 +80,6 @@ pub fn Tally.unsettled(self) -> Size { @glimpses.size }
 // Counts the glimpses so far. None may come later from these censuses, or from earlier ones.
 pub fn Tally.settle(edit self) {
   var glimpses = replace(edit @glimpses, List())
-  glimpses.sort_by_int(glimpse => glimpse.census.number)
   for glimpse in glimpses {
     if glimpse.census.number != @census.number { @end_census() }
     if glimpse.census.world != @census.world { @end_world() }
