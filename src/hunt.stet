@@ -146,7 +146,7 @@ simd fn Observer.watch(edit self, start: World) {
     remaining -= stride
     is_settled = history[now].is_same_as(earlier)
     is_overrun = is_overrun or populations[now] >= overrun_population
-    @take_census(history[now], earlier, edit frame)
+    if @plan.rule.allows_travel() { @take_census(history[now], earlier, edit frame) }
 
     // Once a world is in a cycle, its censuses only repeat, apart from one that's cut short at the
     // end.

@@ -198,7 +198,7 @@ inline fn four_times(step: fn(Int)) {
 }
 
 // Still patterns are looked for once in this many generations.
-const stillness_interval = 4
+const stillness_interval = 8
 
 // Runs one generation. Each pen in the news has to be vacated before the next.
 pub inline fn Paddock.advance(edit self, edit yard: Yard, circuit: Circuit) -> News {

@@ -86,7 +86,7 @@ test "a pattern is left alone until it's back, at an edge, due or still" {
     (blinker, 99, 2, false),
     (samples.r_pentomino, 99, 16, false),
     (samples.r_pentomino, 7, 7, false),
-    (samples.drawn("oo/o"), 99, 4, true),
+    (samples.drawn("oo/o"), 99, 8, true),
   )
 
   var yard = Yard(), paddock = Paddock(16, 16)

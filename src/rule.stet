@@ -12,6 +12,12 @@ pub fn Rule.lives(self, is_alive: Bool, neighbors: Int) -> Bool {
 
 pub fn Rule.fills_empty_space(self) -> Bool { @lives(false, 0) }
 
+// With birth on 1, every pattern grows on all sides. Without birth on 2 or 3, none leaves its
+// bounds.
+pub fn Rule.allows_travel(self) -> Bool {
+  not @lives(false, 1) and (@lives(false, 2) or @lives(false, 3))
+}
+
 pub table ParseError | message: LogLine {
   malformed          | "write the rule as birth and survival counts, as in B3/S23 or B2/S"
   bad_count          | "a rule's neighbor counts are digits from 0 to 8, as in B36/S23"

@@ -1,3 +1,6 @@
+import ./pattern { Pattern }
+import ./samples
+
 test "Life is read however it's spelled" {
   life = Rule.parse(each("B3/S23", "b3/s23", "B3S23", "B33/S32"))
   neighbors = each(0..9)
@@ -18,4 +21,19 @@ test "anything else is refused" {
 
 test "a rule's notation reads back as that rule" (rule: Rule) {
   expect Rule.parse(rule.notation()) == rule
+}
+
+test "where a rule allows no travel, a pattern grows on all sides or on none" (
+  any_rule: Rule,
+  bits: u64,
+) {
+  rule = Rule { ..any_rule, birth: any_rule.birth & each(0b1_1111_0000, 0b1_1111_1110) }
+  if rule.allows_travel() { return }
+  pattern = samples.from_bits(bits | 1)
+  (before, after) = (pattern.bounds(), pattern.next(rule).bounds())
+  if rule.lives(false, 1) {
+    expect (after.width, after.height) == (before.width + 2, before.height + 2)
+  } else {
+    expect Pattern.union([pattern, pattern.next(rule)]).bounds() == before
+  }
 }
