@@ -39,23 +39,38 @@ pub fn Circuit.new(rule: Rule) -> Circuit {
 // Writes the generation after `now`, in which each lane is a stack of rows. The first and last
 // strips only serve as neighbors, and aren't written.
 pub simd fn Circuit.advance(self, now: [Strip], edit next: [Strip]) {
-  require now.size >= 2, now.size % 2 == 0, next.size == now.size
+  require now.size % 4 == 2, next.size == now.size
 
+  // With two pairs to a pass, the sums that are carried along needn't change registers.
   var above = add_across(now[0]), upper = add_across(now[1])
-  for y in 0..now.size - 3 by 2 {
-    (lower, below) = (add_across(now[y + 2]), add_across(now[y + 3]))
-    totals = [
-      add_down(upper[0], lower[0], above[0]),
-      add_down(upper[1], lower[1], above[1]),
-      add_down(upper[0], lower[0], below[0]),
-      add_down(upper[1], lower[1], below[1]),
-    ]
-
-    (above, upper) = (lower, below)
-    states = @apply(totals, [now[y + 1].even, now[y + 1].odd, now[y + 2].even, now[y + 2].odd])
-    next[y + 1] = Strip { even: states[0], odd: states[1] }
-    next[y + 2] = Strip { even: states[2], odd: states[3] }
+  for y in 0..now.size - 5 by 4 {
+    @advance_pair(now[y + 1..y + 4], edit above, edit upper, edit next[y + 1..y + 3])
+    @advance_pair(now[y + 3..y + 6], edit above, edit upper, edit next[y + 3..y + 5])
   }
+}
+
+// `now` has an upper and a lower strip, and the one below them. The sums move down by two strips.
+inline fn Circuit.advance_pair(
+  self,
+  now: [Strip],
+  edit above: [Sum; 2],
+  edit upper: [Sum; 2],
+  edit next: [Strip],
+) {
+  require now.size == 3, next.size == 2
+
+  (lower, below) = (add_across(now[1]), add_across(now[2]))
+  totals = [
+    add_down(upper[0], lower[0], above[0]),
+    add_down(upper[1], lower[1], above[1]),
+    add_down(upper[0], lower[0], below[0]),
+    add_down(upper[1], lower[1], below[1]),
+  ]
+
+  (above, upper) = (lower, below)
+  states = @apply(totals, [now[0].even, now[0].odd, now[1].even, now[1].odd])
+  next[0] = Strip { even: states[0], odd: states[1] }
+  next[1] = Strip { even: states[2], odd: states[3] }
 }
 
 // A number from 0 to 3 for each cell.

@@ -1,10 +1,10 @@
 import ./row { Row }
 
 // Tries all 512 blocks of 3 by 3 cells, each centered on column x of an otherwise empty ring. Each
-// lane has one block, and the block's center is in the upper or the lower of a pair of rows.
+// lane has one block, and the block's center is in one of the four rows of a pass.
 fn expect_every_block(rule: Rule, x: Int, center: Int) {
   for first in 0..512 by lane_count {
-    var now = [Strip {}; 4], next = [Strip {}; 4]
+    var now = [Strip {}; 6], next = [Strip {}; 6]
     for lane in 0..lane_count {
       for i in 0..9 {
         if ((first + lane) >> i) & 1 == 0 { continue }
@@ -27,11 +27,11 @@ fn expect_every_block(rule: Rule, x: Int, center: Int) {
 test "each count for birth or survival acts on just its own blocks, even at a word's ends" {
   count = u16(1) << each(0..9)
   rule = each(Rule { birth: count, survival: 0 }, Rule { birth: 0, survival: count })
-  expect_every_block(rule, each(0, 1, 62, 127), each(1, 2))
+  expect_every_block(rule, each(0, 1, 62, 127), each(1..=4))
 }
 
-test "every block follows any rule, in any column" (rule: Rule, column: u8, is_lower: Bool) {
-  expect_every_block(rule, column % 128, 1 + Int(is_lower))
+test "every block follows any rule, in any column" (rule: Rule, column: u8, level: u8) {
+  expect_every_block(rule, column % 128, 1 + level % 4)
 }
 
 test "each of the 256 tables is looked up rightly" {
