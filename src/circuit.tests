@@ -18,8 +18,7 @@ fn expect_every_block(rule: Rule, x: Int, center: Int) {
       block = first + lane
       counts = if block & 0b000_010_000 != 0 { rule.survival } else { rule.birth }
       neighbors = (block & 0b111_101_111).count_ones()
-      is_dead = next[center].row(lane).intersection(Row.only(x)).is_empty()
-      expect is_dead == ((counts >> neighbors) & 1 == 0)
+      expect next[center].row(lane).starting_at(x).even & 1 == (counts >> neighbors) & 1
     }
   }
 }

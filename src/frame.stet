@@ -52,13 +52,6 @@ pub inline fn Frame.trim(edit self, row_count: Size) -> Margin? {
   Margin { left, top }
 }
 
-pub fn Frame.of(shape: Shape) -> Frame {
-  var frame = Frame {}
-  frame.rows[..shape.rows.size].copy_from(shape.rows)
-  _ = frame.trim(shape.rows.size) else panic("a Shape fits a frame")
-  frame
-}
-
 pub inline fn Frame.live_rows(self) -> [u64] { @rows[..@height] }
 
 pub inline fn Frame.push_rows(self, edit vectors: List<Words>) {

@@ -105,6 +105,49 @@ test "a world's sightings are those of a plain census" {
   expect observer.findings().creatures == expected
 }
 
+fn plain_sightings(start: World, plan: Plan) -> Map<Species, Sightings> {
+  var worlds: List<World> = [start], last_census = 0, most = Map<Species, Sightings>()
+  for generation in 1..=plan.generations {
+    worlds.push(advanced(worlds[generation - 1], plan.rule, 1))
+    if generation % 13 != 0 and generation != plan.generations { continue }
+    (now, earlier) = (worlds[generation], worlds[max(generation - 2, last_census)])
+    seen = samples.stirring(now, earlier)
+      .flat_map(clump => flock.members(clump.unpacked(), plan.rule, plan.max_period))
+    for species in seen {
+      individuals =
+        max(seen.count(other => other == species), most.get(species)?.individuals else 0)
+      most[species] = Sightings { individuals, worlds: 1 }
+    }
+
+    if now == earlier { break }
+    last_census = generation
+  }
+
+  most
+}
+
+fn expect_plain_sightings(plan: Plan, index: Int) {
+  start = patch.stirred_world(plan.seed, index)
+  var observer = Observer(plan)
+  observer.watch(start)
+  expect observer.findings().creatures == plain_sightings(start, plan)
+}
+
+test "no shortcut changes a world's sightings, under any rule" (any_rule: Rule, seed: u64) {
+  set_time_limit(120s)
+  rule = samples.huntable(any_rule)
+  expect_plain_sightings(
+    Plan { ..ordinary, rule, seed, generations: 1 + Int(seed % 28), max_period: 2 },
+    0,
+  )
+}
+
+test "nor under rules that have many small creatures" {
+  set_time_limit(120s)
+  rule = Rule.parse(each("B2/S0", "B2/S", "B368/S245", "B38/S135"))
+  expect_plain_sightings(Plan { ..ordinary, rule, generations: 54, max_period: 7 }, each(0..4))
+}
+
 // The plain version watches every generation, even of a world that's in a cycle.
 fn plain_fate(start: World, plan: Plan) -> Fate {
   var worlds: List<World> = [start], last_census = 0, is_overrun = false

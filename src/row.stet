@@ -26,10 +26,6 @@ pub fn Row.union(self, other: Row) -> Row {
   Row { even: @even | other.even, odd: @odd | other.odd }
 }
 
-pub fn Row.intersection(self, other: Row) -> Row {
-  Row { even: @even & other.even, odd: @odd & other.odd }
-}
-
 // Turns the ring so that column x becomes column 0.
 pub inline fn Row.starting_at(self, x: Coordinate) -> Row {
   (first, second) = if x % 2 == 0 { (@even, @odd) } else { (@odd, @even) }

@@ -10,11 +10,11 @@ test "twins are just the shapes that are mirrored east to west, or in the diagon
     x: rng.below(width),
   }))
 
-  frame = Frame.of(packed(one))
+  frame = samples.framed(packed(one))
   twins = [packed(one.oriented(:mirror_x)), packed(one.oriented(:mirror_diagonal))]
   for way in Orientation.all {
     other = packed(one.oriented(way))
-    expect Build.of(Frame.of(other)) == Build.of(frame)
+    expect Build.of(samples.framed(other)) == Build.of(frame)
     expect are_twins(frame, other) == twins.has(other)
   }
 

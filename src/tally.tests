@@ -1,0 +1,21 @@
+import ./pattern { Cell, Pattern }
+import ./samples { glider, life, lightweight, packed }
+
+test "a world's sightings are the most in one census, however late they're reported" {
+  var tally = Tally(life)
+  one = tally.identify(packed(glider), 4)
+  two = tally.identify(packed(Pattern.union([glider, glider.moved(Cell { y: 0, x: 5 })])), 4)
+  ship = tally.identify(packed(lightweight), 4)
+  expect tally.identify(packed(glider.next(life).oriented(:mirror_x)), 4) == one
+
+  tally.add(Census { world: 0, number: 1 }, one, 2)
+  tally.add(Census { world: 1, number: 2 }, one, 1)
+  tally.add(Census { world: 0, number: 0 }, one, 1)
+  tally.add(Census { world: 0, number: 0 }, two, 1)
+  if each(false, true) { tally.settle() }
+  tally.add(Census { world: 1, number: 3 }, ship, 1)
+  tally.add(Census { world: 1, number: 3 }, one, 1)
+  tally.add(Census { world: 1, number: 3 }, one, 1)
+  expect tally.totals().values()
+    == [Sightings { individuals: 3 + 2, worlds: 2 }, Sightings { individuals: 1, worlds: 1 }]
+}
