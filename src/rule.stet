@@ -5,8 +5,15 @@ pub type Counts = u16 where it < 1 << 9
 
 pub data Rule { birth: Counts, survival: Counts }
 
+// What a rule means. Every claim about a generation comes down to this.
+pub spec fn Rule.gives_life(self, is_alive: Bool, neighbors: Int) -> Bool {
+  if is_alive { has_bit(@survival, neighbors) } else { has_bit(@birth, neighbors) }
+}
+
 // Says whether a cell is alive in the next generation.
 pub fn Rule.lives(self, is_alive: Bool, neighbors: Int) -> Bool {
+  claim result == @gives_life(is_alive, neighbors)
+
   has_count(if is_alive { @survival } else { @birth }, neighbors)
 }
 

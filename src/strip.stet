@@ -1,5 +1,5 @@
 // What the vector code works on: eight unrelated rows of cells, one in each lane.
-import ./row { Row }
+import ./row { Row, side }
 
 pub const lane_count = 8
 
@@ -11,6 +11,8 @@ pub type Words = [u64; lane_count]
 // Computes a vector, in one instruction for each operator in `word`. A loop that makes several
 // vectors at once isn't always vectorized whole, so each gets a call of its own.
 pub inline fn words(word: fn(Lane) -> u64) -> Words {
+  claim every lane in 0..lane_count { result[lane] == word(lane) }
+
   var all: Words = [0; lane_count]
   for lane in 0..lane_count { all[lane] = word(lane) }
   all
@@ -18,6 +20,16 @@ pub inline fn words(word: fn(Lane) -> u64) -> Words {
 
 // Each lane has the two words of a Row.
 pub data Strip { even: Words = [0; lane_count], odd: Words = [0; lane_count] }
+
+pub spec fn Strip.has(self, lane: Lane, x: Int) -> Bool {
+  if x % 2 == 0 { has_bit(@even[lane], x / 2) } else { has_bit(@odd[lane], x / 2) }
+}
+
+// Counts a cell and the two beside it, in a row whose ends meet.
+pub spec fn Strip.three_across(self, lane: Lane, x: Int) -> Int {
+  (west, east) = (if x == 0 { side - 1 } else { x - 1 }, if x == side - 1 { 0 } else { x + 1 })
+  Int(@has(lane, west)) + Int(@has(lane, x)) + Int(@has(lane, east))
+}
 
 pub inline fn Strip.row(self, lane: Lane) -> Row { Row { even: @even[lane], odd: @odd[lane] } }
 
