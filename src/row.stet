@@ -4,6 +4,15 @@ pub const side = 128
 
 pub type Coordinate = Int where 0 <= it < side
 
+// A coordinate's neighbors, where the ends meet.
+pub spec fn preceding(at: Coordinate) -> Coordinate {
+  if at == 0 { side - 1 } else { at - 1 }
+}
+
+pub spec fn following(at: Coordinate) -> Coordinate {
+  if at == side - 1 { 0 } else { at + 1 }
+}
+
 // Column x is bit x / 2 of the even or the odd word. So one of a cell's two neighbors is already in
 // line with it, and it takes one rotation to line up the other.
 pub data Row { even: u64 = 0, odd: u64 = 0 }

@@ -1,5 +1,5 @@
 // What the vector code works on: eight unrelated rows of cells, one in each lane.
-import ./row { Row, side }
+import ./row { Coordinate, Row, following, preceding }
 
 pub const lane_count = 8
 
@@ -26,9 +26,8 @@ pub spec fn Strip.has(self, lane: Lane, x: Int) -> Bool {
 }
 
 // Counts a cell and the two beside it, in a row whose ends meet.
-pub spec fn Strip.three_across(self, lane: Lane, x: Int) -> Int {
-  (west, east) = (if x == 0 { side - 1 } else { x - 1 }, if x == side - 1 { 0 } else { x + 1 })
-  Int(@has(lane, west)) + Int(@has(lane, x)) + Int(@has(lane, east))
+pub spec fn Strip.three_across(self, lane: Lane, x: Coordinate) -> Int {
+  Int(@has(lane, preceding(x))) + Int(@has(lane, x)) + Int(@has(lane, following(x)))
 }
 
 pub inline fn Strip.row(self, lane: Lane) -> Row { Row { even: @even[lane], odd: @odd[lane] } }
@@ -61,8 +60,17 @@ pub inline fn Strip.within_two_columns(self) -> Strip {
   }
 }
 
+pub spec fn is_turned(turned: Strip, strip: Strip, distance: Lane) -> Bool {
+  every lane in 0..lane_count {
+    from = if lane < distance { lane + lane_count - distance } else { lane - distance }
+    turned.even[lane] == strip.even[from] and turned.odd[lane] == strip.odd[from]
+  }
+}
+
 // Moves each row to a later lane, and the last ones around to the first.
 pub inline fn Strip.lanes_turned(self, distance: Lane) -> Strip {
+  claim is_turned(result, self, distance)
+
   Strip {
     even: words(lane => @even[(lane + lane_count - distance) % lane_count]),
     odd: words(lane => @odd[(lane + lane_count - distance) % lane_count]),
@@ -71,6 +79,9 @@ pub inline fn Strip.lanes_turned(self, distance: Lane) -> Strip {
 
 // Returns a bit for each lane that passes the test.
 pub inline fn lanes_where(test: fn(Lane) -> Bool) -> u8 {
+  claim every lane in 0..lane_count { has_bit(result, lane) == test(lane) }
+  claim (result == 0) == every lane in 0..lane_count { not test(lane) }
+
   var found: u8 = 0
   for lane in 0..lane_count {
     found |= if test(lane) { u8(1) << lane } else { 0 }

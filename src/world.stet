@@ -1,7 +1,10 @@
 // A world of 128 by 128 cells, packed as bits. Its edges wrap around, so that no cell is special.
-import ./circuit { Circuit }
-import ./row { Coordinate, Row, side }
-import ./strip { Strip, lane_count, lanes_where, words }
+part proofs/world
+
+import ./circuit { Circuit, follows }
+import ./row { Coordinate, Row, following, preceding, side }
+import ./rule { Rule }
+import ./strip { Strip, is_turned, lane_count, lanes_where, words }
 
 pub const cell_count = side * side
 
@@ -10,10 +13,44 @@ pub const band_height = side / lane_count
 
 pub type Bands = [Strip; band_height]
 
-// A band's rows are in strips 1 to 16. The first and last strips are copies of the rows beside it.
+// A band's rows are in strips 1 to 16.
 pub type World { pub readonly strips: [Strip; band_height + 2] = [Strip {}; band_height + 2] }
+  // The first and last strips are copies of the rows beside each band.
+  claim is_turned(@strips[0], @strips[band_height], 1)
+  claim is_turned(@strips[band_height + 1], @strips[1], lane_count - 1)
 
 pub fn World.new() -> World { World {} }
+
+pub spec fn World.has(self, x: Coordinate, y: Coordinate) -> Bool {
+  @strips[y % band_height + 1].has(y / band_height, x)
+}
+
+// The plain simulation: whether one cell is alive after some generations.
+pub spec fn World.will_have(self, rule: Rule, age: Int, x: Coordinate, y: Coordinate) -> Bool {
+  opaque
+
+  decreases age
+
+  if age <= 0 { return @has(x, y) }
+  (west, east, north, south) = (preceding(x), following(x), preceding(y), following(y))
+  neighbors = Int(@will_have(rule, age - 1, west, north))
+    + Int(@will_have(rule, age - 1, x, north))
+    + Int(@will_have(rule, age - 1, east, north))
+    + Int(@will_have(rule, age - 1, west, y))
+    + Int(@will_have(rule, age - 1, east, y))
+    + Int(@will_have(rule, age - 1, west, south))
+    + Int(@will_have(rule, age - 1, x, south))
+    + Int(@will_have(rule, age - 1, east, south))
+  rule.gives_life(@will_have(rule, age - 1, x, y), neighbors)
+}
+
+// Whether every cell is what the plain simulation makes of `start` in that many generations.
+pub spec fn World.is_after(self, start: World, rule: Rule, age: Int) -> Bool {
+  opaque
+  every y in 0..side {
+    every x in 0..side { @has(x, y) == start.will_have(rule, age, x, y) }
+  }
+}
 
 pub inline fn World.bands(self) -> [Strip] { @strips[1..=band_height] }
 
@@ -57,9 +94,20 @@ pub inline fn World.population(self) -> Int {
 }
 
 pub inline fn World.is_same_as(self, other: World) -> Bool {
+  claim result == (self == other)
+
   for level in 1..=band_height by 4 {
+    invariant every i in 1..level { @strips[i] == other.strips[i] }
+
     var differences = words(_ => 0)
     for i in level..level + 4 {
+      invariant every k in 0..lane_count {
+        (differences[k] == 0) == every j in level..i {
+          @strips[j].even[k] == other.strips[j].even[k]
+            and @strips[j].odd[k] == other.strips[j].odd[k]
+        }
+      }
+
       (one, another) = (@strips[i], other.strips[i])
       differences =
         words(k => differences[k] | (one.even[k] ^ another.even[k]) | (one.odd[k] ^ another.odd[k]))
@@ -79,6 +127,9 @@ pub simd fn World.succeed(
   generations: Size,
   edit scratch: World,
 ) {
+  claim @is_after(before, circuit.rule, generations)
+
+  proof is_after_none(before, circuit.rule)
   if generations == 0 {
     @strips = before.strips
     return
@@ -89,17 +140,31 @@ pub simd fn World.succeed(
   } else {
     scratch.follow(before, circuit)
     @follow(scratch, circuit)
+    proof ages_add_up(before, scratch, self, circuit.rule, 1, 1)
   }
 
-  for _ in 0..(generations - 1) / 2 {
+  for pairs in 0..(generations - 1) / 2 {
+    spec age = 2 - generations % 2 + 2 * pairs
+
+    invariant @is_after(before, circuit.rule, age)
+
     scratch.follow(self, circuit)
+    proof ages_add_up(before, self, scratch, circuit.rule, age, 1)
     @follow(scratch, circuit)
+    proof ages_add_up(before, scratch, self, circuit.rule, age + 1, 1)
   }
 }
 
 // Becomes the generation after `before`.
 inline fn World.follow(edit self, before: World, circuit: Circuit) {
+  claim @is_after(before, circuit.rule, 1)
+
   circuit.advance(before.strips, edit @strips)
   @strips[0] = @strips[band_height].lanes_turned(1)
   @strips[band_height + 1] = @strips[1].lanes_turned(lane_count - 1)
+  prove every y in 0..side {
+    every x in 0..side { @has(x, y) == before.will_have(circuit.rule, 1, x, y) }
+  } by {
+    cell_follows(before, @strips[y % band_height + 1], circuit.rule, x, y)
+  }
 }
