@@ -2,6 +2,9 @@
 //
 // This is the slow and obvious code, and it has the last word on each creature. It shares nothing
 // with the packed simulation that finds them.
+part proofs/pattern
+
+import ./plane { Motion, Scene, Spot, is_among, shift }
 import ./rule { Rule }
 
 // A position, or the step from one to another. x grows to the east, and y to the south. Cells sort
@@ -9,6 +12,8 @@ import ./rule { Rule }
 pub data Cell { y: Int, x: Int }
 
 pub Cell is Ordered
+
+pub spec fn Cell.spot(self) -> Spot { Spot { x: @x, y: @y } }
 
 pub fn Cell.plus(self, step: Cell) -> Cell { Cell { y: @y + step.y, x: @x + step.x } }
 pub fn Cell.minus(self, step: Cell) -> Cell { Cell { y: @y - step.y, x: @x - step.x } }
@@ -37,10 +42,22 @@ pub fn Cell.oriented(self, orientation: Orientation) -> Cell {
   Cell { y: y * orientation.y_sign, x: x * orientation.x_sign }
 }
 
-// The cells are sorted and distinct, so that patterns with the same live cells are equal.
 pub type Pattern { pub readonly cells: List<Cell> }
+  // The cells are sorted and distinct, so that patterns with the same live cells are equal.
+  claim is_in_order(@cells)
+
+pub spec fn is_in_order(cells: [Cell]) -> Bool {
+  every j in 0..cells.size {
+    every i in 0..j { cells[i] < cells[j] }
+  }
+}
+
+pub spec fn Pattern.alone(self, rule: Rule) -> Scene { Scene { start: @cells, rule, age: 0 } }
 
 pub fn Pattern.new(take cells: List<Cell>) -> Pattern {
+  claim every cell in old cells { result.cells.has(cell) }
+  claim every cell in result.cells { (old cells).has(cell) }
+
   cells.sort()
   cells.dedup()
   Pattern { cells }
@@ -60,9 +77,21 @@ pub fn Pattern.has(self, cell: Cell) -> Bool {
 pub data Bounds { corner: Cell, width: Int, height: Int }
 
 pub fn Pattern.bounds(self) -> Bounds {
+  claim result.width >= 0 and result.height >= 0
+  claim every cell in @cells {
+    0 <= cell.x - result.corner.x < result.width and 0 <= cell.y - result.corner.y < result.height
+  }
+
+  claim @cells.is_empty() or any cell in @cells { cell.x == result.corner.x }
+  claim @cells.is_empty() or @cells[0].y == result.corner.y
+
   first = @cells.first() else return Bounds { corner: Cell { y: 0, x: 0 }, width: 0, height: 0 }
   var west = first.x, east = first.x, south = first.y
-  for cell in @cells {
+  for done, cell in @cells {
+    invariant west <= first.x <= east and south == @cells[max(done - 1, 0)].y
+    invariant every i in 0..done { west <= @cells[i].x <= east }
+    invariant any westmost in @cells { westmost.x == west }
+
     (west, east, south) = (min(west, cell.x), max(east, cell.x), cell.y)
   }
 
@@ -85,31 +114,67 @@ pub fn Pattern.oriented(self, orientation: Orientation) -> Pattern {
 
 pub fn Pattern.next(self, rule: Rule) -> Pattern {
   require not rule.fills_empty_space()
+  claim @alone(rule).later(1).matches(result.alone(rule), shift(0, 0))
 
-  // This counts on a grid that has a spare cell around the bounds. A cell's entry is twice the
-  // number of its neighbors, and one more if it's alive.
+  // This counts on a grid that has a spare cell around the bounds.
   bounds = @bounds()
   corner = bounds.corner.minus(Cell { y: 1, x: 1 })
-  width = bounds.width + 2
-  var grid = List.filled(width * (bounds.height + 2), u8(0))
-  for cell in @cells {
-    center = (cell.y - corner.y) * width + cell.x - corner.x
-    for step in [-width - 1, -width, -width + 1, -1, 1, width - 1, width, width + 1] {
-      grid[center + step] += 2
-    }
-
-    grid[center] += 1
-  }
-
+  (width, height) = (bounds.width + 2, bounds.height + 2)
+  grid = count_neighbors(@cells, corner, width, height)
+  spec next = @alone(rule).later(1)
   var cells = List<Cell>()
   cells.reserve(2 * @cells.size)
-  for y in 0..bounds.height + 2 {
+  for y in 0..height {
+    invariant is_listed_before(cells, next, corner, width, 0, y)
+
     for x, entry in grid[y * width..(y + 1) * width] {
+      invariant is_listed_before(cells, next, corner, width, x, y)
+
+      spec earlier = cells
+      proof entry_decides(self, rule, corner.spot().plus(x, y))
+      prove entry == entry_at(@cells, corner.spot().plus(x, y))
       if entry != 0 and rule.lives(entry % 2 == 1, entry / 2) {
         cells.push(corner.plus(Cell { y, x }))
       }
+
+      proof listing_goes_on(earlier, cells, next, corner, width, x, y)
     }
   }
 
+  proof all_are_listed(self, rule, cells, corner, width, height)
   Pattern { cells }
+}
+
+// A cell's entry is twice the number of its neighbors, and one more if it's alive.
+inline fn count_neighbors(cells: [Cell], corner: Cell, width: Int, height: Int) -> List<u8> {
+  proved require is_in_order(cells),
+    width >= 2,
+    height >= 2,
+    are_inside(cells, corner, width, height)
+  claim has_entries(result, cells, corner, width, height)
+
+  var grid = List.filled(width * height, u8(0))
+  proof grid_starts_empty(grid, cells[..0], corner, width, height)
+  for done, cell in cells {
+    invariant has_entries(grid, cells[..done], corner, width, height)
+
+    spec before = grid
+    center = (cell.y - corner.y) * width + cell.x - corner.x
+    add_cell(edit grid, center, width)
+    proof cell_is_counted(before, grid, cells, done, corner, width, height)
+  }
+
+  grid
+}
+
+inline fn add_cell(edit grid: List<u8>, center: Int, width: Int) {
+  proved require width >= 3
+  claim grid.size == old grid.size
+  claim every i in 0..grid.size { grid[i] == (old grid)[i] + weight(i - center, width) }
+
+  for step in [-width - 1, -width, -width + 1, -1, 1, width - 1, width, width + 1] {
+    grid[center + step] += 2
+  }
+
+  grid[center] += 1
 }

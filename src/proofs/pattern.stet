@@ -1,0 +1,224 @@
+// Why counting on a grid gives the plain simulation's next generation.
+part of pattern
+
+spec fn entry_at(cells: [Cell], spot: Spot) -> Int {
+  opaque
+  neighbors = Int(is_among(cells, spot.plus(-1, -1)))
+    + Int(is_among(cells, spot.plus(0, -1)))
+    + Int(is_among(cells, spot.plus(1, -1)))
+    + Int(is_among(cells, spot.plus(-1, 0)))
+    + Int(is_among(cells, spot.plus(1, 0)))
+    + Int(is_among(cells, spot.plus(-1, 1)))
+    + Int(is_among(cells, spot.plus(0, 1)))
+    + Int(is_among(cells, spot.plus(1, 1)))
+  2 * neighbors + Int(is_among(cells, spot))
+}
+
+// What a cell adds to the entry that's this far after its own.
+spec fn weight(distance: Int, width: Int) -> Int {
+  if distance == 0 { return 1 }
+  if -1 <= distance + width <= 1 or -1 <= distance <= 1 or -1 <= distance - width <= 1 {
+    2
+  } else {
+    0
+  }
+}
+
+spec fn weight_at(x: Int, y: Int) -> Int {
+  if x == 0 and y == 0 { 1 } else if -1 <= x <= 1 and -1 <= y <= 1 { 2 } else { 0 }
+}
+
+spec fn are_inside(cells: [Cell], corner: Cell, width: Int, height: Int) -> Bool {
+  every cell in cells {
+    1 <= cell.x - corner.x < width - 1 and 1 <= cell.y - corner.y < height - 1
+  }
+}
+
+spec fn has_entries(grid: [u8], cells: [Cell], corner: Cell, width: Int, height: Int) -> Bool {
+  grid.size == width * height and every y in 0..height {
+    every x in 0..width {
+      0 <= y * width + x < grid.size
+        and grid[y * width + x] == entry_at(cells, corner.spot().plus(x, y))
+    }
+  }
+}
+
+// Where no cell is within one step, the entry is 0.
+proof fn far_entry_is_zero(cells: [Cell], spot: Spot) {
+  require every cell in cells { weight_at(spot.x - cell.x, spot.y - cell.y) == 0 }
+  claim entry_at(cells, spot) == 0
+
+  prove every near: Spot {
+    if weight_at(spot.x - near.x, spot.y - near.y) > 0 { not is_among(cells, near) }
+  }
+
+  unfold entry_at(cells, spot)
+}
+
+proof fn grid_starts_empty(grid: [u8], cells: [Cell], corner: Cell, width: Int, height: Int) {
+  require cells.size == 0, grid.size == width * height, every entry in grid { entry == 0 }
+  claim has_entries(grid, cells, corner, width, height)
+
+  prove every spot: Spot { entry_at(cells, spot) == 0 } by { far_entry_is_zero(cells, spot) }
+}
+
+proof fn entry_grows(cells: [Cell], done: Int, spot: Spot) {
+  require is_in_order(cells), 0 <= done < cells.size
+  claim entry_at(cells[..done + 1], spot)
+    == entry_at(cells[..done], spot) + weight_at(spot.x - cells[done].x, spot.y - cells[done].y)
+
+  prove every near: Spot {
+    Int(is_among(cells[..done + 1], near))
+      == Int(is_among(cells[..done], near)) + Int(near == cells[done].spot())
+  } by {
+    unfold is_among(cells[..done + 1], near)
+    unfold is_among(cells[..done], near)
+  }
+
+  unfold entry_at(cells[..done + 1], spot)
+  unfold entry_at(cells[..done], spot)
+}
+
+proof fn weights_agree(x: Int, y: Int, width: Int) {
+  require width >= 3, 1 - width < x < width - 1
+  claim weight(y * width + x, width) == weight_at(x, y)
+
+  if y >= 2 { prove y * width >= 2 * width }
+  if y <= -2 { prove y * width <= -2 * width }
+  cases y == -1, y == 0, y == 1
+}
+
+proof fn cell_is_counted(
+  before: [u8],
+  grid: [u8],
+  cells: [Cell],
+  done: Int,
+  corner: Cell,
+  width: Int,
+  height: Int,
+) {
+  require is_in_order(cells), 0 <= done < cells.size, are_inside(cells, corner, width, height)
+  require has_entries(before, cells[..done], corner, width, height), grid.size == before.size
+
+  spec at = cells[done].spot().plus(-corner.x, -corner.y)
+
+  require every i in 0..grid.size {
+    grid[i] == before[i] + weight(i - (at.y * width + at.x), width)
+  }
+
+  claim has_entries(grid, cells[..done + 1], corner, width, height)
+
+  prove every y in 0..height {
+    every x in 0..width {
+      0 <= y * width + x < grid.size
+        and grid[y * width + x] == entry_at(cells[..done + 1], corner.spot().plus(x, y))
+    }
+  } by {
+    entry_grows(cells, done, corner.spot().plus(x, y))
+    weights_agree(x - at.x, y - at.y, width)
+    prove y * width + x - (at.y * width + at.x) == (y - at.y) * width + (x - at.x)
+  }
+}
+
+pub proof fn starts_as_placed(pattern: Pattern, rule: Rule) {
+  claim every spot: Spot {
+    pattern.alone(rule).has(spot) == is_among(pattern.cells, spot)
+  }
+
+  prove every spot: Spot {
+    pattern.alone(rule).has(spot) == is_among(pattern.cells, spot)
+  } by {
+    unfold pattern.alone(rule).has(spot)
+  }
+}
+
+proof fn entry_decides(pattern: Pattern, rule: Rule, spot: Spot) {
+  require not rule.gives_life(false, 0)
+
+  spec entry = entry_at(pattern.cells, spot)
+  claim pattern.alone(rule).later(1).has(spot)
+    == (entry != 0 and rule.gives_life(entry % 2 == 1, entry / 2))
+
+  starts_as_placed(pattern, rule)
+  prove entry == 2 * pattern.alone(rule).neighbors(spot) + Int(pattern.alone(rule).has(spot)) by {
+    unfold entry_at(pattern.cells, spot)
+  }
+
+  plane.steps_at(pattern.alone(rule), spot)
+}
+
+// Whether a spot of the grid comes before (x, y) in reading order.
+spec fn is_before(spot: Spot, corner: Cell, width: Int, x: Int, y: Int) -> Bool {
+  at = spot.plus(-corner.x, -corner.y)
+  0 <= at.x < width and 0 <= at.y and (at.y < y or (at.y == y and at.x < x))
+}
+
+spec fn is_listed_before(
+  cells: [Cell],
+  scene: Scene,
+  corner: Cell,
+  width: Int,
+  x: Int,
+  y: Int,
+) -> Bool {
+  is_in_order(cells)
+    and (every cell in cells { is_before(cell.spot(), corner, width, x, y) })
+    and every spot: Spot {
+      is_among(cells, spot) == (is_before(spot, corner, width, x, y) and scene.has(spot))
+    }
+}
+
+proof fn listing_goes_on(
+  earlier: [Cell],
+  cells: [Cell],
+  scene: Scene,
+  corner: Cell,
+  width: Int,
+  x: Int,
+  y: Int,
+) {
+  spec here = corner.spot().plus(x, y)
+
+  require is_listed_before(earlier, scene, corner, width, x, y), 0 <= x < width, y >= 0
+  require if scene.has(here) {
+    cells.size == earlier.size + 1
+      and cells[..earlier.size] == earlier
+      and cells[earlier.size].spot() == here
+  } else {
+    cells == earlier
+  }
+
+  claim is_listed_before(cells, scene, corner, width, x + 1, y)
+
+  prove every spot: Spot {
+    is_among(cells, spot) == (is_among(earlier, spot) or (spot == here and scene.has(here)))
+  } by {
+    unfold is_among(cells, spot)
+    unfold is_among(earlier, spot)
+  }
+}
+
+proof fn all_are_listed(
+  pattern: Pattern,
+  rule: Rule,
+  cells: [Cell],
+  corner: Cell,
+  width: Int,
+  height: Int,
+) {
+  spec next = pattern.alone(rule).later(1)
+  spec listed = Scene { start: cells, rule, age: 0 }
+
+  require not rule.gives_life(false, 0), are_inside(pattern.cells, corner, width, height)
+  require is_listed_before(cells, next, corner, width, 0, height)
+
+  claim next.matches(listed, shift(0, 0))
+
+  prove every spot: Spot { next.has(spot) == listed.has(shift(0, 0).move(spot)) } by {
+    unfold listed.has(spot)
+    if not is_before(spot, corner, width, 0, height) {
+      far_entry_is_zero(pattern.cells, spot)
+      entry_decides(pattern, rule, spot)
+    }
+  }
+}
