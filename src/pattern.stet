@@ -37,7 +37,13 @@ pub table Orientation | swaps_axes: Bool | x_sign: Int | y_sign: Int {
   mirror_antidiagonal | true             | -1          | -1
 }
 
+pub spec fn Orientation.motion(self) -> Motion {
+  Motion { ..shift(0, 0), swaps_axes: @swaps_axes, flips_x: @x_sign < 0, flips_y: @y_sign < 0 }
+}
+
 pub fn Cell.oriented(self, orientation: Orientation) -> Cell {
+  claim result.spot() == orientation.motion().move(@spot())
+
   (x, y) = if orientation.swaps_axes { (@y, @x) } else { (@x, @y) }
   Cell { y: y * orientation.y_sign, x: x * orientation.x_sign }
 }
@@ -55,11 +61,13 @@ pub spec fn is_in_order(cells: [Cell]) -> Bool {
 pub spec fn Pattern.alone(self, rule: Rule) -> Scene { Scene { start: @cells, rule, age: 0 } }
 
 pub fn Pattern.new(take cells: List<Cell>) -> Pattern {
-  claim every cell in old cells { result.cells.has(cell) }
-  claim every cell in result.cells { (old cells).has(cell) }
+  claim result.cells.is_empty() == (old cells).is_empty()
+  claim every spot: Spot { is_among(result.cells, spot) == is_among(old cells, spot) }
 
   cells.sort()
   cells.dedup()
+  prove every cell in old cells { cells.has(cell) }
+  prove every cell in cells { (old cells).has(cell) }
   Pattern { cells }
 }
 
@@ -76,14 +84,30 @@ pub fn Pattern.has(self, cell: Cell) -> Bool {
 // The smallest rectangle around a pattern. Its corner is the northwest one.
 pub data Bounds { corner: Cell, width: Int, height: Int }
 
+// Whether some cell is in the corner's column, and some in its row, and none is west or north of
+// it.
+pub spec fn is_corner(cells: [Cell], corner: Spot) -> Bool {
+  (every cell in cells { cell.x >= corner.x and cell.y >= corner.y })
+    and (any cell in cells { cell.x == corner.x })
+    and any cell in cells { cell.y == corner.y }
+}
+
+pub spec fn is_moved(moved: [Cell], cells: [Cell], motion: Motion) -> Bool {
+  moved.is_empty() == cells.is_empty()
+    and every spot: Spot { is_among(cells, spot) == is_among(moved, motion.move(spot)) }
+}
+
 pub fn Pattern.bounds(self) -> Bounds {
   claim result.width >= 0 and result.height >= 0
   claim every cell in @cells {
     0 <= cell.x - result.corner.x < result.width and 0 <= cell.y - result.corner.y < result.height
   }
 
-  claim @cells.is_empty() or any cell in @cells { cell.x == result.corner.x }
-  claim @cells.is_empty() or @cells[0].y == result.corner.y
+  claim if @cells.is_empty() {
+    result.corner == Cell { y: 0, x: 0 }
+  } else {
+    is_corner(@cells, result.corner.spot())
+  }
 
   first = @cells.first() else return Bounds { corner: Cell { y: 0, x: 0 }, width: 0, height: 0 }
   var west = first.x, east = first.x, south = first.y
@@ -103,13 +127,25 @@ pub fn Pattern.bounds(self) -> Bounds {
 }
 
 pub fn Pattern.moved(self, step: Cell) -> Pattern {
-  Pattern { cells: @cells.map(cell => cell.plus(step)) }
+  claim is_moved(result.cells, @cells, shift(step.x, step.y))
+
+  cells = @cells.map(cell => cell.plus(step))
+  prove every i in 0..cells.size {
+    cells[i].spot() == shift(step.x, step.y).move(@cells[i].spot())
+  }
+
+  proof each_is_moved(cells, @cells, shift(step.x, step.y))
+  Pattern { cells }
 }
 
 pub fn Pattern.at_origin(self) -> Pattern { @moved(Cell { y: 0, x: 0 }.minus(@bounds().corner)) }
 
 pub fn Pattern.oriented(self, orientation: Orientation) -> Pattern {
-  Pattern(@cells.map(cell => cell.oriented(orientation)))
+  claim is_moved(result.cells, @cells, orientation.motion())
+
+  cells = @cells.map(cell => cell.oriented(orientation))
+  proof each_is_moved(cells, @cells, orientation.motion())
+  Pattern(cells)
 }
 
 pub fn Pattern.next(self, rule: Rule) -> Pattern {

@@ -78,6 +78,24 @@ pub spec fn Scene.matches(self, other: Scene, motion: Motion) -> Bool {
     and every spot: Spot { @has(spot) == other.has(motion.move(spot)) }
 }
 
+// Whether it's the same shape after `period` generations, `step` further on.
+pub spec fn Scene.repeats(self, period: Int, step: Spot) -> Bool {
+  @matches(@later(period), shift(step.x, step.y))
+}
+
+// Whether it's first its own shape again after `period` generations, and is then somewhere else.
+pub spec fn Scene.has_gait(self, period: Int, step: Spot) -> Bool {
+  opaque
+  period >= 1
+    and step != Spot { x: 0, y: 0 }
+    and @repeats(period, step)
+    and every age in 1..period + 1 {
+      every other: Spot {
+        if @repeats(age, other) { age == period and other == step }
+      }
+    }
+}
+
 pub proof fn matches_at(one: Scene, other: Scene, motion: Motion, spot: Spot) {
   require one.matches(other, motion)
   claim one.rule == other.rule and one.age >= 0 and other.age >= 0

@@ -222,3 +222,72 @@ proof fn all_are_listed(
     }
   }
 }
+
+proof fn each_is_moved(moved: [Cell], cells: [Cell], motion: Motion) {
+  require moved.size == cells.size
+  require every i in 0..cells.size { moved[i].spot() == motion.move(cells[i].spot()) }
+  claim is_moved(moved, cells, motion)
+
+  prove every spot: Spot { is_among(cells, spot) == is_among(moved, motion.move(spot)) } by {
+    unfold is_among(cells, spot)
+    unfold is_among(moved, motion.move(spot))
+  }
+}
+
+pub proof fn moving_is_matching(pattern: Pattern, moved: Pattern, rule: Rule, motion: Motion) {
+  claim is_moved(moved.cells, pattern.cells, motion)
+    == pattern.alone(rule).matches(moved.alone(rule), motion)
+
+  starts_as_placed(pattern, rule)
+  starts_as_placed(moved, rule)
+  if pattern.cells.first() is some(cell) { prove is_among(pattern.cells, cell.spot()) }
+  if moved.cells.first() is some(cell) {
+    prove is_among(moved.cells, cell.spot())
+    prove motion.move(motion.undone().move(cell.spot())) == cell.spot()
+  }
+
+  unfold pattern.alone(rule).matches(moved.alone(rule), motion)
+}
+
+pub proof fn same_cells_are_equal(one: Pattern, other: Pattern) {
+  require every spot: Spot { is_among(one.cells, spot) == is_among(other.cells, spot) }
+  claim one == other
+
+  prove every cell in one.cells { other.cells.has(cell) } by {
+    prove is_among(one.cells, cell.spot())
+    unfold is_among(other.cells, cell.spot())
+  }
+
+  prove every cell in other.cells { one.cells.has(cell) } by {
+    prove is_among(other.cells, cell.spot())
+    unfold is_among(one.cells, cell.spot())
+  }
+
+  same_members_sorted(one.cells, other.cells, (a, b) => a < b)
+}
+
+pub proof fn corner_moves(
+  cells: [Cell],
+  moved: [Cell],
+  corner: Spot,
+  moved_corner: Spot,
+  step: Spot,
+) {
+  require is_moved(moved, cells, shift(step.x, step.y)),
+    is_corner(cells, corner),
+    is_corner(moved, moved_corner)
+  claim moved_corner == corner.plus(step.x, step.y)
+
+  prove every cell in cells {
+    cell.x + step.x >= moved_corner.x and cell.y + step.y >= moved_corner.y
+  } by {
+    prove is_among(cells, cell.spot())
+    unfold is_among(moved, cell.spot().plus(step.x, step.y))
+  }
+
+  prove every cell in moved { cell.x - step.x >= corner.x and cell.y - step.y >= corner.y } by {
+    prove is_among(moved, cell.spot())
+    prove shift(step.x, step.y).move(cell.spot().plus(-step.x, -step.y)) == cell.spot()
+    unfold is_among(cells, cell.spot().plus(-step.x, -step.y))
+  }
+}
