@@ -1,5 +1,7 @@
 // The plain simulation on a plane with no edges, which claims about creatures are stated in.
 // Nothing here is compiled, and no number here has a limit.
+part proofs/plane
+
 import ./pattern { Cell }
 import ./rule { Rule }
 
@@ -36,6 +38,17 @@ pub spec fn Scene.has(self, spot: Spot) -> Bool {
     + Int(before.has(spot.plus(0, 1)))
     + Int(before.has(spot.plus(1, 1)))
   @rule.gives_life(before.has(spot), neighbors)
+}
+
+pub spec fn Scene.neighbors(self, spot: Spot) -> Int {
+  Int(@has(spot.plus(-1, -1)))
+    + Int(@has(spot.plus(0, -1)))
+    + Int(@has(spot.plus(1, -1)))
+    + Int(@has(spot.plus(-1, 0)))
+    + Int(@has(spot.plus(1, 0)))
+    + Int(@has(spot.plus(-1, 1)))
+    + Int(@has(spot.plus(0, 1)))
+    + Int(@has(spot.plus(1, 1)))
 }
 
 // Any way to turn or mirror the plane, and then move it.
@@ -96,101 +109,9 @@ pub spec fn Scene.has_gait(self, period: Int, step: Spot) -> Bool {
     }
 }
 
-pub proof fn matches_at(one: Scene, other: Scene, motion: Motion, spot: Spot) {
-  require one.matches(other, motion)
-  claim one.rule == other.rule and one.age >= 0 and other.age >= 0
-  claim one.has(spot) == other.has(motion.move(spot))
+// A way to catch a creature: so many generations on, and turned, mirrored or moved.
+pub spec data Pose { age: Int, motion: Motion }
 
-  unfold one.matches(other, motion)
-}
-
-pub proof fn matches_itself(scene: Scene) {
-  require scene.age >= 0
-  claim scene.matches(scene, shift(0, 0))
-}
-
-pub proof fn matches_back(one: Scene, other: Scene, motion: Motion) {
-  require one.matches(other, motion)
-  claim other.matches(one, motion.undone())
-
-  matches_at(one, other, motion, motion.step)
-  prove every spot: Spot { other.has(spot) == one.has(motion.undone().move(spot)) } by {
-    prove motion.move(motion.undone().move(spot)) == spot
-    matches_at(one, other, motion, motion.undone().move(spot))
-  }
-}
-
-pub proof fn matches_through(
-  one: Scene,
-  middle: Scene,
-  other: Scene,
-  first: Motion,
-  second: Motion,
-) {
-  require one.matches(middle, first), middle.matches(other, second)
-  claim one.matches(other, first.then(second))
-
-  matches_at(one, middle, first, first.step)
-  matches_at(middle, other, second, first.step)
-  prove every spot: Spot { one.has(spot) == other.has(first.then(second).move(spot)) } by {
-    matches_at(one, middle, first, spot)
-    matches_at(middle, other, second, first.move(spot))
-  }
-}
-
-pub spec fn Scene.neighbors(self, spot: Spot) -> Int {
-  Int(@has(spot.plus(-1, -1)))
-    + Int(@has(spot.plus(0, -1)))
-    + Int(@has(spot.plus(1, -1)))
-    + Int(@has(spot.plus(-1, 0)))
-    + Int(@has(spot.plus(1, 0)))
-    + Int(@has(spot.plus(-1, 1)))
-    + Int(@has(spot.plus(0, 1)))
-    + Int(@has(spot.plus(1, 1)))
-}
-
-pub proof fn steps_at(scene: Scene, spot: Spot) {
-  require scene.age >= 0
-  claim scene.later(1).has(spot) == scene.rule.gives_life(scene.has(spot), scene.neighbors(spot))
-
-  unfold scene.later(1).has(spot)
-}
-
-proof fn matches_next_at(one: Scene, other: Scene, motion: Motion, spot: Spot) {
-  require one.matches(other, motion)
-  claim one.later(1).has(spot) == other.later(1).has(motion.move(spot))
-
-  matches_at(one, other, motion, spot)
-  prove one.neighbors(spot) == other.neighbors(motion.move(spot)) by {
-    matches_at(one, other, motion, spot.plus(-1, -1))
-    matches_at(one, other, motion, spot.plus(0, -1))
-    matches_at(one, other, motion, spot.plus(1, -1))
-    matches_at(one, other, motion, spot.plus(-1, 0))
-    matches_at(one, other, motion, spot.plus(1, 0))
-    matches_at(one, other, motion, spot.plus(-1, 1))
-    matches_at(one, other, motion, spot.plus(0, 1))
-    matches_at(one, other, motion, spot.plus(1, 1))
-    cases motion.swaps_axes, motion.flips_x, motion.flips_y
-  }
-
-  steps_at(one, spot)
-  steps_at(other, motion.move(spot))
-}
-
-// A rule is the same everywhere and in every direction, so scenes that match go on matching. That's
-// why a clump's verdict stands for all its poses.
-pub proof fn matches_later(one: Scene, other: Scene, motion: Motion, generations: Int) {
-  require one.matches(other, motion), generations >= 0
-  decreases generations
-  claim one.later(generations).matches(other.later(generations), motion)
-
-  if generations > 0 {
-    matches_at(one, other, motion, motion.step)
-    matches_later(one, other, motion, generations - 1)
-    prove every spot: Spot {
-      one.later(generations).has(spot) == other.later(generations).has(motion.move(spot))
-    } by {
-      matches_next_at(one.later(generations - 1), other.later(generations - 1), motion, spot)
-    }
-  }
+pub spec fn Scene.strikes(self, pose: Pose, other: Scene) -> Bool {
+  pose.age >= 0 and @later(pose.age).matches(other, pose.motion)
 }
