@@ -11,10 +11,10 @@ const max_full_scale_side = 16
 
 // Draws the portrait, and beside it as many moments of one period as fit in `columns`. All frames
 // show the same stretch of ground, so that the creature can be seen to cross it.
-pub fn film_strip(species: Species, rule: Rule, columns: Int) -> List<Text> {
+pub fn film_strip(species: Species, columns: Int) -> List<Text> {
   period = species.gait.period
   var phases: List<Pattern> = [species.portrait]
-  for age in 0..period { phases.push(phases[age].next(rule)) }
+  for age in 0..period { phases.push(phases[age].next(species.rule)) }
 
   for intervals in reverse 1..min(max_frames, period + 1) {
     strip = side_by_side(phases, List.filled_by(intervals + 1, i => i * period / intervals))

@@ -2,7 +2,7 @@ import ./samples { drawn, life }
 
 fn glider_strip(columns: Int) -> Text {
   glider = Species.identify(samples.glider, life, 4) else panic("it travels")
-  film_strip(glider, life, columns).join("\n")
+  film_strip(glider, columns).join("\n")
 }
 
 test "a film strip shows one whole stride" {

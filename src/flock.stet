@@ -9,11 +9,13 @@ import ./species { Gait, Species }
 
 // Returns the species of each creature in a pattern. It's empty if the pattern doesn't travel.
 pub fn members(seen: Pattern, rule: Rule, max_period: Int) -> List<Species> {
-  split(Species.identify(seen, rule, max_period) else return [], rule)
+  split(Species.identify(seen, rule, max_period) else return [])
 }
 
 // Does the same for a traveler that has been identified as if it were one creature.
-pub fn split(whole: Species, rule: Rule) -> List<Species> {
+pub fn split(whole: Species) -> List<Species> {
+  rule = whole.rule
+
   // Companions may touch in some phases, so each is tried. Starting from the portrait makes the
   // answer the same however they were seen.
   var phase = whole.portrait

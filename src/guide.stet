@@ -125,13 +125,13 @@ fn entry(heading: Str, species: Species, sightings: Sightings, plan: Plan) -> Te
   gait = species.gait
   columns = page_width - indent.size
   seen = "{sightings.individuals.with_commas()} in {counted(sightings.worlds, "world")}"
-  var lines = drawing.film_strip(species, plan.rule, columns)
+  var lines = drawing.film_strip(species, columns)
   lines.push("")
   lines.push(fact("Period", counted(gait.period, "generation")))
   lines.push(fact("Speed", "{speed(gait)}: {stride(gait)} each period"))
   lines.push(fact("Size", counted(species.portrait.population(), "cell")))
   lines.push(fact("Sightings", "{seen} ({rarity(plan.worlds / sightings.worlds)})"))
-  for i, line in drawing.rle(species.portrait, plan.rule, columns - label_width) {
+  for i, line in drawing.rle(species.portrait, species.rule, columns - label_width) {
     lines.push(fact(if i == 0 { "RLE" } else { "" }, line))
   }
 

@@ -97,8 +97,17 @@ pub spec fn is_moved(moved: [Cell], cells: [Cell], motion: Motion) -> Bool {
     and every spot: Spot { is_among(cells, spot) == is_among(moved, motion.move(spot)) }
 }
 
+pub spec fn Pattern.area(self) -> Int { extent(@cells, true) * extent(@cells, false) }
+
+spec fn extent(cells: [Cell], is_across: Bool) -> Int {
+  if cells.is_empty() { return 0 }
+  (near, far) = (corner_of(cells), far_corner_of(cells))
+  if is_across { far.x - near.x + 1 } else { far.y - near.y + 1 }
+}
+
 pub fn Pattern.bounds(self) -> Bounds {
   claim result.width >= 0 and result.height >= 0
+  claim result.width == extent(@cells, true) and result.height == extent(@cells, false)
   claim every cell in @cells {
     0 <= cell.x - result.corner.x < result.width and 0 <= cell.y - result.corner.y < result.height
   }
@@ -115,10 +124,12 @@ pub fn Pattern.bounds(self) -> Bounds {
     invariant west <= first.x <= east and south == @cells[max(done - 1, 0)].y
     invariant every i in 0..done { west <= @cells[i].x <= east }
     invariant any westmost in @cells { westmost.x == west }
+    invariant any eastmost in @cells { eastmost.x == east }
 
     (west, east, south) = (min(west, cell.x), max(east, cell.x), cell.y)
   }
 
+  proof corner_is_found(@cells)
   Bounds {
     corner: Cell { y: first.y, x: west },
     width: east - west + 1,
@@ -138,7 +149,26 @@ pub fn Pattern.moved(self, step: Cell) -> Pattern {
   Pattern { cells }
 }
 
-pub fn Pattern.at_origin(self) -> Pattern { @moved(Cell { y: 0, x: 0 }.minus(@bounds().corner)) }
+pub fn Pattern.at_origin(self) -> Pattern {
+  claim any step: Spot { is_moved(result.cells, @cells, shift(step.x, step.y)) }
+  claim @cells.is_empty() or is_corner(result.cells, Spot { x: 0, y: 0 })
+
+  step = Cell { y: 0, x: 0 }.minus(@bounds().corner)
+  placed = @moved(step)
+  prove is_moved(placed.cells, @cells, shift(step.spot().x, step.spot().y))
+  proof if not @cells.is_empty() {
+    corner_is_found(placed.cells)
+    corner_moves(
+      @cells,
+      placed.cells,
+      Spot { x: -step.x, y: -step.y },
+      corner_of(placed.cells),
+      step.spot(),
+    )
+  }
+
+  placed
+}
 
 pub fn Pattern.oriented(self, orientation: Orientation) -> Pattern {
   claim is_moved(result.cells, @cells, orientation.motion())

@@ -2,7 +2,7 @@
 part proofs/species
 
 import ./pattern { Cell, Orientation, Pattern, is_corner, is_moved }
-import ./plane { Motion, Scene, Spot, is_among, shift }
+import ./plane { Motion, Pose, Scene, Spot, is_among, shift }
 import ./rule { Rule }
 
 // After `period` generations, and no sooner, a pattern is its own shape again, `step` further on.
@@ -68,32 +68,245 @@ fn step_between(start: Pattern, end: Pattern) -> Cell? {
   if end == moved { step } else { none }
 }
 
-// Two travelers have equal Species just if one is a phase of the other, turned or mirrored.
-pub type Species { pub readonly portrait: Pattern, pub readonly gait: Gait }
+pub type Species {
+  pub readonly rule: Rule,
+  pub readonly portrait: Pattern,
+  pub readonly gait: Gait,
+}
+  // Alone in empty space, the portrait is its own shape again after the period and no sooner, and
+  // has then moved by the step. It heads east, southeast or somewhere between the two.
+  claim @portrait.alone(@rule).has_gait(@gait.period, @gait.step.spot())
+  claim heads_east(@gait.step.spot()) and is_corner(@portrait.cells, Spot { x: 0, y: 0 })
+  claim is_simplest(@portrait, @portrait.alone(@rule), @gait.step.spot())
 
-// Returns none unless the pattern travels. The portrait is its simplest phase, turned so that it
-// heads east, southeast or somewhere between the two.
-pub fn Species.identify(seen: Pattern, rule: Rule, max_period: Int) -> Species? {
-  gait = try Gait.measure(seen, rule, max_period)
-  var poses = List<Pattern>(), phase = seen
-  for _ in 0..gait.period {
-    for orientation in Orientation.all {
-      heading = gait.step.oriented(orientation)
-      if 0 <= heading.y <= heading.x { poses.push(phase.oriented(orientation).at_origin()) }
+spec fn heads_east(step: Spot) -> Bool { 0 <= step.y <= step.x }
+
+// Whether a picture could be the portrait of a traveler that has this step.
+spec fn portrays(picture: Pattern, traveler: Scene, step: Spot, pose: Pose) -> Bool {
+  traveler.strikes(pose, picture.alone(traveler.rule))
+    and heads_east(pose.motion.turn(step))
+    and is_corner(picture.cells, Spot { x: 0, y: 0 })
+}
+
+spec fn is_simplest(portrait: Pattern, traveler: Scene, step: Spot) -> Bool {
+  opaque
+  every rival: Pattern {
+    every pose: Pose {
+      if portrays(rival, traveler, step, pose) { not is_simpler(rival, portrait) }
     }
+  }
+}
 
-    phase = phase.next(rule)
+// The cells break every tie, so the choice doesn't depend on which pose came first.
+spec fn is_simpler(one: Pattern, other: Pattern) -> Bool {
+  (one.cells.size, one.area(), one.cells[..]) < (other.cells.size, other.area(), other.cells[..])
+}
+
+// A guide has an entry for each Species, so a creature gets just one, however it was turned,
+// mirrored or caught mid-stride.
+pub proof fn has_one_entry(one: Species, other: Species, pose: Pose) {
+  require one.portrait.alone(one.rule).strikes(pose, other.portrait.alone(other.rule))
+  claim one == other
+
+  portraits_are_equal(one, other, pose)
+}
+
+// So whichever pose of a traveler is seen, it's identified as the same species.
+pub proof fn has_one_species(
+  seen: Pattern,
+  again: Pattern,
+  pose: Pose,
+  rule: Rule,
+  max_period: Int,
+) {
+  require not rule.fills_empty_space(), seen.alone(rule).strikes(pose, again.alone(rule))
+  claim if Species.identify(seen, rule, max_period) returns some(species)
+      and Species.identify(again, rule, max_period) returns found {
+    found == species
   }
 
-  // The cells break every tie, so the choice doesn't depend on which pose came first.
-  portrait = try poses.min_by(pose => (pose.population(), area(pose), pose.cells[..]))
+  if Species.identify(seen, rule, max_period) returns some(species)
+      and Species.identify(again, rule, max_period) returns found {
+    sightings_agree(seen, again, pose, species, found, max_period)
+  }
+}
+
+// The portrait is of the creature that was seen, and no traveler is turned away.
+spec fn identifies(found: Species?, seen: Scene, max_period: Int) -> Bool {
+  if found is some(species) {
+    species.rule == seen.rule
+      and species.gait.period <= max_period
+      and (any step: Spot { seen.has_gait(species.gait.period, step) })
+      and any pose: Pose { seen.strikes(pose, species.portrait.alone(seen.rule)) }
+  } else {
+    every period in 1..max_period + 1 {
+      every step: Spot { not seen.has_gait(period, step) }
+    }
+  }
+}
+
+// Returns none unless the pattern travels.
+pub fn Species.identify(seen: Pattern, rule: Rule, max_period: Int) -> Species? {
+  claim identifies(result, seen.alone(rule), max_period)
+
+  gait = try Gait.measure(seen, rule, max_period)
+  pictures = eastward_pictures(seen, rule, gait)
+  portrait = pictures[find_simplest(pictures)]
 
   // The guide's figures are measured on the very pattern that it prints.
   checked = Gait.measure(portrait, rule, gait.period) else panic("each pose of a traveler travels")
-  Species { portrait, gait: checked }
+  prove every rival in pictures { not is_simpler(rival, portrait) }
+  prove every pose: Pose {
+    if portrays(portrait, seen.alone(rule), gait.step.spot(), pose) {
+      checked.period == gait.period
+        and heads_east(checked.step.spot())
+        and is_simplest(portrait, portrait.alone(rule), checked.step.spot())
+    }
+  } by {
+    simplest_of_all(seen.alone(rule), gait, pictures, pose, portrait, checked)
+  }
+
+  Species { rule, portrait, gait: checked }
+}
+
+// Returns each phase of a traveler, turned in each way that makes it head east.
+fn eastward_pictures(seen: Pattern, rule: Rule, gait: Gait) -> List<Pattern> {
+  spec scene = seen.alone(rule)
+  proved require scene.has_gait(gait.period, gait.step.spot())
+  claim are_pictures(result, scene, gait.step.spot()),
+    has_pictures(result, scene, gait.step.spot(), gait.period)
+
+  var pictures = List<Pattern>(), phase = seen
+  proof plane.matches_itself(scene)
+  proof unfold scene.has_gait(gait.period, gait.step.spot())
+  for age in 0..gait.period {
+    invariant is_phase(phase, scene, age), are_pictures(pictures, scene, gait.step.spot())
+    invariant has_pictures(pictures, scene, gait.step.spot(), age)
+
+    spec before = phase
+    spec earlier = pictures
+    proof has_a_cell(scene, gait, age, phase)
+    turned = turned_east(phase, gait.step)
+    spec more = turned
+    pictures.append(turned)
+    prove every picture in more {
+      any pose: Pose { portrays(picture, scene, gait.step.spot(), pose) }
+    } by {
+      turned_is_picture(scene, gait.step.spot(), age, before, picture)
+    }
+
+    prove every picture: Pattern {
+      every pose: Pose {
+        if portrays(picture, scene, gait.step.spot(), pose) and pose.age == age {
+          more.has(picture)
+        }
+      }
+    } by {
+      picture_is_turned(scene, gait.step.spot(), pose, before, picture)
+    }
+
+    phase = phase.next(rule)
+    proof phase_follows(before, phase, scene, age)
+  }
+
+  pictures
+}
+
+fn turned_east(phase: Pattern, step: Cell) -> List<Pattern> {
+  proved require not phase.cells.is_empty()
+  claim every picture in result {
+    any motion: Motion { is_turned_east(picture, phase, step.spot(), motion) }
+  }
+
+  claim every picture: Pattern {
+    every motion: Motion {
+      if is_turned_east(picture, phase, step.spot(), motion) { result.has(picture) }
+    }
+  }
+
+  var pictures = List<Pattern>()
+  for done, orientation in Orientation.all {
+    invariant every picture in pictures {
+      any motion: Motion { is_turned_east(picture, phase, step.spot(), motion) }
+    }
+
+    invariant every picture: Pattern {
+      every motion: Motion {
+        if is_turned_east(picture, phase, step.spot(), motion)
+            and Int(orientation_of(motion)) < done {
+          pictures.has(picture)
+        }
+      }
+    }
+
+    heading = step.oriented(orientation)
+    if 0 <= heading.y <= heading.x {
+      turned = phase.oriented(orientation)
+      placed = turned.at_origin()
+      prove every back: Spot {
+        if is_moved(placed.cells, turned.cells, shift(back.x, back.y)) {
+          is_turned_east(
+            placed,
+            phase,
+            step.spot(),
+            orientation.motion().then(shift(back.x, back.y)),
+          )
+        }
+      } by {
+        pattern.moves_through(
+          phase.cells,
+          turned.cells,
+          placed.cells,
+          orientation.motion(),
+          shift(back.x, back.y),
+        )
+      }
+
+      prove any motion: Motion { is_turned_east(placed, phase, step.spot(), motion) }
+      prove every picture: Pattern {
+        every motion: Motion {
+          if is_turned_east(picture, phase, step.spot(), motion)
+              and orientation_of(motion) == orientation {
+            picture == placed
+          }
+        }
+      } by {
+        has_one_picture(phase, turned, placed, picture, motion)
+      }
+
+      pictures.push(placed)
+    }
+  }
+
+  pictures
+}
+
+// This would be `find_min_by`, but the prover can't follow that with a key that has a slice.
+fn find_simplest(pictures: [Pattern]) -> Size {
+  require not pictures.is_empty()
+  claim result < pictures.size
+    and every rival in pictures { not is_simpler(rival, pictures[result]) }
+
+  var best: Size = 0
+  for index, picture in pictures {
+    invariant best < pictures.size
+      and every i in 0..index { not is_simpler(pictures[i], pictures[best]) }
+
+    if precedes(picture, pictures[best]) { best = index }
+  }
+
+  best
+}
+
+fn precedes(one: Pattern, other: Pattern) -> Bool {
+  claim result == is_simpler(one, other)
+
+  (one.population(), area(one), one.cells[..]) < (other.population(), area(other), other.cells[..])
 }
 
 fn area(pose: Pattern) -> Int {
+  claim result == pose.area()
+
   bounds = pose.bounds()
   bounds.width * bounds.height
 }

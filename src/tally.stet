@@ -56,7 +56,7 @@ pub fn Tally.identify(edit self, shape: Shape, period: Int) -> Traveler {
 
 fn Tally.learn(edit self, whole: Species) -> Traveler {
   traveler = u32(@members.size)
-  creatures = flock.split(whole, @rule)
+  creatures = flock.split(whole)
   @members.push(
     creatures.map(species => @species_indexes.get_or_insert(species, @species_indexes.size))
   )

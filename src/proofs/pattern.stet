@@ -291,3 +291,70 @@ pub proof fn corner_moves(
     unfold is_among(cells, cell.spot().plus(-step.x, -step.y))
   }
 }
+
+// A pattern that has a cell can't be itself in two places at once.
+pub proof fn moves_by_one_step(cells: [Cell], moved: [Cell], step: Spot, other: Spot) {
+  require not cells.is_empty()
+  require is_moved(moved, cells, shift(step.x, step.y)),
+    is_moved(moved, cells, shift(other.x, other.y))
+  claim step == other
+
+  corner_is_found(cells)
+  corner_is_found(moved)
+  corner_moves(cells, moved, corner_of(cells), corner_of(moved), step)
+  corner_moves(cells, moved, corner_of(cells), corner_of(moved), other)
+}
+
+pub spec fn corner_of(cells: [Cell]) -> Spot {
+  last = cells.last() else return Spot { x: 0, y: 0 }
+  if cells.size == 1 { return last.spot() }
+  rest = corner_of(cells[..cells.size - 1])
+  Spot { x: min(rest.x, last.x), y: min(rest.y, last.y) }
+}
+
+pub proof fn corner_is_found(cells: [Cell]) {
+  require not cells.is_empty()
+  claim is_corner(cells, corner_of(cells))
+
+  if cells.size > 1 { corner_is_found(cells[..cells.size - 1]) }
+}
+
+spec fn far_corner_of(cells: [Cell]) -> Spot {
+  claim every cell in cells { cell.x <= result.x and cell.y <= result.y }
+  claim cells.is_empty() or any cell in cells { cell.x == result.x }
+  claim cells.is_empty() or any cell in cells { cell.y == result.y }
+
+  last = cells.last() else return Spot { x: 0, y: 0 }
+  if cells.size == 1 { return last.spot() }
+  rest = far_corner_of(cells[..cells.size - 1])
+  Spot { x: max(rest.x, last.x), y: max(rest.y, last.y) }
+}
+
+pub proof fn moves_through(
+  cells: [Cell],
+  middle: [Cell],
+  moved: [Cell],
+  first: Motion,
+  second: Motion,
+) {
+  require is_moved(middle, cells, first), is_moved(moved, middle, second)
+  claim is_moved(moved, cells, first.then(second))
+
+  prove every spot: Spot {
+    is_among(cells, spot) == is_among(moved, first.then(second).move(spot))
+  } by {
+    prove is_among(cells, spot) == is_among(middle, first.move(spot))
+    prove first.then(second).move(spot) == second.move(first.move(spot))
+  }
+}
+
+pub proof fn moves_back(cells: [Cell], moved: [Cell], motion: Motion) {
+  require is_moved(moved, cells, motion)
+  claim is_moved(cells, moved, motion.undone())
+
+  prove every spot: Spot {
+    is_among(moved, spot) == is_among(cells, motion.undone().move(spot))
+  } by {
+    prove motion.move(motion.undone().move(spot)) == spot
+  }
+}
