@@ -109,6 +109,12 @@ pub spec fn Scene.has_gait(self, period: Int, step: Spot) -> Bool {
     }
 }
 
+pub spec fn Scene.travels(self) -> Bool {
+  any period: Int {
+    any step: Spot { @has_gait(period, step) }
+  }
+}
+
 // A way to catch a creature: so many generations on, and turned, mirrored or moved.
 pub spec data Pose { age: Int, motion: Motion }
 

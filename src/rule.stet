@@ -1,4 +1,6 @@
 // The law of a Life-like universe, and its usual notation, as in B3/S23.
+import ./pattern { Pattern }
+import ./speed
 
 // A set of neighbor counts from 0 to 8. Bit n is set if it has the count n.
 pub type Counts = u16 where it < 1 << 9
@@ -22,6 +24,17 @@ pub fn Rule.fills_empty_space(self) -> Bool { @lives(false, 0) }
 // With birth on 1, every pattern grows on all sides. Without birth on 2 or 3, none leaves its
 // bounds.
 pub fn Rule.allows_travel(self) -> Bool {
+  claim if not result and not @fills_empty_space() {
+    every start: Pattern { not start.alone(self).travels() }
+  }
+
+  proof if not @gives_life(false, 0)
+      and (@gives_life(false, 1) or speed.has_no_birth_below(self, 4)) {
+    prove every start: Pattern { not start.alone(self).travels() } by {
+      speed.stays_home(start, self)
+    }
+  }
+
   not @lives(false, 1) and (@lives(false, 2) or @lives(false, 3))
 }
 

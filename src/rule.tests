@@ -1,4 +1,3 @@
-import ./pattern { Pattern }
 import ./samples
 
 test "Life is read however it's spelled" {

@@ -358,3 +358,16 @@ pub proof fn moves_back(cells: [Cell], moved: [Cell], motion: Motion) {
     prove motion.move(motion.undone().move(spot)) == spot
   }
 }
+
+pub proof fn traveler_has_a_cell(start: Pattern, rule: Rule, period: Int, step: Spot) {
+  require start.alone(rule).has_gait(period, step)
+  claim not start.cells.is_empty()
+
+  (scene, back) = (start.alone(rule), shift(-step.x, -step.y))
+  unfold scene.has_gait(period, step)
+  if start.cells.is_empty() {
+    moving_is_matching(start, start, rule, back)
+    plane.matches_through(scene, scene, scene.later(period), back, shift(step.x, step.y))
+    prove scene.repeats(period, Spot { x: 0, y: 0 })
+  }
+}

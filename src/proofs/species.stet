@@ -133,18 +133,7 @@ proof fn has_a_cell(traveler: Scene, gait: Gait, age: Int, phase: Pattern) {
 
   (scene, step) = (phase.alone(traveler.rule), gait.step.spot())
   plane.poses_share_a_gait(traveler, Pose { age, motion: shift(0, 0) }, scene, gait.period, step)
-  unfold scene.has_gait(gait.period, step)
-  if phase.cells.is_empty() {
-    pattern.moving_is_matching(phase, phase, traveler.rule, shift(-step.x, -step.y))
-    plane.matches_through(
-      scene,
-      scene,
-      scene.later(gait.period),
-      shift(-step.x, -step.y),
-      shift(step.x, step.y),
-    )
-    prove scene.repeats(gait.period, Spot { x: 0, y: 0 })
-  }
+  pattern.traveler_has_a_cell(phase, traveler.rule, gait.period, step)
 }
 
 proof fn has_one_picture(
