@@ -17,6 +17,10 @@ pub spec fn following(at: Coordinate) -> Coordinate {
 // line with it, and it takes one rotation to line up the other.
 pub data Row { even: u64 = 0, odd: u64 = 0 }
 
+pub spec fn Row.has(self, x: Int) -> Bool {
+  if x % 2 == 0 { has_bit(@even, x / 2) } else { has_bit(@odd, x / 2) }
+}
+
 // Returns a row with one live cell.
 pub fn Row.only(x: Coordinate) -> Row {
   if x % 2 == 0 { Row { even: u64(1) << (x / 2) } } else { Row { odd: u64(1) << (x / 2) } }
@@ -25,11 +29,22 @@ pub fn Row.only(x: Coordinate) -> Row {
 pub fn Row.is_empty(self) -> Bool { @even | @odd == 0 }
 
 pub fn Row.first_column(self) -> Coordinate? {
+  claim if result is some(first) {
+    @has(first) and every x in 0..first { not @has(x) }
+  } else {
+    @even | @odd == 0
+  }
+
   Coordinate.of(min(2 * @even.trailing_zeros(), 2 * @odd.trailing_zeros() + 1))
 }
 
 // Counts the columns up to the last live cell.
-pub fn Row.width(self) -> Int { max(2 * @even.bit_width() - 1, 2 * @odd.bit_width()) }
+pub fn Row.width(self) -> Int {
+  claim 0 <= result <= side and (result == 0 or @has(result - 1))
+  claim every x in result..side { not @has(x) }
+
+  max(2 * @even.bit_width() - 1, 2 * @odd.bit_width())
+}
 
 pub fn Row.union(self, other: Row) -> Row {
   Row { even: @even | other.even, odd: @odd | other.odd }
@@ -44,7 +59,15 @@ pub inline fn Row.starting_at(self, x: Coordinate) -> Row {
 // Returns the first 64 columns in one word, whose low half has the even ones.
 pub inline fn Row.folded(self) -> u64 { (@even & 0xffff_ffff) | (@odd <<% 32) }
 
-pub inline fn Row.unfolded(word: u64) -> Row { Row { even: word & 0xffff_ffff, odd: word >> 32 } }
+pub spec fn has_column(folded: u64, x: Int) -> Bool {
+  0 <= x < 64 and has_bit(folded, if x % 2 == 0 { x / 2 } else { 32 + x / 2 })
+}
+
+pub inline fn Row.unfolded(word: u64) -> Row {
+  claim every x in 0..side { result.has(x) == has_column(word, x) }
+
+  Row { even: word & 0xffff_ffff, odd: word >> 32 }
+}
 
 // Each column's bit in a folded row.
 pub const column_bits = List.filled_by(64, x => Row.only(x).folded())

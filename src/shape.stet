@@ -1,5 +1,7 @@
 // A small pattern that's packed as bits, with no position.
 import ./pattern { Cell, Pattern }
+import ./plane { Spot, is_among }
+import ./row { has_column }
 
 // A row has to fit in a word, with room for a birth at each end.
 pub const max_side = 62
@@ -7,11 +9,30 @@ pub const max_side = 62
 // Each row is a folded Row. The first row, the last row and column 0 each have a live cell.
 pub data Shape { rows: List<u64> } where 1 <= rows.size <= max_side
 
+pub spec fn rows_have(rows: [u64], spot: Spot) -> Bool {
+  0 <= spot.y < rows.size and has_column(rows[spot.y], spot.x)
+}
+
 pub fn Shape.unpacked(self) -> Pattern {
+  claim every spot: Spot { is_among(result.cells, spot) == rows_have(@rows, spot) }
+
   var cells = List<Cell>()
   for y, row in @rows {
+    invariant every spot: Spot {
+      is_among(cells, spot) == (spot.y < y and rows_have(@rows, spot))
+    }
+
     for bit in 0..row.bit_width() {
-      if (row >> bit) & 1 == 1 { cells.push(Cell { y, x: 2 * (bit % 32) + bit / 32 }) }
+      invariant every spot: Spot {
+        is_listed = spot.y < y or (spot.y == y and spot.x / 2 + spot.x % 2 * 32 < bit)
+        is_among(cells, spot) == (is_listed and rows_have(@rows, spot))
+      }
+
+      if (row >> bit) & 1 == 1 {
+        cell = Cell { y, x: 2 * (bit % 32) + bit / 32 }
+        proof plane.is_among_more(cells, cell)
+        cells.push(cell)
+      }
     }
   }
 

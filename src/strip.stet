@@ -91,6 +91,10 @@ pub inline fn lanes_where(test: fn(Lane) -> Bool) -> u8 {
 }
 
 pub inline fn union_of(all: Words) -> u64 {
+  claim every bit in 0..64 {
+    has_bit(result, bit) == any lane in 0..lane_count { has_bit(all[lane], bit) }
+  }
+
   var union: u64 = 0
   for lane in 0..lane_count { union |= all[lane] }
   union

@@ -246,3 +246,16 @@ pub proof fn strikes_back(one: Scene, pose: Pose, other: Scene, period: Int, ste
     shift(-step.x, -step.y),
   )
 }
+
+pub proof fn is_among_more(cells: [Cell], cell: Cell) {
+  claim every spot: Spot {
+    is_among(cells + [cell], spot) == (is_among(cells, spot) or spot == cell.spot())
+  }
+
+  prove every spot: Spot {
+    is_among(cells + [cell], spot) == (is_among(cells, spot) or spot == cell.spot())
+  } by {
+    unfold is_among(cells + [cell], spot)
+    unfold is_among(cells, spot)
+  }
+}
