@@ -1,13 +1,19 @@
 // Sees early that a clump will never be itself again, because part of it is getting away for good.
 // Such clumps are the largest by the time that they'd be given up on, so they cost the most.
-import ./frame { Frame }
+part proofs/fronts
+
+import ./frame { Frame, with_byte }
 import ./pattern { Cell, Orientation, Pattern }
-import ./row { Row, column_bits }
+import ./plane { Motion, Pose, Scene, Spot, is_among, shift, steps_at }
+import ./row { Row, column_bits, has_column }
 import ./rule { Rule }
+import ./speed { along, has_no_birth_below, is_behind, is_diagonal, is_straight, signed }
 import ./strip { lane_count, lanes_where }
 
 // What can be known to get away, under some rule.
 pub type Escape = fronts | glider | nothing_known
+
+spec fn has_fronts(rule: Rule) -> Bool { has_no_birth_below(rule, 2) and rule.gives_life(false, 2) }
 
 pub fn Escape.under(rule: Rule) -> Escape {
   if rule.birth & 0b111 == 0b100 { return :fronts }
@@ -20,6 +26,8 @@ pub fn Escape.under(rule: Rule) -> Escape {
 
 // If this is true of what a clump has turned into, the clump doesn't travel.
 pub inline fn Escape.is_under_way(self, shape: Frame) -> Bool {
+  proved require shape.is_trimmed()
+
   match self {
     :fronts => has_two_fronts(shape)
     :glider => has_leading_glider(shape)
@@ -32,31 +40,80 @@ pub inline fn Escape.is_under_way(self, shape: Frame) -> Bool {
 // these fronts on opposite sides never stop spreading. On adjacent sides they'd need a traveler to
 // move diagonally at the speed of light, which takes birth on 1.
 inline fn has_two_fronts(shape: Frame) -> Bool {
+  proved require shape.is_trimmed()
+  claim every rule: Rule {
+    every phase: Pattern {
+      if result and has_fronts(rule) and shape.shows(phase) { not phase.alone(rule).travels() }
+    }
+  }
+
   (west, east) = (rows_with(shape, 1), rows_with(shape, column_bits[shape.width - 1]))
+  proof row.column_bit_selects(shape.width - 1)
+  proof row.column_bit_selects(0)
   fronts = Int(row_has_front(shape.rows[0]))
     + Int(row_has_front(shape.rows[shape.height - 1]))
     + Int(column_has_front(west))
     + Int(column_has_front(east))
+  prove every rule: Rule {
+    every phase: Pattern {
+      if fronts >= 2 and has_fronts(rule) and shape.shows(phase) { not phase.alone(rule).travels() }
+    }
+  } by {
+    two_fronts_spread(shape, west, east, phase, rule)
+  }
+
   fronts >= 2
 }
 
 inline fn column_has_front(cells: u64) -> Bool {
+  claim result == any y in 0..64 { is_pair_in_column(cells, y) }
+
   cells & (cells >> 1) & ~((cells <<% 1) | (cells <<% 2) | (cells >> 2) | (cells >> 3)) != 0
 }
 
 inline fn row_has_front(folded: u64) -> Bool {
+  claim result == any x in 0..64 { is_pair_in_row(folded, x) }
+
   Row { even, odd } = Row.unfolded(folded)
   either = even | odd
   from_even = even & odd & ~((either << 1) | (either >> 1))
   from_odd = odd & (even >> 1) & ~(even | (odd << 1) | (odd >> 1) | (even >> 2))
+  prove every bit in 0..64 { has_bit(from_even, bit) == is_pair_in_row(folded, 2 * bit) } by {
+    cases bit
+  }
+
+  prove every bit in 0..64 {
+    has_bit(from_odd, bit) == is_pair_in_row(folded, 2 * bit + 1)
+  } by {
+    cases bit
+  }
+
+  prove from_even == 0 or is_pair_in_row(folded, 2 * from_even.trailing_zeros())
+  prove from_odd == 0 or is_pair_in_row(folded, 2 * from_odd.trailing_zeros() + 1)
+  prove every x in 0..64 {
+    if is_pair_in_row(folded, x) {
+      has_bit(if x % 2 == 0 { from_even } else { from_odd }, x / 2)
+    }
+  }
+
   from_even | from_odd != 0
 }
 
 // Returns a bit for each row, which is set if it has a live cell in any of these columns.
 inline fn rows_with(shape: Frame, columns: u64) -> u64 {
+  proved require shape.is_trimmed()
+  claim every y in 0..64 {
+    has_bit(result, y) == (y < shape.height and shape.rows[y] & columns != 0)
+  }
+
   var cells: u64 = 0
-  for at in 0..shape.height by lane_count {
-    cells |= u64(lanes_where(k => shape.rows[at + k] & columns != 0)) << at
+  for vector in 0..(shape.height + 7) / lane_count {
+    invariant every y in 0..64 {
+      has_bit(cells, y) == (y < lane_count * vector and shape.rows[y] & columns != 0)
+    }
+
+    at = lane_count * vector
+    cells = with_byte(cells, at, lanes_where(k => shape.rows[at + k] & columns != 0))
   }
 
   cells
@@ -68,6 +125,8 @@ inline fn rows_with(shape: Frame, columns: u64) -> u64 {
 //
 // To be quick, this only looks for a glider that has its side of the shape to itself.
 inline fn has_leading_glider(shape: Frame) -> Bool {
+  proved require shape.is_trimmed()
+
   (width, height) = (shape.width, shape.height)
   if height > 5 {
     if shape.rows[3] | shape.rows[4] == 0 and leads_from_rows(shape, 0) { return true }
@@ -95,6 +154,8 @@ inline fn leads_from_rows(shape: Frame, top: Int) -> Bool {
 }
 
 inline fn leads_from_columns(shape: Frame, left: Int) -> Bool {
+  proved require shape.is_trimmed()
+
   cells = rows_with(shape, column_bits[left] | two_columns(left + 1))
   top = cells.trailing_zeros()
   top + 3 <= shape.height and cells >> top < 8 and leads_from(shape, left, top)

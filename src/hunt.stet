@@ -195,6 +195,8 @@ simd fn Observer.take_census(edit self, now: World, earlier: World, edit frame: 
 }
 
 inline fn Observer.examine(edit self, shape: Frame) {
+  proved require shape.is_trimmed()
+
   key = small.key_of(shape)
   if key is some(known) {
     if @small_homebodies.has(known) { return }

@@ -298,6 +298,8 @@ pub data Departure { ticket: u32, generations: Size, step: Margin? }
 
 // Vacates a pen, and leaves its pattern in the frame.
 pub inline fn Paddock.release(edit self, yard: Yard, pen: Pen, edit frame: Frame) -> Departure {
+  claim result.step is none or frame.is_trimmed()
+
   (across, lane) = (pen / lane_count, pen % lane_count)
   (first, bits) = (((across * @width) >> 1) & 63, @bits[across])
   strips = yard.generations[yard.now]

@@ -71,3 +71,9 @@ pub inline fn Row.unfolded(word: u64) -> Row {
 
 // Each column's bit in a folded row.
 pub const column_bits = List.filled_by(64, x => Row.only(x).folded())
+
+pub proof fn column_bit_selects(x: Int) {
+  require 0 <= x < 64
+  claim column_bits[x] == u64(1) << (x / 2 + x % 2 * 32)
+  claim every folded: u64 { (folded & column_bits[x] != 0) == has_column(folded, x) }
+}

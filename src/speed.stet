@@ -19,7 +19,7 @@ pub spec fn along(heading: Spot, spot: Spot) -> Int {
   signed(heading.x, spot.x) + signed(heading.y, spot.y)
 }
 
-spec fn signed(sign: Int, n: Int) -> Int {
+pub spec fn signed(sign: Int, n: Int) -> Int {
   if sign > 0 { n } else if sign < 0 { -n } else { 0 }
 }
 
@@ -191,4 +191,43 @@ pub proof fn stays_home(start: Pattern, rule: Rule) {
       keeps_its_place(start, rule, period, step, Spot { x: 0, y: -1 })
     }
   }
+}
+
+// A cell that's two diagonals past a pattern has at most one neighbor in it.
+pub proof fn gains_one_diagonal(scene: Scene, heading: Spot, line: Int, age: Int) {
+  require scene.age >= 0, age >= 0, has_no_birth_below(scene.rule, 2)
+  require is_diagonal(heading), is_behind(scene, heading, line)
+  decreases age
+  claim is_behind(scene.later(age), heading, line + age)
+
+  if age > 0 {
+    gains_one_diagonal(scene, heading, line, age - 1)
+    prove every spot: Spot {
+      if scene.later(age).has(spot) { along(heading, spot) <= line + age }
+    } by {
+      steps_at(scene.later(age - 1), spot)
+      prove along(heading, spot) <= line + age or scene.later(age - 1).neighbors(spot) <= 1
+    }
+  }
+}
+
+pub proof fn limits_diagonal_speed(
+  start: Pattern,
+  rule: Rule,
+  period: Int,
+  step: Spot,
+  heading: Spot,
+) {
+  require has_no_birth_below(rule, 2),
+    is_diagonal(heading),
+    start.alone(rule).has_gait(period, step)
+  claim along(heading, step) <= period
+
+  traveler_has_a_leader(start, rule, period, step, heading)
+  gains_one_diagonal(
+    start.alone(rule),
+    heading,
+    along(heading, leader(start.cells, heading)),
+    period,
+  )
 }

@@ -35,6 +35,8 @@ pub fn Trials.new<T>(circuit: Circuit, escape: Escape, max_period: Int) -> Trial
 // Returns the trial's ticket, which is good until `work` is called. Returns none, and gives no
 // verdict, if it's already plain that the shape doesn't travel.
 pub inline fn Trials.add<T: Plain>(edit self, tag: T, shape: Frame) -> Ticket? {
+  proved require shape.is_trimmed()
+
   if @docket.escape.is_under_way(shape) { return none }
   ticket = @docket.file(Trial { tag, start: shape.shape(), likeness: Likeness.of(shape) })
   @docket.enqueue(ticket, shape)
@@ -190,6 +192,8 @@ inline fn Docket.run<T: Plain>(
 
 // Decides a trial, or else sends its shape on to another pen.
 inline fn Docket.judge<T: Plain>(edit self, departure: Departure, shape: Frame) {
+  proved require departure.step is none or shape.is_trimmed()
+
   ticket = departure.ticket
   step = departure.step else return @close(ticket, none)
   edit trial = @trials[ticket]
