@@ -1,6 +1,6 @@
 // Sees early that a clump will never be itself again, because part of it is getting away for good.
 // Such clumps are the largest by the time that they'd be given up on, so they cost the most.
-part proofs/fronts
+part proofs/fronts, proofs/glider
 
 import ./frame { Frame, with_byte }
 import ./pattern { Cell, Orientation, Pattern }
@@ -15,7 +15,44 @@ pub type Escape = fronts | glider | nothing_known
 
 spec fn has_fronts(rule: Rule) -> Bool { has_no_birth_below(rule, 2) and rule.gives_life(false, 2) }
 
+spec fn has_gliders(rule: Rule) -> Bool {
+  speed.has_half_speed(rule) and every count in 1..6 {
+    rule.gives_life(false, count) == (count == 3)
+      and rule.gives_life(true, count) == (count == 2 or count == 3)
+  }
+}
+
+// Whether no clump that travels ever looks like this.
+pub spec fn is_hopeless(scene: Scene) -> Bool {
+  opaque
+  every clump: Pattern {
+    every pose: Pose {
+      if clump.is_clump() and clump.alone(scene.rule).strikes(pose, scene) {
+        not clump.alone(scene.rule).travels()
+      }
+    }
+  }
+}
+
+pub spec fn Escape.suits(self, rule: Rule) -> Bool {
+  match self {
+    :fronts => has_fronts(rule)
+    :glider => has_gliders(rule)
+    :nothing_known => true
+  }
+}
+
+pub spec fn Escape.rules_out(self, shape: Frame) -> Bool {
+  every rule: Rule {
+    every phase: Pattern {
+      if @suits(rule) and shape.shows(phase) { is_hopeless(phase.alone(rule)) }
+    }
+  }
+}
+
 pub fn Escape.under(rule: Rule) -> Escape {
+  claim result.suits(rule)
+
   if rule.birth & 0b111 == 0b100 { return :fronts }
 
   // These are Life's counts, as far as 5. The glider needs them all, except for dying with 5
@@ -27,6 +64,7 @@ pub fn Escape.under(rule: Rule) -> Escape {
 // If this is true of what a clump has turned into, the clump doesn't travel.
 pub inline fn Escape.is_under_way(self, shape: Frame) -> Bool {
   proved require shape.is_trimmed()
+  claim if result { @rules_out(shape) }
 
   match self {
     :fronts => has_two_fronts(shape)
@@ -41,11 +79,7 @@ pub inline fn Escape.is_under_way(self, shape: Frame) -> Bool {
 // move diagonally at the speed of light, which takes birth on 1.
 inline fn has_two_fronts(shape: Frame) -> Bool {
   proved require shape.is_trimmed()
-  claim every rule: Rule {
-    every phase: Pattern {
-      if result and has_fronts(rule) and shape.shows(phase) { not phase.alone(rule).travels() }
-    }
-  }
+  claim if result { Escape.fronts.rules_out(shape) }
 
   (west, east) = (rows_with(shape, 1), rows_with(shape, column_bits[shape.width - 1]))
   proof row.column_bit_selects(shape.width - 1)
@@ -54,13 +88,7 @@ inline fn has_two_fronts(shape: Frame) -> Bool {
     + Int(row_has_front(shape.rows[shape.height - 1]))
     + Int(column_has_front(west))
     + Int(column_has_front(east))
-  prove every rule: Rule {
-    every phase: Pattern {
-      if fronts >= 2 and has_fronts(rule) and shape.shows(phase) { not phase.alone(rule).travels() }
-    }
-  } by {
-    two_fronts_spread(shape, west, east, phase, rule)
-  }
+  proof if fronts >= 2 { fronts_are_ruled_out(shape, west, east) }
 
   fronts >= 2
 }
@@ -126,6 +154,7 @@ inline fn rows_with(shape: Frame, columns: u64) -> u64 {
 // To be quick, this only looks for a glider that has its side of the shape to itself.
 inline fn has_leading_glider(shape: Frame) -> Bool {
   proved require shape.is_trimmed()
+  claim if result { Escape.glider.rules_out(shape) }
 
   (width, height) = (shape.width, shape.height)
   if height > 5 {
@@ -148,13 +177,17 @@ inline fn has_leading_glider(shape: Frame) -> Bool {
 inline fn two_columns(x: Int) -> u64 { column_bits[x] | column_bits[x + 1] }
 
 inline fn leads_from_rows(shape: Frame, top: Int) -> Bool {
+  proved require shape.is_trimmed(), shape.height > 5, 0 <= top <= shape.height - 3
+  claim if result { Escape.glider.rules_out(shape) }
+
   cells = Row.unfolded(shape.rows[top] | shape.rows[top + 1] | shape.rows[top + 2])
   left = cells.first_column() else panic("an outermost row has a cell")
   cells.width() == left + 3 and leads_from(shape, left, top)
 }
 
 inline fn leads_from_columns(shape: Frame, left: Int) -> Bool {
-  proved require shape.is_trimmed()
+  proved require shape.is_trimmed(), shape.width > 5, 0 <= left < 64
+  claim if result { Escape.glider.rules_out(shape) }
 
   cells = rows_with(shape, column_bits[left] | two_columns(left + 1))
   top = cells.trailing_zeros()
@@ -165,45 +198,139 @@ inline fn leads_from_columns(shape: Frame, left: Int) -> Bool {
 // The rest may gain one on it, and cells that are five diagonals apart have no neighbor in common.
 const head_start = 6
 
-// Whether the 3 by 3 cells from (left, top) are a glider with a head start. There are other cells.
+// Whether the 3 by 3 cells from (left, top) are a glider with a head start.
 fn leads_from(shape: Frame, left: Int, top: Int) -> Bool {
-  var picture = 0
-  for y in 0..3 {
-    Row { even, odd } = Row.unfolded(shape.rows[top + y]).starting_at(left)
-    picture |= Int((even & 1) | ((odd & 1) << 1) | ((even & 2) << 1)) << (3 * y)
-  }
+  proved require shape.is_trimmed(), max(shape.width, shape.height) > 5
+  proved require 0 <= left < 64, 0 <= top <= shape.height - 3
+  claim if result { Escape.glider.rules_out(shape) }
 
-  heading = glider_headings[picture] else return false
+  picture = picture_at(shape, left, top)
+  heading = glider_headings.by_picture[picture] else return false
   rear = heading.x * (left + 1) + heading.y * (top + 1) - 2
-  var too_near = 0
-  for y, folded in shape.live_rows() {
-    // These are the row's cells whose heading.x * x is at least this.
-    least = rear - head_start + 1 - heading.y * y
-    near = if heading.x == 1 { ~columns_before(least) } else { columns_before(1 - least) }
-    too_near += (folded & near).count_ones()
+  prove rear == along(heading.spot(), Spot { x: left + 1, y: top + 1 }) - 2
+  is_clear = is_clear_behind(shape, left, top, heading, rear - head_start)
+  proof if is_clear {
+    leader_is_ruled_out(shape, left, top, picture, heading.spot())
   }
 
-  too_near == 5
+  is_clear
+}
+
+// Returns 3 by 3 cells, with a bit for each in reading order.
+inline fn picture_at(shape: Frame, left: Int, top: Int) -> u16 {
+  proved require 0 <= left < 64, 0 <= top <= shape.height - 3
+  claim result < 512 and is_picture_at(result, shape, left, top)
+
+  three_from(shape.rows[top], left)
+    | (three_from(shape.rows[top + 1], left) << 3)
+    | (three_from(shape.rows[top + 2], left) << 6)
+}
+
+inline fn three_from(folded: u64, left: Int) -> u16 {
+  proved require 0 <= left < 64
+  claim result < 8 and every x in 0..3 { has_bit(result, x) == has_column(folded, left + x) } by {
+    cases left
+  }
+
+  Row { even, odd } = Row.unfolded(folded).starting_at(left)
+  u16((even & 1) | ((odd & 1) << 1) | ((even & 2) << 1))
+}
+
+// Whether no cell is past the line, apart from the 3 by 3 from (left, top).
+inline fn is_clear_behind(shape: Frame, left: Int, top: Int, heading: Cell, line: Int) -> Bool {
+  proved require is_diagonal(heading.spot())
+  claim if result {
+    is_clear_up_to(shape, left, top, heading.spot(), line, shape.height)
+  }
+
+  own_columns = columns_before(left + 3) & ~columns_before(left)
+  var too_near: u64 = 0
+  for y, folded in shape.live_rows() {
+    invariant if too_near == 0 { is_clear_up_to(shape, left, top, heading.spot(), line, y) }
+
+    // These are the row's cells whose heading.x * x is at least this.
+    least = line + 1 - heading.y * y
+    near = if heading.x == 1 { ~columns_before(least) } else { columns_before(1 - least) }
+    others = if top <= y < top + 3 { folded & ~own_columns } else { folded }
+    prove every x in 0..64 {
+      has_column(near, x) == (along(heading.spot(), Spot { x, y }) > line)
+    }
+
+    prove every x in 0..64 {
+      has_column(others, x) == (has_column(folded, x) and not is_in_box(Spot { x, y }, left, top))
+    }
+
+    prove every x in 0..64 {
+      others & near != 0 or not (has_column(others, x) and has_column(near, x))
+    }
+
+    too_near |= others & near
+  }
+
+  too_near == 0
 }
 
 // A folded row of all the columns west of x, which may be outside it.
 inline fn columns_before(x: Int) -> u64 {
+  claim every column in 0..64 { has_column(result, column) == (column < x) }
+
   count = x.clamp(0, 64)
   ((u64(1) << ((count + 1) / 2)) - 1) | (((u64(1) << (count / 2)) - 1) << 32)
 }
 
 // Which way each picture of 3 by 3 cells flies, if it's a glider.
-const glider_headings = all_glider_headings()
+type Headings { by_picture: [Cell?; 512] }
+  claim every picture in 0..512 {
+    if @by_picture[picture] is some(heading) { is_glider_picture(u16(picture), heading.spot()) }
+  }
 
-fn all_glider_headings() -> List<Cell?> {
-  var headings = List<Cell?>.filled(512, none)
-  for phase in [[1, 5, 6, 7, 8], [0, 2, 4, 5, 7]] {
-    southeast = Pattern(phase.map(i => Cell { y: i / 3, x: i % 3 }))
+const glider_headings = Headings()
+
+fn Headings.new() -> Headings {
+  var by_picture: [Cell?; 512] = [none; 512]
+  for picture in 0..512 {
+    invariant every done in 0..512 {
+      if by_picture[done] is some(heading) { is_glider_picture(u16(done), heading.spot()) }
+    }
+
+    by_picture[picture] = glider_heading(u16(picture))
+  }
+
+  Headings { by_picture }
+}
+
+// Two phases of a glider that heads southeast, as pictures.
+const glider_phases: [u16; 2] = [0b111_100_010, 0b010_110_101]
+
+fn glider_heading(picture: u16) -> Cell? {
+  claim if result is some(heading) { is_glider_picture(picture, heading.spot()) }
+
+  for phase in 0..2 {
     for way in Orientation.all {
-      picture = southeast.oriented(way).at_origin().cells.sum(cell => 1 << (3 * cell.y + cell.x))
-      headings[picture] = Cell { y: 1, x: 1 }.oriented(way)
+      if is_turned_picture(picture, glider_phases[phase], way) {
+        prove is_picture_of(picture, phase, way.motion())
+        return Cell { y: 1, x: 1 }.oriented(way)
+      }
     }
   }
 
-  headings
+  none
+}
+
+fn is_turned_picture(picture: u16, original: u16, way: Orientation) -> Bool {
+  claim if result {
+    every y in -1..2 {
+      every x in -1..2 {
+        picture_has(picture, way.motion().turn(Spot { x, y }))
+          == picture_has(original, Spot { x, y })
+      }
+    }
+  }
+
+  for i in 0..9 {
+    cell = Cell { y: i / 3 - 1, x: i % 3 - 1 }.oriented(way)
+    if (picture >> (4 + 3 * cell.y + cell.x)) & 1 != (original >> i) & 1 { return false }
+  }
+
+  true
 }

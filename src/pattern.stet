@@ -60,6 +60,23 @@ pub spec fn is_in_order(cells: [Cell]) -> Bool {
 
 pub spec fn Pattern.alone(self, rule: Rule) -> Scene { Scene { start: @cells, rule, age: 0 } }
 
+// Whether, however it's cut in two, the parts have cells that are at most two apart each way.
+pub spec fn Pattern.is_clump(self) -> Bool {
+  opaque
+  every part: List<Cell> {
+    if @cells.any(cell => part.has(cell)) and @cells.any(cell => not part.has(cell)) {
+      any one in @cells {
+        any other in @cells {
+          part.has(one)
+            and not part.has(other)
+            and -2 <= one.x - other.x <= 2
+            and -2 <= one.y - other.y <= 2
+        }
+      }
+    }
+  }
+}
+
 pub fn Pattern.new(take cells: List<Cell>) -> Pattern {
   claim result.cells.is_empty() == (old cells).is_empty()
   claim every spot: Spot { is_among(result.cells, spot) == is_among(old cells, spot) }

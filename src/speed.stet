@@ -231,3 +231,55 @@ pub proof fn limits_diagonal_speed(
     period,
   )
 }
+
+pub spec fn has_half_speed(rule: Rule) -> Bool {
+  has_no_birth_below(rule, 3) and not rule.gives_life(true, 4) and not rule.gives_life(true, 5)
+}
+
+// To be born two diagonals on, a cell needs all three of its neighbors that could be alive. But the
+// births of the nearer two take four or five cells around the third, which then dies.
+proof fn second_diagonal_waits(scene: Scene, heading: Spot, line: Int, spot: Spot) {
+  require scene.age >= 0, has_half_speed(scene.rule), is_diagonal(heading)
+  require is_behind(scene, heading, line), along(heading, spot) >= line + 2
+  claim not scene.later(2).has(spot)
+
+  gains_one_diagonal(scene, heading, line, 1)
+  next = scene.later(1)
+  (one, other, third) =
+    (spot.plus(-heading.x, 0), spot.plus(0, -heading.y), spot.plus(-heading.x, -heading.y))
+  steps_at(next, spot)
+  if next.neighbors(spot) >= 3 {
+    prove along(heading, spot) == line + 2
+        and next.has(one)
+        and next.has(other)
+        and next.has(third) by {
+      cases heading.x == 1, heading.y == 1
+    }
+
+    steps_at(scene, one)
+    steps_at(scene, other)
+    steps_at(scene, third)
+    prove scene.neighbors(one) >= 3 and scene.neighbors(other) >= 3
+    prove scene.has(third) and 4 <= scene.neighbors(third) <= 5 by {
+      cases heading.x == 1, heading.y == 1
+    }
+  }
+}
+
+pub proof fn gains_half_a_diagonal(scene: Scene, heading: Spot, line: Int, age: Int) {
+  require scene.age >= 0, age >= 0, has_half_speed(scene.rule)
+  require is_diagonal(heading), is_behind(scene, heading, line)
+  decreases age
+  claim is_behind(scene.later(age), heading, line + (age + 1) / 2)
+
+  if age < 2 {
+    gains_one_diagonal(scene, heading, line, age)
+  } else {
+    gains_half_a_diagonal(scene, heading, line, age - 2)
+    prove every spot: Spot {
+      if scene.later(age).has(spot) { along(heading, spot) <= line + (age + 1) / 2 }
+    } by {
+      second_diagonal_waits(scene.later(age - 2), heading, line + (age - 1) / 2, spot)
+    }
+  }
+}

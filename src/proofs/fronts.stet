@@ -163,14 +163,17 @@ proof fn column_sets_the_speed(
   }
 }
 
+spec fn count_fronts(shape: Frame, west: u64, east: u64) -> Int {
+  Int(any x in 0..64 { is_pair_in_row(shape.rows[0], x) })
+    + Int(any x in 0..64 { is_pair_in_row(shape.rows[shape.height - 1], x) })
+    + Int(any y in 0..64 { is_pair_in_column(west, y) })
+    + Int(any y in 0..64 { is_pair_in_column(east, y) })
+}
+
 proof fn two_fronts_spread(shape: Frame, west: u64, east: u64, phase: Pattern, rule: Rule) {
   require shape.is_trimmed(), shape.shows(phase), has_fronts(rule)
   require is_column(west, shape, 0), is_column(east, shape, shape.width - 1)
-  require Int(any x in 0..64 { is_pair_in_row(shape.rows[0], x) })
-      + Int(any x in 0..64 { is_pair_in_row(shape.rows[shape.height - 1], x) })
-      + Int(any y in 0..64 { is_pair_in_column(west, y) })
-      + Int(any y in 0..64 { is_pair_in_column(east, y) })
-    >= 2
+  require count_fronts(shape, west, east) >= 2
   claim not phase.alone(rule).travels()
 
   prove every period: Int {
@@ -183,5 +186,28 @@ proof fn two_fronts_spread(shape: Frame, west: u64, east: u64, phase: Pattern, r
     column_sets_the_speed(shape, east, phase, rule, period, step, 1)
     heading = Spot { x: if step.x < 0 { -1 } else { 1 }, y: if step.y < 0 { -1 } else { 1 } }
     speed.limits_diagonal_speed(phase, rule, period, step, heading)
+  }
+}
+
+proof fn fronts_are_ruled_out(shape: Frame, west: u64, east: u64) {
+  require shape.is_trimmed(), is_column(west, shape, 0), is_column(east, shape, shape.width - 1)
+  require count_fronts(shape, west, east) >= 2
+  claim Escape.fronts.rules_out(shape)
+
+  prove every rule: Rule {
+    every phase: Pattern {
+      if has_fronts(rule) and shape.shows(phase) { is_hopeless(phase.alone(rule)) }
+    }
+  } by {
+    two_fronts_spread(shape, west, east, phase, rule)
+    prove every clump: Pattern {
+      every pose: Pose {
+        if clump.alone(rule).strikes(pose, phase.alone(rule)) { not clump.alone(rule).travels() }
+      }
+    } by {
+      plane.poses_travel_alike(clump.alone(rule), pose, phase.alone(rule))
+    }
+
+    unfold is_hopeless(phase.alone(rule))
   }
 }

@@ -259,3 +259,16 @@ pub proof fn is_among_more(cells: [Cell], cell: Cell) {
     unfold is_among(cells, spot)
   }
 }
+
+pub proof fn poses_travel_alike(one: Scene, pose: Pose, other: Scene) {
+  require one.strikes(pose, other)
+  claim if one.travels() { other.travels() }
+
+  prove every period: Int {
+    every step: Spot {
+      if one.has_gait(period, step) { other.travels() }
+    }
+  } by {
+    poses_share_a_gait(one, pose, other, period, step)
+  }
+}
