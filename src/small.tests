@@ -1,4 +1,4 @@
-import ./pattern { Orientation, Pattern }
+import ./pattern { Orientation }
 import ./samples { drawn, packed }
 
 fn key(pattern: Pattern) -> Key? { key_of(samples.framed(packed(pattern))) }
