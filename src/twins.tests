@@ -20,3 +20,10 @@ test "twins are just the shapes that are mirrored east to west, or in the diagon
 
   expect Build.of(frame).population == u16(one.population())
 }
+
+test "shapes that have the same build and differ in one cell aren't twins" {
+  one = samples.drawn("ooo./o..o/.o..")
+  near_twin = samples.drawn("ooo./o..o/..o.").oriented(each(Orientation.all))
+  expect Build.of(samples.framed(packed(near_twin))) == Build.of(samples.framed(packed(one)))
+  expect not are_twins(samples.framed(packed(one)), packed(near_twin))
+}
