@@ -1,5 +1,5 @@
 import random
-import ./pattern { Cell, Pattern }
+import ./pattern { Cell }
 import ./samples { world_of }
 
 fn in_reach(cell: Cell, live: Set<Cell>) -> List<Cell> {

@@ -1,5 +1,5 @@
 // What the vector code works on: eight unrelated rows of cells, one in each lane.
-import ./row { Coordinate, Row, following, preceding }
+import ./row { Coordinate, Row, following, preceding, side }
 
 pub const lane_count = 8
 
@@ -30,6 +30,12 @@ pub spec fn Strip.three_across(self, lane: Lane, x: Coordinate) -> Int {
   Int(@has(lane, preceding(x))) + Int(@has(lane, x)) + Int(@has(lane, following(x)))
 }
 
+pub spec fn Strip.five_across(self, lane: Lane, x: Coordinate) -> Int {
+  Int(@has(lane, preceding(preceding(x))))
+    + @three_across(lane, x)
+    + Int(@has(lane, following(following(x))))
+}
+
 pub inline fn Strip.row(self, lane: Lane) -> Row { Row { even: @even[lane], odd: @odd[lane] } }
 
 pub inline fn Strip.set_row(edit self, lane: Lane, row: Row) {
@@ -40,10 +46,20 @@ pub inline fn Strip.set_row(edit self, lane: Lane, row: Row) {
 pub inline fn Strip.live_lanes(self) -> u8 { lanes_where(k => @even[k] | @odd[k] != 0) }
 
 pub inline fn Strip.union(self, other: Strip) -> Strip {
+  claim every lane in 0..lane_count {
+    every x in 0..side { result.has(lane, x) == (@has(lane, x) or other.has(lane, x)) }
+  }
+
   Strip { even: words(k => @even[k] | other.even[k]), odd: words(k => @odd[k] | other.odd[k]) }
 }
 
 pub inline fn Strip.intersection(self, other: Strip) -> Strip {
+  claim every lane in 0..lane_count {
+    every x in 0..side {
+      result.has(lane, x) == (@has(lane, x) and other.has(lane, x))
+    }
+  }
+
   Strip { even: words(k => @even[k] & other.even[k]), odd: words(k => @odd[k] & other.odd[k]) }
 }
 
@@ -53,6 +69,10 @@ pub inline fn Strip.without(self, other: Strip) -> Strip {
 
 // Adds the two cells on each side of every live one.
 pub inline fn Strip.within_two_columns(self) -> Strip {
+  claim every lane in 0..lane_count {
+    every x in 0..side { result.has(lane, x) == (@five_across(lane, x) > 0) }
+  }
+
   pairs = words(k => @even[k] | @odd[k])
   Strip {
     even: words(k => pairs[k] | pairs[k].rotate_left(1) | @even[k].rotate_right(1)),

@@ -54,9 +54,26 @@ pub spec fn World.is_after(self, start: World, rule: Rule, age: Int) -> Bool {
 
 pub inline fn World.bands(self) -> [Strip] { @strips[1..=band_height] }
 
+// Whether a cell is alive, where the coordinates may have gone around the edges.
+pub spec fn bands_have(bands: [Strip], x: Int, y: Int) -> Bool {
+  opaque
+  (column, row) = (x.floor_mod(side), y.floor_mod(side))
+  bands.size == band_height and bands[row % band_height].has(row / band_height, column)
+}
+
+// Whether each lane has the row that's at this level of its band.
+pub spec fn is_level(strip: Strip, bands: [Strip], level: Int) -> Bool {
+  every lane in 0..lane_count {
+    every x in 0..side {
+      strip.has(lane, x) == bands_have(bands, x, band_height * lane + level)
+    }
+  }
+}
+
 // Returns the rows at a level that may be a little above or below the bands.
 pub inline fn across_bands(bands: [Strip], level: Int) -> Strip {
   require bands.size == band_height
+  claim is_level(result, bands, level)
 
   if level < 0 { return bands[level + band_height].lanes_turned(1) }
   if level >= band_height {
