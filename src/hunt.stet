@@ -5,6 +5,7 @@ import ./circuit { Circuit }
 import ./clumps
 import ./escape { Escape }
 import ./frame { Frame }
+import ./history { History, census_interval }
 import ./patch
 import ./rule { Rule }
 import ./small { Key, Memory }
@@ -28,9 +29,6 @@ pub data Plan {
 pub type Fate = died_out | settled | active | overrun
 
 pub data Findings { creatures: Map<Species, Sightings> = Map(), fates: Map<Fate, Int> = Map() }
-
-// This is a prime, so that successive censuses catch a creature in different phases.
-const census_interval = 13
 
 pub fn run(plan: Plan) -> Findings {
   require not plan.rule.fills_empty_space()
@@ -109,6 +107,7 @@ type Observer {
   census: Census = Census { world: 0, number: 0 },
   max_remembered: Size = 1 << 13,
 }
+  claim @circuit.rule == @plan.rule
 
 // A clump that's on trial, and how many of it or its twins were in the census.
 data Clump { census: Census, key: Key?, count: u32 = 1 }
@@ -123,59 +122,41 @@ fn Observer.new(plan: Plan) -> Observer {
   }
 }
 
-// This many of a world's latest censuses are kept, which shows up cycles of up to 16 generations.
-const history_size = 17
-
 simd fn Observer.watch(edit self, start: World) {
-  // The world as it was at census n is at n % history_size, and so is its population.
-  var history = [World(); history_size], populations = [-1; history_size]
-  var earlier = World(), scratch = World(), frame = Frame {}
-  (history[0], populations[0]) = (start, start.population())
+  // Whatever is skipped, a census is of a true generation of its world.
+  claim before Observer.take_census(_, now, _, _) {
+    any age in 1..old @plan.generations + 1 { now.is_after(start, old @plan.rule, age) }
+  }
+
+  var history = History(start, @circuit), earlier = World(), scratch = World(), frame = Frame {}
 
   // A world is overrun once its population has doubled and fills an eighth of it. That stands even
   // if it dies later, as a replicator does when it meets itself around the edges.
-  overrun_population = max(2 * populations[0], cell_count / 8)
-  var now = 0, remaining: Int = @plan.generations, is_settled = false, is_overrun = false
+  overrun_population = max(2 * history.population(), cell_count / 8)
+  var remaining: Int = @plan.generations, is_settled = false, is_overrun = false
   while remaining > 0 and not is_settled {
+    invariant @plan == old @plan and history.start == start and history.rule == @plan.rule
+    invariant remaining >= 0 and history.age + remaining == @plan.generations
+    invariant history.is_regular or remaining < census_interval
+
     stride = min(remaining, census_interval)
-    look_back = min(stride, 2)
-    earlier.succeed(history[now], @circuit, stride - look_back, edit scratch)
-    now = (now + 1) % history_size
-    history[now].succeed(earlier, @circuit, look_back, edit scratch)
-    populations[now] = history[now].population()
+    history.advance(@circuit, stride, edit earlier, edit scratch)
     remaining -= stride
-    is_settled = history[now].is_same_as(earlier)
-    is_overrun = is_overrun or populations[now] >= overrun_population
-    if @plan.rule.allows_travel() { @take_census(history[now], earlier, edit frame) }
+    is_settled = history.latest().is_same_as(earlier)
+    is_overrun = is_overrun or history.population() >= overrun_population
+    if @plan.rule.allows_travel() { @take_census(history.latest(), earlier, edit frame) }
 
     // Once a world is in a cycle, its censuses only repeat, apart from one that's cut short at the
     // end.
     if not is_settled
         and remaining >= census_interval
-        and cycle_length(history, populations, now) is some(length) {
-      now = (now + history_size - length + remaining / census_interval % length) % history_size
+        and history.skip_repeats(remaining / census_interval) {
       remaining %= census_interval
     }
   }
 
-  @fates.increment(fate(is_overrun, populations[now], is_settled))
+  @fates.increment(fate(is_overrun, history.population(), is_settled))
   @census.world += 1
-}
-
-// Returns how many censuses ago the world was as it is now.
-inline fn cycle_length(
-  history: [World; history_size],
-  populations: [Int; history_size],
-  now: Int,
-) -> Int? {
-  for length in 1..history_size {
-    then = (now + history_size - length) % history_size
-    if populations[then] == populations[now] and history[then].is_same_as(history[now]) {
-      return length
-    }
-  }
-
-  none
 }
 
 simd fn Observer.take_census(edit self, now: World, earlier: World, edit frame: Frame) {

@@ -24,6 +24,7 @@ pub type Trials<T> { circuit: Circuit, paddocks: List<Box<Paddock>?>, docket: Do
 // The rule has to leave empty space empty. Unless no escape is known, each shape has to be a clump.
 pub fn Trials.new<T>(circuit: Circuit, escape: Escape, max_period: Int) -> Trials<T> {
   require max_period >= 1
+  proved require escape.suits(circuit.rule)
 
   Trials {
     circuit,

@@ -102,6 +102,8 @@ pub fn World.set_alive(edit self, x: Coordinate, y: Coordinate) {
 }
 
 pub inline fn World.population(self) -> Int {
+  claim result >= 0
+
   var counts = words(_ => 0)
   for strip in @bands() {
     counts = words(k => counts[k] + u64(strip.even[k].count_ones() + strip.odd[k].count_ones()))

@@ -35,7 +35,7 @@ proof fn cell_follows(before: World, next: Strip, rule: Rule, x: Coordinate, y: 
 
 pub proof fn is_after_none(world: World, rule: Rule) { claim world.is_after(world, rule, 0) }
 
-proof fn futures_agree(
+pub proof fn futures_agree(
   start: World,
   middle: World,
   rule: Rule,
