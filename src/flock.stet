@@ -62,6 +62,11 @@ fn first_dependence(parts: [Pattern], rule: Rule, gait: Gait) -> List<Int>? {
     meetings = disagreements(apart, together).map(cell => owners(current, cell.block()))
     if meetings.min_by(meeting => meeting.size) is some(smallest) { return smallest }
     current = apart
+
+    // A last survivor is the whole from now on, and so throws all the others again.
+    if current.count(part => part.population() > 0) == 1 {
+      return List.filled_by(parts.size, index => index)
+    }
   }
 
   // A spark affects nothing and dies, but it belongs to the part that throws it again.

@@ -1,6 +1,7 @@
 import ./flock
 import ./pattern { Cell, Pattern }
 import ./samples { advanced, blinker, block, drawn, glider, life, lightweight, world_of }
+import ./species { Gait }
 
 const ordinary = Plan { rule: life, seed: 1, worlds: 1, generations: 100, max_period: 30 }
 
@@ -179,4 +180,12 @@ test "a world that's in a cycle takes no time, however long it's watched" {
   becomes_pulsar = drawn("ooooo.ooooo")
   findings = watched(becomes_pulsar, Plan { ..ordinary, generations: Int.max_value() })
   expect findings == Findings { fates: Map.of_pairs([(:active, 1)]) }
+}
+
+test "a creature is listed even if its period is in the thousands" {
+  set_time_limit(120s)
+  plan = Plan { ..ordinary, rule: samples.slow_rule, generations: 30, max_period: 6000 }
+  creatures = watched(samples.slow_ship, plan).creatures
+  expect creatures.keys().map(one => one.gait) == [Gait { period: 5648, step: Cell { y: 0, x: 1 } }]
+  expect creatures.values() == [Sightings { individuals: 1, worlds: 1 }]
 }

@@ -22,6 +22,14 @@ pub const r_pentomino = drawn(".oo/oo./.o.")
 // In Seeds, this moves one cell east in every generation.
 pub const moon = drawn("o./.o/.o/o.")
 
+// Under its rule, this takes 5,648 generations to move one cell south.
+pub const slow_rule = Rule { birth: 0b1011_1000, survival: 0b1_0111_0000 }
+
+pub const slow_ship = drawn(
+  "....o..o/....oooo/..oooooooo/..oo.oo.oo/o.o.o..o.o.o/oo.oooooo.oo/o.ooo..ooo.o/"
+    + "ooo.oooo.ooo/oo.oooooo.oo/.ooo....ooo/.ooo....ooo/...oo..oo/...o....o/.....oo"
+)
+
 // Reads a drawing in which o is a live cell and a slash ends a row.
 pub fn drawn(drawing: Str) -> Pattern {
   var cells = List<Cell>()
@@ -37,6 +45,21 @@ pub fn drawn(drawing: Str) -> Pattern {
 pub fn evolved(take pattern: Pattern, rule: Rule, generations: Int) -> Pattern {
   for _ in 0..generations { pattern = pattern.next(rule) }
   pattern
+}
+
+// The verdict of a trial that takes no shortcuts.
+pub fn plain_period(start: Pattern, rule: Rule, max_period: Int) -> Int? {
+  var now = copy start
+  for period in 1..=max_period {
+    now = now.next(rule)
+    bounds = now.bounds()
+    if max(bounds.width, bounds.height) > 62 { return none }
+    if now.at_origin() == start.at_origin() {
+      return if now == start { none } else { period }
+    }
+  }
+
+  none
 }
 
 // Makes a generated rule into one that can be hunted, by taking away birth on 0 neighbors.

@@ -1,7 +1,7 @@
 import random
 import ./pattern { Cell, Orientation, Pattern }
 import ./rule { Rule }
-import ./samples { drawn, glider, life, packed }
+import ./samples { drawn, glider, life, packed, plain_period, slow_rule, slow_ship }
 
 // Tries all the shapes together, as a hunt does.
 fn periods(shapes: [Shape], circuit: Circuit, escape: Escape, max_period: Int) -> List<Int?> {
@@ -64,19 +64,26 @@ test "a cycle ends a trial that has no time limit, though the shape isn't in it"
   expect travel_period(packed(becomes_pentadecathlon), Circuit(life), Int.max_value()) is none
 }
 
-// The plain version takes no shortcuts.
-fn plain_period(start: Pattern, rule: Rule, max_period: Int) -> Int? {
-  var now = copy start
-  for period in 1..=max_period {
-    now = now.next(rule)
-    bounds = now.bounds()
-    if max(bounds.width, bounds.height) > 62 { return none }
-    if now.at_origin() == start.at_origin() {
-      return if now == start { none } else { period }
-    }
+test "a traveler isn't taken for a cycle, however long its period" {
+  set_time_limit(120s)
+  shape = packed(slow_ship.oriented(each(:unchanged, :quarter_turn)))
+  expect travel_period(shape, Circuit(slow_rule), each(5648, Int.max_value())) == 5648
+  expect travel_period(shape, Circuit(slow_rule), each(255, 256, 257, 5647)) is none
+}
+
+test "nor is it in a crowd, whatever phase it starts in, while its forerunner is given up on" {
+  set_time_limit(120s)
+  var shapes = List<Shape>(), phase = slow_ship
+  for _ in 0..5 {
+    phase = samples.evolved(phase, slow_rule, 301)
+    shapes.push(packed(phase))
+    shapes.push(packed(Pattern.union([phase, drawn("o").moved(Cell { y: -6, x: 0 })])))
   }
 
-  none
+  found = periods(shapes, Circuit(slow_rule), Escape.under(slow_rule), Int.max_value())
+  for i, period in found {
+    expect period == if i % 2 == 0 { 5648 } else { none }
+  }
 }
 
 fn expect_plain_periods(rule: Rule, seed: Int, count: Int, max_period: Int) -> List<Int?> {
