@@ -1,6 +1,8 @@
+import random
 import ./flock
-import ./pattern { Cell, Pattern }
+import ./pattern { Cell, Orientation, Pattern }
 import ./samples { advanced, blinker, block, drawn, glider, life, lightweight, world_of }
+import ./shape { Shape }
 import ./species { Gait }
 
 const ordinary = Plan { rule: life, seed: 1, worlds: 1, generations: 100, max_period: 30 }
@@ -106,14 +108,24 @@ test "a world's sightings are those of a plain census" {
   expect observer.findings().creatures == expected
 }
 
+fn plain_members(clump: Pattern, plan: Plan) -> List<Species> {
+  period = samples.plain_period(clump, plan.rule, plan.max_period) else return []
+  flock.members(clump, plan.rule, period)
+}
+
+// The plain version takes every census, and simulates each clump that it hasn't met in that pose.
 fn plain_sightings(start: World, plan: Plan) -> Map<Species, Sightings> {
   var worlds: List<World> = [start], last_census = 0, most = Map<Species, Sightings>()
+  var met = Map<Shape, List<Species>>()
   for generation in 1..=plan.generations {
     worlds.push(advanced(worlds[generation - 1], plan.rule, 1))
     if generation % 13 != 0 and generation != plan.generations { continue }
     (now, earlier) = (worlds[generation], worlds[max(generation - 2, last_census)])
-    seen = samples.stirring(now, earlier)
-      .flat_map(clump => flock.members(clump.unpacked(), plan.rule, plan.max_period))
+    var seen = List<Species>()
+    for clump in samples.stirring(now, earlier) {
+      seen.extend(met.get_or_insert_by(clump, () => plain_members(clump.unpacked(), plan)))
+    }
+
     for species in seen {
       individuals =
         max(seen.count(other => other == species), most.get(species)?.individuals else 0)
@@ -138,7 +150,7 @@ test "no shortcut changes a world's sightings, under any rule" (any_rule: Rule, 
   set_time_limit(120s)
   rule = samples.huntable(any_rule)
   expect_plain_sightings(
-    Plan { ..ordinary, rule, seed, generations: 1 + Int(seed % 28), max_period: 2 },
+    Plan { ..ordinary, rule, seed, generations: 1 + Int(seed % 70), max_period: 8 },
     0,
   )
 }
@@ -147,6 +159,65 @@ test "nor under rules that have many small creatures" {
   set_time_limit(120s)
   rule = Rule.parse(each("B2/S0", "B2/S", "B368/S245", "B38/S135"))
   expect_plain_sightings(Plan { ..ordinary, rule, generations: 54, max_period: 7 }, each(0..4))
+}
+
+// Most rules have nothing small that travels, so these are bred from some that have.
+const menagerie: List<(Text, Text)> = [
+  ("B3/S23", ".o./..o/ooo"),
+  ("B3/S23", "o..o./....o/o...o/.oooo"),
+  ("B368/S245", "..o/...o/o.o/.o"),
+  ("B36/S125", ".o/..o.o//ooo"),
+  ("B38/S135", "oo/..oo/...oo/..oo"),
+  ("B38/S135", "o.o/..o.oo/o.o"),
+  ("B34/S34", "oo/o.oo/.oo/.o"),
+  ("B35/S236", ".o/..o/o..o/..o/.o"),
+  ("B2/S", "o/.o/.o/o"),
+  ("B2/S0", "o.o/...o/.o...o/o....o/....o"),
+  ("B25/S4", "o/..o/..o/.o"),
+]
+
+// Changes counts at random, wherever the ship can do without them.
+fn bred(take rule: Rule, ship: Pattern, edit rng: random.Rng) -> Rule {
+  for _ in 0..12 {
+    count = u16(1) << rng.below(9)
+    changed = if rng.chance(0.5) {
+      samples.huntable(Rule { ..rule, birth: rule.birth ^ count })
+    } else {
+      Rule { ..rule, survival: rule.survival ^ count }
+    }
+
+    if samples.plain_period(ship, changed, 12) is not none { rule = changed }
+  }
+
+  rule
+}
+
+// Puts a pose of the ship in each of 16 plots. Some get a stray cell, which makes a clump that
+// looks much like the ship and may turn into it.
+fn fleet(ship: Pattern, rule: Rule, edit rng: random.Rng) -> World {
+  world_of(Pattern.union(List.filled_by(16, plot => {
+    pose = samples.evolved(ship, rule, rng.below(3)).oriented(Orientation.all[rng.below(8)])
+    stray = Cell { y: rng.between(-2, 6), x: rng.between(-2, 6) }
+    var cells = copy pose.at_origin().cells
+    if plot > 0 and rng.chance(0.4) { cells.push(stray) }
+    Pattern(cells).moved(Cell { y: plot / 4 * 32 - 3, x: plot % 4 * 32 - rng.below(8) })
+  })))
+}
+
+test "nor under generated rules that have a traveler, with a fleet of them about" (seed: u32) {
+  set_time_limit(120s)
+  var rng = random.new(seed)
+  (notation, drawing) = menagerie[rng.below(menagerie.size)]
+  rule = bred(Rule.parse(notation), drawn(drawing), edit rng)
+  start = fleet(drawn(drawing), rule, edit rng)
+  for generations in [rng.between(1, 2), rng.between(3, 80)] {
+    plan = Plan { ..ordinary, rule, generations, max_period: rng.between(12, 16) }
+    var observer = Observer(plan)
+    observer.watch(start)
+    found = observer.findings().creatures
+    expect found == plain_sightings(start, plan)
+    expect generations > 2 or not found.is_empty()
+  }
 }
 
 // The plain version watches every generation, even of a world that's in a cycle.
@@ -167,13 +238,40 @@ fn plain_fate(start: World, plan: Plan) -> Fate {
   fate(is_overrun, worlds[plan.generations].population(), false)
 }
 
-test "a world that's in a cycle has the fate that it would have if it were watched" {
+test "a world that's in a cycle has the fate and sightings that it would if it were watched" {
   set_time_limit(120s)
   plan = Plan { ..ordinary, rule: Rule.parse("B368/S245"), generations: each(130, 131, 132, 200) }
   start = patch.stirred_world(1, each(0..12))
   var observer = Observer(plan)
   observer.watch(start)
-  expect observer.findings().fates.keys() == [plain_fate(start, plan)]
+  findings = observer.findings()
+  expect findings.fates.keys() == [plain_fate(start, plan)]
+  expect findings.creatures == plain_sightings(start, plan)
+}
+
+// Sixteen spaceships circle the world, which repeats every 16 generations. In every even one they
+// brush a blinker, and so they're only seen in the odd ones.
+fn convoy(age: Int) -> Pattern {
+  blinkers = [-4, 6].map(y => drawn("o/o/o").moved(Cell { y, x: 7 }))
+  section = Pattern.union([lightweight, blinkers[0], blinkers[1]])
+  Pattern.union(List.filled_by(16, i => {
+    samples.evolved(section, life, age).moved(Cell { y: 50, x: 8 * i })
+  }))
+}
+
+test "so has one whose creatures are only seen in some of its censuses" {
+  set_time_limit(120s)
+  start = convoy(each(0, 1))
+  plan = Plan { ..ordinary, generations: each(13, 26, 208, 220, 221, 222, 300), max_period: 4 }
+  findings = watched(start, plan)
+  expect findings.fates.keys() == [plain_fate(world_of(start), plan)]
+  expect findings.creatures == plain_sightings(world_of(start), plan)
+}
+
+test "a convoy that's hidden at the first census is counted once, however long it circles" {
+  expect watched(convoy(1), Plan { ..ordinary, generations: 13 }).creatures.is_empty()
+  expect watched(convoy(1), Plan { ..ordinary, generations: Int.max_value() }).creatures
+    == Map.of_pairs([(species_of(lightweight), Sightings { individuals: 16, worlds: 1 })])
 }
 
 test "a world that's in a cycle takes no time, however long it's watched" {
