@@ -43,6 +43,17 @@ test "a clump comes out whole, wherever it falls in a window or beyond one" {
   }
 }
 
+test "so does a dotted line, which can step over a window's outermost cells" {
+  line = drawn("o.".repeat(each(8, 17, 18, 22, 31))).oriented(each(:unchanged, :mirror_diagonal))
+  for offset in 120..128 {
+    placed = line.moved(Cell { y: offset, x: offset })
+    for seed in placed.cells {
+      all_but_seed = Pattern(placed.cells.filter(cell => cell != seed))
+      expect stirring(world_of(placed), world_of(all_but_seed)) == [packed(placed)]
+    }
+  }
+}
+
 // The plain version follows one cell at a time, and doesn't wrap the positions that it keeps.
 fn plain_clumps(pattern: Pattern) -> List<Shape> {
   var left = Set.of(pattern.cells), found = List<Shape>()

@@ -85,6 +85,25 @@ test "a hunt on all cores adds up to its worlds, each watched with no memory" {
   }
 }
 
+test "an observer that has to catch up often finds what one that never does finds" {
+  set_time_limit(120s)
+  plan = Plan {
+    ..ordinary,
+    rule: Rule.parse(each("B3/S23", "B2/S0")),
+    generations: 60,
+    max_period: 4,
+  }
+
+  var patient = Observer(plan)
+  var forgetful = Observer { ..Observer(plan), max_remembered: each(1, 8) }
+  for index in 0..30 {
+    patient.watch(patch.stirred_world(plan.seed, index))
+    forgetful.watch(patch.stirred_world(plan.seed, index))
+  }
+
+  expect forgetful.findings() == patient.findings()
+}
+
 // This takes none of the shortcuts: it gives every clump to the plain simulation, with no pen.
 test "a world's sightings are those of a plain census" {
   set_time_limit(120s)
@@ -212,7 +231,9 @@ test "nor under generated rules that have a traveler, with a fleet of them about
   start = fleet(drawn(drawing), rule, edit rng)
   for generations in [rng.between(1, 2), rng.between(3, 80)] {
     plan = Plan { ..ordinary, rule, generations, max_period: rng.between(12, 16) }
-    var observer = Observer(plan)
+
+    // One that remembers little settles its tally, and forgets its travelers, between censuses.
+    var observer = Observer { ..Observer(plan), max_remembered: Size(1) << rng.below(8) }
     observer.watch(start)
     found = observer.findings().creatures
     expect found == plain_sightings(start, plan)

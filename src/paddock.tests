@@ -99,3 +99,19 @@ test "a pattern is left alone until it's back, at an edge, due or still" {
   expect paddock.advance(edit yard, Circuit(life))
     == News { still: u64(is_still), notable: u64(not is_still) }
 }
+
+test "a newcomer isn't still because it's where its pen's last pattern was" {
+  becomes_block = samples.drawn("oo/o")
+  var yard = Yard(), paddock = Paddock(16, 16), frame = Frame {}
+  paddock.open(edit yard)
+  paddock.admit_pattern(edit yard, becomes_block, 0, stillness_interval - 1)
+  for _ in 1..stillness_interval { _ = paddock.advance(edit yard, Circuit(life)) }
+  _ = paddock.release(yard, 0, edit frame)
+  paddock.admit_pattern(edit yard, becomes_block, 1, 99)
+  if each(false, true) {
+    paddock.park(yard)
+    paddock.open(edit yard)
+  }
+
+  expect paddock.advance(edit yard, Circuit(life)) == News { still: 0, notable: 0 }
+}

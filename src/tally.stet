@@ -67,6 +67,9 @@ fn Tally.learn(edit self, whole: Species) -> Traveler {
 
 // A glimpse is seldom very late, so its place is looked for from the end.
 pub inline fn Tally.add(edit self, census: Census, traveler: Traveler, count: u32) {
+  // One from a census that's already settled could have its individuals counted twice.
+  require census.number > @census.number
+
   before = @glimpses.find_last_where(glimpse => glimpse.census.number <= census.number) else -1
   if before >= 0 and @glimpses[before].census == census and @glimpses[before].traveler == traveler {
     @glimpses[before].count += count
