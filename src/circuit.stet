@@ -76,10 +76,6 @@ pub simd fn Circuit.advance(self, now: [Strip], edit next: [Strip]) {
   // With two pairs to a pass, the sums that are carried along needn't change registers.
   var above = add_across(now[0]), upper = add_across(now[1])
   for pass in 0..now.size / 4 {
-    invariant counts_across(above, now[4 * pass]) and counts_across(upper, now[4 * pass + 1])
-    invariant every y in 1..4 * pass + 1 { follows(next[y], @rule, now[y - 1], now[y], now[y + 1]) }
-    invariant next[0] == (old next)[0] and next[now.size - 1] == (old next)[now.size - 1]
-
     y = 4 * pass
     @advance_pair(
       proof_only(now[y]),
@@ -239,10 +235,6 @@ inline fn look_up_constant(entries: Int, totals: [Total; batch], alive: Batch) -
 
   var found: Batch = [[0; lane_count]; batch]
   for i in 0..batch {
-    invariant every done in 0..i {
-      is_looked_up(found[done], u8(entries), totals[done], alive[done])
-    }
-
     found[i] = words(k => select(entries, totals[i].twos[k], totals[i].ones[k], alive[i][k]))
   }
 

@@ -83,7 +83,6 @@ inline fn has_two_fronts(shape: Frame) -> Bool {
 
   (west, east) = (rows_with(shape, 1), rows_with(shape, column_bits[shape.width - 1]))
   proof row.column_bit_selects(shape.width - 1)
-  proof row.column_bit_selects(0)
   fronts = Int(row_has_front(shape.rows[0]))
     + Int(row_has_front(shape.rows[shape.height - 1]))
     + Int(column_has_front(west))
@@ -106,14 +105,10 @@ inline fn row_has_front(folded: u64) -> Bool {
   either = even | odd
   from_even = even & odd & ~((either << 1) | (either >> 1))
   from_odd = odd & (even >> 1) & ~(even | (odd << 1) | (odd >> 1) | (even >> 2))
-  prove every bit in 0..64 { has_bit(from_even, bit) == is_pair_in_row(folded, 2 * bit) } by {
-    cases bit
-  }
+  prove every bit in 0..64 { has_bit(from_even, bit) == is_pair_in_row(folded, 2 * bit) }
 
   prove every bit in 0..64 {
     has_bit(from_odd, bit) == is_pair_in_row(folded, 2 * bit + 1)
-  } by {
-    cases bit
   }
 
   prove from_even == 0 or is_pair_in_row(folded, 2 * from_even.trailing_zeros())
@@ -207,7 +202,6 @@ fn leads_from(shape: Frame, left: Int, top: Int) -> Bool {
   picture = picture_at(shape, left, top)
   heading = glider_headings.by_picture[picture] else return false
   rear = heading.x * (left + 1) + heading.y * (top + 1) - 2
-  prove rear == along(heading.spot(), Spot { x: left + 1, y: top + 1 }) - 2
   is_clear = is_clear_behind(shape, left, top, heading, rear - head_start)
   proof if is_clear {
     leader_is_ruled_out(shape, left, top, picture, heading.spot())
@@ -228,9 +222,7 @@ inline fn picture_at(shape: Frame, left: Int, top: Int) -> u16 {
 
 inline fn three_from(folded: u64, left: Int) -> u16 {
   proved require 0 <= left < 64
-  claim result < 8 and every x in 0..3 { has_bit(result, x) == has_column(folded, left + x) } by {
-    cases left
-  }
+  claim result < 8 and every x in 0..3 { has_bit(result, x) == has_column(folded, left + x) }
 
   Row { even, odd } = Row.unfolded(folded).starting_at(left)
   u16((even & 1) | ((odd & 1) << 1) | ((even & 2) << 1))
@@ -288,13 +280,7 @@ const glider_headings = Headings()
 
 fn Headings.new() -> Headings {
   var by_picture: [Cell?; 512] = [none; 512]
-  for picture in 0..512 {
-    invariant every done in 0..512 {
-      if by_picture[done] is some(heading) { is_glider_picture(u16(done), heading.spot()) }
-    }
-
-    by_picture[picture] = glider_heading(u16(picture))
-  }
+  for picture in 0..512 { by_picture[picture] = glider_heading(u16(picture)) }
 
   Headings { by_picture }
 }

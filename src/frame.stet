@@ -59,8 +59,6 @@ pub inline fn Frame.trim(edit self, row_count: Size) -> Margin? {
 
   for k in 0..lane_count { @rows[row_count + k] = 0 }
   spec padded = @rows
-  prove padded[..row_count] == before
-    and every y in row_count..row_count + lane_count { padded[y] == 0 }
   (union, live_rows) = survey(@rows, row_count)
   if live_rows == 0 { return none }
   columns = Row.unfolded(union)
@@ -127,7 +125,6 @@ inline fn move_rows(edit rows: Rows, top: Int, height: Extent, shift: Shift) {
   claim every y in 0..(height + 7) / 8 * 8 { rows[y] == shift.folded((old rows)[top + y]) }
 
   for vector in 0..(height + 7) / lane_count {
-    invariant every y in 0..lane_count * vector { rows[y] == shift.folded((old rows)[top + y]) }
     invariant every y in lane_count * vector..rows.size { rows[y] == (old rows)[y] }
 
     at = lane_count * vector

@@ -135,7 +135,6 @@ simd fn Observer.watch(edit self, start: World) {
   overrun_population = max(2 * history.population(), cell_count / 8)
   var remaining: Int = @plan.generations, is_settled = false, is_overrun = false
   while remaining > 0 and not is_settled {
-    invariant @plan == old @plan and history.start == start and history.rule == @plan.rule
     invariant remaining >= 0 and history.age + remaining == @plan.generations
     invariant history.is_regular or remaining < census_interval
 

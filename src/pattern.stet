@@ -83,7 +83,6 @@ pub fn Pattern.new(take cells: List<Cell>) -> Pattern {
 
   cells.sort()
   cells.dedup()
-  prove every cell in old cells { cells.has(cell) }
   prove every cell in cells { (old cells).has(cell) }
   Pattern { cells }
 }
@@ -158,11 +157,7 @@ pub fn Pattern.moved(self, step: Cell) -> Pattern {
   claim is_moved(result.cells, @cells, shift(step.x, step.y))
 
   cells = @cells.map(cell => cell.plus(step))
-  prove every i in 0..cells.size {
-    cells[i].spot() == shift(step.x, step.y).move(@cells[i].spot())
-  }
 
-  proof each_is_moved(cells, @cells, shift(step.x, step.y))
   Pattern { cells }
 }
 
@@ -172,7 +167,6 @@ pub fn Pattern.at_origin(self) -> Pattern {
 
   step = Cell { y: 0, x: 0 }.minus(@bounds().corner)
   placed = @moved(step)
-  prove is_moved(placed.cells, @cells, shift(step.spot().x, step.spot().y))
   proof if not @cells.is_empty() {
     corner_is_found(placed.cells)
     corner_moves(
@@ -208,14 +202,9 @@ pub fn Pattern.next(self, rule: Rule) -> Pattern {
   var cells = List<Cell>()
   cells.reserve(2 * @cells.size)
   for y in 0..height {
-    invariant is_listed_before(cells, next, corner, width, 0, y)
-
     for x, entry in grid[y * width..(y + 1) * width] {
-      invariant is_listed_before(cells, next, corner, width, x, y)
-
       spec earlier = cells
       proof entry_decides(self, rule, corner.spot().plus(x, y))
-      prove entry == entry_at(@cells, corner.spot().plus(x, y))
       if entry != 0 and rule.lives(entry % 2 == 1, entry / 2) {
         cells.push(corner.plus(Cell { y, x }))
       }
@@ -237,10 +226,7 @@ inline fn count_neighbors(cells: [Cell], corner: Cell, width: Int, height: Int) 
   claim has_entries(result, cells, corner, width, height)
 
   var grid = List.filled(width * height, u8(0))
-  proof grid_starts_empty(grid, cells[..0], corner, width, height)
   for done, cell in cells {
-    invariant has_entries(grid, cells[..done], corner, width, height)
-
     spec before = grid
     center = (cell.y - corner.y) * width + cell.x - corner.x
     add_cell(edit grid, center, width)

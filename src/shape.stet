@@ -18,10 +18,6 @@ pub fn Shape.unpacked(self) -> Pattern {
 
   var cells = List<Cell>()
   for y, row in @rows {
-    invariant every spot: Spot {
-      is_among(cells, spot) == (spot.y < y and rows_have(@rows, spot))
-    }
-
     for bit in 0..row.bit_width() {
       invariant every spot: Spot {
         is_listed = spot.y < y or (spot.y == y and spot.x / 2 + spot.x % 2 * 32 < bit)
@@ -30,7 +26,6 @@ pub fn Shape.unpacked(self) -> Pattern {
 
       if (row >> bit) & 1 == 1 {
         cell = Cell { y, x: 2 * (bit % 32) + bit / 32 }
-        proof plane.is_among_more(cells, cell)
         cells.push(cell)
       }
     }

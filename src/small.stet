@@ -85,8 +85,6 @@ inline fn interleaved(nibbles: [u8; 8]) -> Key {
     every x in 0..8 {
       has_bit(result, 8 * y + x) == has_bit(nibbles[y], x / 2 + x % 2 * 4)
     }
-  } by {
-    cases y, x
   }
 
   shuffled = swap_bits(nibbles.load_le64(0), 0x0c0c_0c0c_0c0c_0c0c, 2)
@@ -114,8 +112,6 @@ inline fn mirrored(cells: Key, width: Int, height: Int) -> Key {
     every x in 0..8 {
       key_has(mirror, Spot { x, y }) == key_has(cells, Spot { x: width - 1 - x, y })
     }
-  } by {
-    cases width
   }
 
   proof reflects(cells, mirror, mirroring(width))
@@ -131,8 +127,6 @@ inline fn flipped(cells: Key, width: Int, height: Int) -> Key {
     every x in 0..8 {
       key_has(upended, Spot { x, y }) == key_has(cells, Spot { x, y: height - 1 - y })
     }
-  } by {
-    cases height
   }
 
   proof reflects(cells, upended, flipping(height))

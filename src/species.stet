@@ -21,8 +21,8 @@ pub fn Gait.measure(start: Pattern, rule: Rule, max_period: Int) -> Gait? {
 
   spec scene = start.alone(rule)
   var current = start
-  proof plane.matches_itself(scene)
   for age in 0..max_period {
+    // `current` is the true phase at this age, and the shape hasn't come back so far.
     invariant is_phase(current, scene, age)
     invariant every sooner in 1..age + 1 {
       every step: Spot { not scene.repeats(sooner, step) }
@@ -155,7 +155,6 @@ pub fn Species.identify(seen: Pattern, rule: Rule, max_period: Int) -> Species? 
 
   // The guide's figures are measured on the very pattern that it prints.
   checked = Gait.measure(portrait, rule, gait.period) else panic("each pose of a traveler travels")
-  prove every rival in pictures { not is_simpler(rival, portrait) }
   prove every pose: Pose {
     if portrays(portrait, seen.alone(rule), gait.step.spot(), pose) {
       checked.period == gait.period
@@ -178,11 +177,7 @@ fn eastward_pictures(seen: Pattern, rule: Rule, gait: Gait) -> List<Pattern> {
 
   var pictures = List<Pattern>(), phase = seen
   proof plane.matches_itself(scene)
-  proof unfold scene.has_gait(gait.period, gait.step.spot())
   for age in 0..gait.period {
-    invariant is_phase(phase, scene, age), are_pictures(pictures, scene, gait.step.spot())
-    invariant has_pictures(pictures, scene, gait.step.spot(), age)
-
     spec before = phase
     spec earlier = pictures
     proof has_a_cell(scene, gait, age, phase)
@@ -226,10 +221,6 @@ fn turned_east(phase: Pattern, step: Cell) -> List<Pattern> {
 
   var pictures = List<Pattern>()
   for done, orientation in Orientation.all {
-    invariant every picture in pictures {
-      any motion: Motion { is_turned_east(picture, phase, step.spot(), motion) }
-    }
-
     invariant every picture: Pattern {
       every motion: Motion {
         if is_turned_east(picture, phase, step.spot(), motion)
@@ -262,7 +253,6 @@ fn turned_east(phase: Pattern, step: Cell) -> List<Pattern> {
         )
       }
 
-      prove any motion: Motion { is_turned_east(placed, phase, step.spot(), motion) }
       prove every picture: Pattern {
         every motion: Motion {
           if is_turned_east(picture, phase, step.spot(), motion)

@@ -61,8 +61,6 @@ pub simd fn all_but_specks(now: World) -> Bands {
 
   var evens = [Count {}; band_height + 4], odds = [Count {}; band_height + 4]
   for level in 0..band_height + 4 {
-    invariant every done in 0..level { are_row_counts(evens[done], odds[done], bands, done - 2) }
-
     strip = across_bands(now.bands(), level - 2)
     (evens[level], odds[level]) = count_across(strip)
     proof row_is_counted(evens[level], odds[level], strip, bands, level - 2)
@@ -92,8 +90,6 @@ pub simd fn all_but_specks(now: World) -> Bands {
 
   var found: Bands = [Strip {}; band_height]
   for level in 0..band_height {
-    invariant every done in 0..level { has_no_specks(found[done], bands, done) }
-
     found[level] = within_two_rows(hubs, level).intersection(across_bands(now.bands(), level))
     proof specks_are_left_out(found[level], hubs, bands, level)
   }

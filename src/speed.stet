@@ -58,15 +58,7 @@ proof fn traveler_has_a_leader(start: Pattern, rule: Rule, period: Int, step: Sp
 
   scene = start.alone(rule)
   pattern.traveler_has_a_cell(start, rule, period, step)
-  pattern.starts_as_placed(start, rule)
-  prove is_among(start.cells, first)
-  prove every spot: Spot {
-    if scene.has(spot) { along(heading, spot) <= along(heading, first) }
-  } by {
-    unfold is_among(start.cells, spot)
-  }
 
-  unfold scene.has_gait(period, step)
   plane.matches_at(scene, scene.later(period), shift(step.x, step.y), first)
 }
 
@@ -77,7 +69,6 @@ pub proof fn outruns(scene: Scene, period: Int, step: Spot, heading: Spot, line:
     scene.later(period).has(spot)
   claim along(heading, step) >= along(heading, spot) - line
 
-  unfold scene.has_gait(period, step)
   plane.matches_at(scene, scene.later(period), shift(step.x, step.y), spot.plus(-step.x, -step.y))
 }
 
@@ -88,15 +79,7 @@ proof fn stays_in_bounds(scene: Scene, heading: Spot, line: Int, age: Int) {
   decreases age
   claim is_behind(scene.later(age), heading, line)
 
-  if age > 0 {
-    stays_in_bounds(scene, heading, line, age - 1)
-    prove every spot: Spot {
-      if scene.later(age).has(spot) { along(heading, spot) <= line }
-    } by {
-      steps_at(scene.later(age - 1), spot)
-      prove along(heading, spot) <= line or scene.later(age - 1).neighbors(spot) <= 3
-    }
-  }
+  if age > 0 { stays_in_bounds(scene, heading, line, age - 1) }
 }
 
 proof fn keeps_its_place(start: Pattern, rule: Rule, period: Int, step: Spot, heading: Spot) {
@@ -137,7 +120,6 @@ proof fn corner_spreads(scene: Scene, sign: Int, last: Spot, age: Int) {
       }
     } by {
       steps_at(before, spot)
-      prove before.has(spot) or before.neighbors(spot) > 0
     }
   }
 }
@@ -148,18 +130,8 @@ proof fn spreads_at_light_speed(start: Pattern, rule: Rule, period: Int, step: S
   claim signed(sign, step.y) >= period
 
   scene = start.alone(rule)
-  unfold scene.has_gait(period, step)
   pattern.traveler_has_a_cell(start, rule, period, step)
-  pattern.starts_as_placed(start, rule)
   last = start.cells[if sign == 1 { start.cells.size - 1 } else { 0 }].spot()
-  prove is_among(start.cells, last)
-  prove every spot: Spot {
-    if scene.has(spot) {
-      signed(sign, spot.y - last.y) < 0 or (spot.y == last.y and signed(sign, spot.x - last.x) <= 0)
-    }
-  } by {
-    unfold is_among(start.cells, spot)
-  }
 
   corner_spreads(scene, sign, last, period)
   heading = Spot { x: 0, y: sign }
@@ -180,7 +152,6 @@ pub proof fn stays_home(start: Pattern, rule: Rule) {
   prove every period: Int {
     every step: Spot { not start.alone(rule).has_gait(period, step) }
   } by {
-    unfold start.alone(rule).has_gait(period, step)
     if rule.gives_life(false, 1) {
       spreads_at_light_speed(start, rule, period, step, 1)
       spreads_at_light_speed(start, rule, period, step, -1)
@@ -200,15 +171,7 @@ pub proof fn gains_one_diagonal(scene: Scene, heading: Spot, line: Int, age: Int
   decreases age
   claim is_behind(scene.later(age), heading, line + age)
 
-  if age > 0 {
-    gains_one_diagonal(scene, heading, line, age - 1)
-    prove every spot: Spot {
-      if scene.later(age).has(spot) { along(heading, spot) <= line + age }
-    } by {
-      steps_at(scene.later(age - 1), spot)
-      prove along(heading, spot) <= line + age or scene.later(age - 1).neighbors(spot) <= 1
-    }
-  }
+  if age > 0 { gains_one_diagonal(scene, heading, line, age - 1) }
 }
 
 pub proof fn limits_diagonal_speed(
@@ -247,22 +210,11 @@ proof fn second_diagonal_waits(scene: Scene, heading: Spot, line: Int, spot: Spo
   next = scene.later(1)
   (one, other, third) =
     (spot.plus(-heading.x, 0), spot.plus(0, -heading.y), spot.plus(-heading.x, -heading.y))
-  steps_at(next, spot)
   if next.neighbors(spot) >= 3 {
-    prove along(heading, spot) == line + 2
-        and next.has(one)
-        and next.has(other)
-        and next.has(third) by {
-      cases heading.x == 1, heading.y == 1
-    }
+    prove along(heading, spot) == line + 2 and next.has(one) and next.has(other) and next.has(third)
 
-    steps_at(scene, one)
-    steps_at(scene, other)
-    steps_at(scene, third)
     prove scene.neighbors(one) >= 3 and scene.neighbors(other) >= 3
-    prove scene.has(third) and 4 <= scene.neighbors(third) <= 5 by {
-      cases heading.x == 1, heading.y == 1
-    }
+    prove scene.has(third) and 4 <= scene.neighbors(third) <= 5
   }
 }
 
@@ -272,9 +224,7 @@ pub proof fn gains_half_a_diagonal(scene: Scene, heading: Spot, line: Int, age: 
   decreases age
   claim is_behind(scene.later(age), heading, line + (age + 1) / 2)
 
-  if age < 2 {
-    gains_one_diagonal(scene, heading, line, age)
-  } else {
+  if age < 2 {} else {
     gains_half_a_diagonal(scene, heading, line, age - 2)
     prove every spot: Spot {
       if scene.later(age).has(spot) { along(heading, spot) <= line + (age + 1) / 2 }

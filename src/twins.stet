@@ -47,7 +47,6 @@ inline fn reflects(one: Frame, other: Shape, mirror: Mirror) -> Bool {
     every spot: Spot { one.has(spot) == rows_have(other.rows, motion.move(spot)) }
   }
 
-  prove every spot: Spot { motion.move(motion.move(spot)) == spot }
   covers(other.rows, one.live_rows(), mirror, one.width)
     and covers(one.live_rows(), other.rows, mirror, one.width)
 }
@@ -69,10 +68,6 @@ inline fn covers(rows: [u64], original: [u64], mirror: Mirror, width: Int) -> Bo
   }
 
   for y, row in original {
-    invariant every spot: Spot {
-      if rows_have(original, spot) and spot.y < y { rows_have(rows, motion.move(spot)) }
-    }
-
     var cells = row
     while cells != 0 {
       invariant every x in 0..64 {

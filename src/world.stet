@@ -132,6 +132,13 @@ pub inline fn World.is_same_as(self, other: World) -> Bool {
         words(k => differences[k] | (one.even[k] ^ another.even[k]) | (one.odd[k] ^ another.odd[k]))
     }
 
+    // This step spares the prover a long search.
+    prove if self == other {
+      every k in 0..lane_count { differences[k] == 0 }
+    } by {
+      prove every j in level..level + 4 { @strips[j] == other.strips[j] }
+    }
+
     if lanes_where(k => differences[k] != 0) != 0 { return false }
   }
 
@@ -164,8 +171,6 @@ pub simd fn World.succeed(
 
   for pairs in 0..(generations - 1) / 2 {
     spec age = 2 - generations % 2 + 2 * pairs
-
-    invariant @is_after(before, circuit.rule, age)
 
     scratch.follow(self, circuit)
     proof ages_add_up(before, self, scratch, circuit.rule, age, 1)

@@ -90,13 +90,10 @@ proof fn stages_follow(next: Strip, rule: Rule, rows: [Strip], sums: [[Sum; 2]],
   } by {
     block =
       rows[0].three_across(lane, x) + rows[1].three_across(lane, x) + rows[2].three_across(lane, x)
-    prove 0 <= block - Int(rows[1].has(lane, x)) <= 8
     if x % 2 == 0 {
       prove totals[0].at(lane, x / 2) == block
     } else {
       prove totals[1].at(lane, x / 2) == block
     }
   }
-
-  unfold follows(next, rule, rows[0], rows[1], rows[2])
 }

@@ -60,10 +60,6 @@ proof fn survey_finds_bounds(rows: [u64], union: u64, live_rows: u64, left: Int,
     if has_bit(live_rows, y) { top <= y < end }
   }
 
-  prove every x in 0..64 {
-    has_column(union, x) == any y in 0..rows.size { has_column(rows[y], x) }
-  }
-
   prove rows_have(rows, Spot { x: live_column(rows[top]), y: top })
   prove rows_have(rows, Spot { x: live_column(rows[end - 1]), y: end - 1 })
   prove every y in 0..rows.size {
@@ -107,9 +103,4 @@ proof fn is_trimmed_to_bounds(frame: Frame, rows: [u64], left: Int, top: Int) {
 
   prove has_column(frame.rows[0], live_column(rows[top]) - left)
   prove has_column(frame.rows[frame.height - 1], live_column(rows[top + frame.height - 1]) - left)
-  prove every y in top..top + frame.height {
-    has_column(rows[y], left) == has_column(frame.rows[y - top], 0)
-      and has_column(rows[y], left + frame.width - 1)
-        == has_column(frame.rows[y - top], frame.width - 1)
-  }
 }

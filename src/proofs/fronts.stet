@@ -46,22 +46,17 @@ proof fn front_steps(scene: Scene, heading: Spot, first: Spot) {
 
   prove every spot: Spot {
     if scene.later(1).has(spot) { along(heading, spot) <= along(heading, next) }
-  } by {
-    steps_at(scene, spot)
-    prove along(heading, spot) <= along(heading, next) or scene.neighbors(spot) == 0
   }
 
   prove every distance in -2..4 {
     scene.later(1).has(beside(next, heading, distance)) == (0 <= distance <= 1)
   } by {
     spot = beside(next, heading, distance)
-    steps_at(scene, spot)
     prove not scene.has(spot)
     prove scene.neighbors(spot)
       == Int(scene.has(beside(first, heading, distance - 1)))
         + Int(scene.has(beside(first, heading, distance)))
         + Int(scene.has(beside(first, heading, distance + 1)))
-    cases distance
   }
 }
 
@@ -93,7 +88,6 @@ proof fn front_sets_the_speed(scene: Scene, period: Int, step: Spot, heading: Sp
   require is_front(scene, heading, first)
   claim along(heading, step) >= period
 
-  unfold scene.has_gait(period, step)
   front_lasts(scene, heading, first, period)
   speed.outruns(
     scene,
@@ -179,7 +173,6 @@ proof fn two_fronts_spread(shape: Frame, west: u64, east: u64, phase: Pattern, r
   prove every period: Int {
     every step: Spot { not phase.alone(rule).has_gait(period, step) }
   } by {
-    plane.has_one_gait(phase.alone(rule), period, step, period, step)
     row_sets_the_speed(shape, phase, rule, period, step, -1)
     row_sets_the_speed(shape, phase, rule, period, step, 1)
     column_sets_the_speed(shape, west, phase, rule, period, step, -1)
@@ -207,7 +200,5 @@ proof fn fronts_are_ruled_out(shape: Frame, west: u64, east: u64) {
     } by {
       plane.poses_travel_alike(clump.alone(rule), pose, phase.alone(rule))
     }
-
-    unfold is_hopeless(phase.alone(rule))
   }
 }

@@ -45,12 +45,6 @@ proof fn glider_has_its_cells(rule: Rule, phase: Int) {
   claim every spot: Spot {
     lone_glider(rule, phase).has(spot) == is_glider_cell(phase, spot)
   }
-
-  prove every spot: Spot {
-    lone_glider(rule, phase).has(spot) == is_glider_cell(phase, spot)
-  } by {
-    unfold lone_glider(rule, phase).has(spot)
-  }
 }
 
 // Takes the other phase to what this one becomes.
@@ -101,7 +95,6 @@ proof fn glider_flies(ship: Scene, phase: Int, motion: Motion, age: Int) {
 
   now = lone_glider(ship.rule, phase)
   if age == 0 {
-    glider_has_its_cells(ship.rule, phase)
     plane.matches_at(now, ship, motion, Spot { x: 1, y: 0 })
     prove every spot: Spot {
       if ship.has(spot) {
@@ -114,14 +107,9 @@ proof fn glider_flies(ship: Scene, phase: Int, motion: Motion, age: Int) {
   } else {
     glider_steps(ship.rule, phase)
     plane.matches_later(now, ship, motion, 1)
-    plane.matches_through(
-      lone_glider(ship.rule, 1 - phase),
-      now.later(1),
-      ship.later(1),
-      stride(phase),
-      motion,
-    )
     next = stride(phase).then(motion)
+
+    // It keeps its heading, and its middle gains a diagonal in every other generation.
     prove heading_of(next) == heading
       and along(heading, next.step) == along(heading, motion.step) + 1 - phase
     glider_flies(ship.later(1), 1 - phase, next, age - 1)
@@ -146,9 +134,7 @@ proof fn parts_step_alone(whole: Scene, ship: Scene, rest: Scene, heading: Spot,
   prove every spot: Spot {
     whole.later(1).has(spot) == (ship.later(1).has(spot) or rest.later(1).has(spot))
   } by {
-    steps_at(whole, spot)
     steps_at(ship, spot)
-    steps_at(rest, spot)
     if along(heading, spot) <= rear - 3 {
       prove ship.neighbors(spot) == 0 and whole.neighbors(spot) == rest.neighbors(spot)
     } else {
@@ -213,12 +199,7 @@ proof fn stays_empty(scene: Scene, age: Int) {
   decreases age
   claim every spot: Spot { not scene.later(age).has(spot) }
 
-  if age > 0 {
-    stays_empty(scene, age - 1)
-    prove every spot: Spot { not scene.later(age).has(spot) } by {
-      steps_at(scene.later(age - 1), spot)
-    }
-  }
+  if age > 0 { stays_empty(scene, age - 1) }
 }
 
 // If the rest died out, the glider alone would be too small to be the whole again.
@@ -256,12 +237,10 @@ proof fn clump_is_uncut(clump: Pattern, rule: Rule, heading: Spot, rear: Int) {
   require is_cut(clump.alone(rule), heading, rear)
   claim not clump.is_clump()
 
-  pattern.starts_as_placed(clump, rule)
+  // The cells beyond the cut are a part that nothing else is near.
   part = clump.cells.filter(cell => along(heading, cell.spot()) >= rear)
   prove every cell in clump.cells { clump.alone(rule).has(cell.spot()) }
   prove every cell in clump.cells { part.has(cell) == (along(heading, cell.spot()) >= rear) }
-  prove clump.cells.any(cell => part.has(cell)) and clump.cells.any(cell => not part.has(cell))
-  unfold clump.is_clump()
 }
 
 proof fn cut_moves(scene: Scene, other: Scene, motion: Motion, heading: Spot, rear: Int) {
@@ -272,19 +251,11 @@ proof fn cut_moves(scene: Scene, other: Scene, motion: Motion, heading: Spot, re
   claim is_cut(other, turned, rear + along(turned, motion.step))
 
   prove every spot: Spot {
-    scene.has(spot) == other.has(motion.move(spot))
-      and along(turned, motion.move(spot)) == along(heading, spot) + along(turned, motion.step)
-  } by {
-    plane.matches_at(scene, other, motion, spot)
-  }
-
-  prove every spot: Spot {
     if other.has(spot) {
       not (rear - 5 < along(turned, spot) - along(turned, motion.step) < rear)
     }
   } by {
     prove motion.move(motion.undone().move(spot)) == spot
-    plane.matches_at(scene, other, motion, motion.undone().move(spot))
   }
 }
 
@@ -309,7 +280,6 @@ proof fn chase_is_hopeless(chase: Chase, whole: Scene) {
     plane.poses_share_a_gait(start, pose, whole, period, step)
     plane.strikes_early(start, pose, whole, period, step)
     plane.strikes_back(start, pose, whole, period, step)
-    unfold whole.has_gait(period, pose.motion.turn(step))
     rest_lives_on(chase, whole, period, pose.motion.turn(step), back.age)
     is_never_caught(chase, whole, back.age)
     cut_moves(whole.later(back.age), start, back.motion, heading, chase.rear(back.age))
@@ -321,8 +291,6 @@ proof fn chase_is_hopeless(chase: Chase, whole: Scene) {
       chase.rear(back.age) + along(turned, back.motion.step),
     )
   }
-
-  unfold is_hopeless(whole)
 }
 
 // A picture's middle cell is at the origin.
@@ -384,14 +352,6 @@ proof fn box_cuts(phase: Pattern, rule: Rule, left: Int, top: Int, is_inside: Bo
   claim every spot: Spot {
     part.has(spot) == (is_among(phase.cells, spot) and is_in_box(spot, left, top) == is_inside)
   }
-
-  prove every spot: Spot {
-    part.has(spot) == (is_among(phase.cells, spot) and is_in_box(spot, left, top) == is_inside)
-  } by {
-    unfold part.has(spot)
-    unfold is_among(part.start, spot)
-    unfold is_among(phase.cells, spot)
-  }
 }
 
 proof fn overflows_box(shape: Frame, left: Int, top: Int) {
@@ -442,14 +402,8 @@ proof fn leader_is_ruled_out(shape: Frame, left: Int, top: Int, picture: u16, he
     box_cuts(whole, rule, left, top, true)
     box_cuts(whole, rule, left, top, false)
     pattern.starts_as_placed(whole, rule)
-    glider_has_its_cells(rule, phase)
     prove every spot: Spot {
       lone_glider(rule, phase).has(spot) == ship.has(motion.move(spot))
-    } by {
-      if -1 <= spot.x <= 1 and -1 <= spot.y <= 1 {
-        prove picture_has(picture, turning.turn(spot)) == is_glider_cell(phase, spot)
-        prove picture_has(picture, turning.turn(spot)) == shape.has(motion.move(spot))
-      }
     }
 
     prove lone_glider(rule, phase).matches(ship, motion)

@@ -39,8 +39,6 @@ proof fn agree_later(start: World, rule: Rule, now: World, age: Int, other: Int,
     world.futures_agree(start, now, rule, age, more, x, y)
     world.futures_agree(start, now, rule, other, more, x, y)
   }
-
-  unfold agree(start, rule, age + more, other + more)
 }
 
 // The cycle starts at age `first`.
@@ -64,13 +62,7 @@ proof fn agree_in_each_lap(
     first + census_interval * censuses + more,
   )
 
-  (early, late) = (
-    first + census_interval * (censuses % length) + more,
-    first + census_interval * censuses + more,
-  )
-  unfold agree(start, rule, early, late)
   if censuses >= length {
-    prove (censuses - length) % length == censuses % length
     agree_in_each_lap(start, rule, now, first, length, censuses - length, more)
     agree_later(
       start,
@@ -80,8 +72,6 @@ proof fn agree_in_each_lap(
       first + census_interval * length,
       census_interval * (censuses - length) + more,
     )
-    unfold agree(start, rule, early, late - census_interval * length)
-    unfold agree(start, rule, late - census_interval * length, late)
   }
 }
 
@@ -103,29 +93,16 @@ proof fn cycle_is_skipped(history: History, length: Int, censuses: Int) {
 
   (start, rule, now) = (history.start, history.rule, history.worlds[history.now])
   first = history.age - census_interval * length
-  prove first >= 0 and now.is_after(start, rule, first)
-  (early, late) =
-    (first + census_interval * (censuses % length), history.age + census_interval * censuses)
-  prove history.worlds[slot].is_after(start, rule, early)
-  prove (censuses + length) % length == censuses % length
   agree_in_each_lap(start, rule, now, first, length, censuses + length, 0)
-  unfold agree(start, rule, early, late)
-  unfold history.worlds[slot].is_after(start, rule, early)
-  unfold history.worlds[slot].is_after(start, rule, late)
   prove every census in taken + 1..taken + censuses + 1 {
     is_a_repeat(start, rule, census, taken)
   } by {
     into_cycle = census - 1 - (taken - length)
-    earlier = taken - length + into_cycle % length + 1
     agree_in_each_lap(start, rule, now, first, length, into_cycle, census_interval)
     agree_in_each_lap(start, rule, now, first, length, into_cycle, census_interval - look_back)
-    prove 1 <= earlier <= taken
-      and agree(start, rule, census_interval * earlier, census_interval * census)
-    prove agree(
-      start,
-      rule,
-      census_interval * earlier - look_back,
-      census_interval * census - look_back,
-    )
+
+    // It repeats the census that was as far into the first lap.
+    earlier = taken - length + into_cycle % length + 1
+    prove agree(start, rule, census_interval * earlier, census_interval * census)
   }
 }

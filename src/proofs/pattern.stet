@@ -43,49 +43,10 @@ spec fn has_entries(grid: [u8], cells: [Cell], corner: Cell, width: Int, height:
   }
 }
 
-// Where no cell is within one step, the entry is 0.
-proof fn far_entry_is_zero(cells: [Cell], spot: Spot) {
-  require every cell in cells { weight_at(spot.x - cell.x, spot.y - cell.y) == 0 }
-  claim entry_at(cells, spot) == 0
-
-  prove every near: Spot {
-    if weight_at(spot.x - near.x, spot.y - near.y) > 0 { not is_among(cells, near) }
-  }
-
-  unfold entry_at(cells, spot)
-}
-
-proof fn grid_starts_empty(grid: [u8], cells: [Cell], corner: Cell, width: Int, height: Int) {
-  require cells.size == 0, grid.size == width * height, every entry in grid { entry == 0 }
-  claim has_entries(grid, cells, corner, width, height)
-
-  prove every spot: Spot { entry_at(cells, spot) == 0 } by { far_entry_is_zero(cells, spot) }
-}
-
 proof fn entry_grows(cells: [Cell], done: Int, spot: Spot) {
   require is_in_order(cells), 0 <= done < cells.size
   claim entry_at(cells[..done + 1], spot)
     == entry_at(cells[..done], spot) + weight_at(spot.x - cells[done].x, spot.y - cells[done].y)
-
-  prove every near: Spot {
-    Int(is_among(cells[..done + 1], near))
-      == Int(is_among(cells[..done], near)) + Int(near == cells[done].spot())
-  } by {
-    unfold is_among(cells[..done + 1], near)
-    unfold is_among(cells[..done], near)
-  }
-
-  unfold entry_at(cells[..done + 1], spot)
-  unfold entry_at(cells[..done], spot)
-}
-
-proof fn weights_agree(x: Int, y: Int, width: Int) {
-  require width >= 3, 1 - width < x < width - 1
-  claim weight(y * width + x, width) == weight_at(x, y)
-
-  if y >= 2 { prove y * width >= 2 * width }
-  if y <= -2 { prove y * width <= -2 * width }
-  cases y == -1, y == 0, y == 1
 }
 
 proof fn cell_is_counted(
@@ -115,20 +76,12 @@ proof fn cell_is_counted(
     }
   } by {
     entry_grows(cells, done, corner.spot().plus(x, y))
-    weights_agree(x - at.x, y - at.y, width)
-    prove y * width + x - (at.y * width + at.x) == (y - at.y) * width + (x - at.x)
   }
 }
 
 pub proof fn starts_as_placed(pattern: Pattern, rule: Rule) {
   claim every spot: Spot {
     pattern.alone(rule).has(spot) == is_among(pattern.cells, spot)
-  }
-
-  prove every spot: Spot {
-    pattern.alone(rule).has(spot) == is_among(pattern.cells, spot)
-  } by {
-    unfold pattern.alone(rule).has(spot)
   }
 }
 
@@ -140,11 +93,6 @@ proof fn entry_decides(pattern: Pattern, rule: Rule, spot: Spot) {
     == (entry != 0 and rule.gives_life(entry % 2 == 1, entry / 2))
 
   starts_as_placed(pattern, rule)
-  prove entry == 2 * pattern.alone(rule).neighbors(spot) + Int(pattern.alone(rule).has(spot)) by {
-    unfold entry_at(pattern.cells, spot)
-  }
-
-  plane.steps_at(pattern.alone(rule), spot)
 }
 
 // Whether a spot of the grid comes before (x, y) in reading order.
@@ -189,13 +137,6 @@ proof fn listing_goes_on(
   }
 
   claim is_listed_before(cells, scene, corner, width, x + 1, y)
-
-  prove every spot: Spot {
-    is_among(cells, spot) == (is_among(earlier, spot) or (spot == here and scene.has(here)))
-  } by {
-    unfold is_among(cells, spot)
-    unfold is_among(earlier, spot)
-  }
 }
 
 proof fn all_are_listed(
@@ -213,40 +154,22 @@ proof fn all_are_listed(
   require is_listed_before(cells, next, corner, width, 0, height)
 
   claim next.matches(listed, shift(0, 0))
-
-  prove every spot: Spot { next.has(spot) == listed.has(shift(0, 0).move(spot)) } by {
-    unfold listed.has(spot)
-    if not is_before(spot, corner, width, 0, height) {
-      far_entry_is_zero(pattern.cells, spot)
-      entry_decides(pattern, rule, spot)
-    }
-  }
 }
 
 proof fn each_is_moved(moved: [Cell], cells: [Cell], motion: Motion) {
   require moved.size == cells.size
   require every i in 0..cells.size { moved[i].spot() == motion.move(cells[i].spot()) }
   claim is_moved(moved, cells, motion)
-
-  prove every spot: Spot { is_among(cells, spot) == is_among(moved, motion.move(spot)) } by {
-    unfold is_among(cells, spot)
-    unfold is_among(moved, motion.move(spot))
-  }
 }
 
 pub proof fn moving_is_matching(pattern: Pattern, moved: Pattern, rule: Rule, motion: Motion) {
   claim is_moved(moved.cells, pattern.cells, motion)
     == pattern.alone(rule).matches(moved.alone(rule), motion)
 
-  starts_as_placed(pattern, rule)
-  starts_as_placed(moved, rule)
   if pattern.cells.first() is some(cell) { prove is_among(pattern.cells, cell.spot()) }
   if moved.cells.first() is some(cell) {
-    prove is_among(moved.cells, cell.spot())
     prove motion.move(motion.undone().move(cell.spot())) == cell.spot()
   }
-
-  unfold pattern.alone(rule).matches(moved.alone(rule), motion)
 }
 
 pub proof fn same_cells_are_equal(one: Pattern, other: Pattern) {
@@ -255,15 +178,11 @@ pub proof fn same_cells_are_equal(one: Pattern, other: Pattern) {
 
   prove every cell in one.cells { other.cells.has(cell) } by {
     prove is_among(one.cells, cell.spot())
-    unfold is_among(other.cells, cell.spot())
   }
 
   prove every cell in other.cells { one.cells.has(cell) } by {
     prove is_among(other.cells, cell.spot())
-    unfold is_among(one.cells, cell.spot())
   }
-
-  same_members_sorted(one.cells, other.cells, (a, b) => a < b)
 }
 
 pub proof fn corner_moves(
@@ -282,13 +201,10 @@ pub proof fn corner_moves(
     cell.x + step.x >= moved_corner.x and cell.y + step.y >= moved_corner.y
   } by {
     prove is_among(cells, cell.spot())
-    unfold is_among(moved, cell.spot().plus(step.x, step.y))
   }
 
   prove every cell in moved { cell.x - step.x >= corner.x and cell.y - step.y >= corner.y } by {
-    prove is_among(moved, cell.spot())
     prove shift(step.x, step.y).move(cell.spot().plus(-step.x, -step.y)) == cell.spot()
-    unfold is_among(cells, cell.spot().plus(-step.x, -step.y))
   }
 }
 
@@ -300,7 +216,6 @@ pub proof fn moves_by_one_step(cells: [Cell], moved: [Cell], step: Spot, other: 
   claim step == other
 
   corner_is_found(cells)
-  corner_is_found(moved)
   corner_moves(cells, moved, corner_of(cells), corner_of(moved), step)
   corner_moves(cells, moved, corner_of(cells), corner_of(moved), other)
 }
@@ -339,24 +254,11 @@ pub proof fn moves_through(
 ) {
   require is_moved(middle, cells, first), is_moved(moved, middle, second)
   claim is_moved(moved, cells, first.then(second))
-
-  prove every spot: Spot {
-    is_among(cells, spot) == is_among(moved, first.then(second).move(spot))
-  } by {
-    prove is_among(cells, spot) == is_among(middle, first.move(spot))
-    prove first.then(second).move(spot) == second.move(first.move(spot))
-  }
 }
 
 pub proof fn moves_back(cells: [Cell], moved: [Cell], motion: Motion) {
   require is_moved(moved, cells, motion)
   claim is_moved(cells, moved, motion.undone())
-
-  prove every spot: Spot {
-    is_among(moved, spot) == is_among(cells, motion.undone().move(spot))
-  } by {
-    prove motion.move(motion.undone().move(spot)) == spot
-  }
 }
 
 pub proof fn traveler_has_a_cell(start: Pattern, rule: Rule, period: Int, step: Spot) {
@@ -364,10 +266,7 @@ pub proof fn traveler_has_a_cell(start: Pattern, rule: Rule, period: Int, step: 
   claim not start.cells.is_empty()
 
   (scene, back) = (start.alone(rule), shift(-step.x, -step.y))
-  unfold scene.has_gait(period, step)
   if start.cells.is_empty() {
-    moving_is_matching(start, start, rule, back)
     plane.matches_through(scene, scene, scene.later(period), back, shift(step.x, step.y))
-    prove scene.repeats(period, Spot { x: 0, y: 0 })
   }
 }

@@ -5,8 +5,6 @@ pub proof fn matches_at(one: Scene, other: Scene, motion: Motion, spot: Spot) {
   require one.matches(other, motion)
   claim one.rule == other.rule and one.age >= 0 and other.age >= 0
   claim one.has(spot) == other.has(motion.move(spot))
-
-  unfold one.matches(other, motion)
 }
 
 pub proof fn matches_itself(scene: Scene) {
@@ -17,12 +15,6 @@ pub proof fn matches_itself(scene: Scene) {
 pub proof fn matches_back(one: Scene, other: Scene, motion: Motion) {
   require one.matches(other, motion)
   claim other.matches(one, motion.undone())
-
-  matches_at(one, other, motion, motion.step)
-  prove every spot: Spot { other.has(spot) == one.has(motion.undone().move(spot)) } by {
-    prove motion.move(motion.undone().move(spot)) == spot
-    matches_at(one, other, motion, motion.undone().move(spot))
-  }
 }
 
 pub proof fn matches_through(
@@ -34,27 +26,17 @@ pub proof fn matches_through(
 ) {
   require one.matches(middle, first), middle.matches(other, second)
   claim one.matches(other, first.then(second))
-
-  matches_at(one, middle, first, first.step)
-  matches_at(middle, other, second, first.step)
-  prove every spot: Spot { one.has(spot) == other.has(first.then(second).move(spot)) } by {
-    matches_at(one, middle, first, spot)
-    matches_at(middle, other, second, first.move(spot))
-  }
 }
 
 pub proof fn steps_at(scene: Scene, spot: Spot) {
   require scene.age >= 0
   claim scene.later(1).has(spot) == scene.rule.gives_life(scene.has(spot), scene.neighbors(spot))
-
-  unfold scene.later(1).has(spot)
 }
 
 proof fn matches_next_at(one: Scene, other: Scene, motion: Motion, spot: Spot) {
   require one.matches(other, motion)
   claim one.later(1).has(spot) == other.later(1).has(motion.move(spot))
 
-  matches_at(one, other, motion, spot)
   prove one.neighbors(spot) == other.neighbors(motion.move(spot)) by {
     matches_at(one, other, motion, spot.plus(-1, -1))
     matches_at(one, other, motion, spot.plus(0, -1))
@@ -64,10 +46,8 @@ proof fn matches_next_at(one: Scene, other: Scene, motion: Motion, spot: Spot) {
     matches_at(one, other, motion, spot.plus(-1, 1))
     matches_at(one, other, motion, spot.plus(0, 1))
     matches_at(one, other, motion, spot.plus(1, 1))
-    cases motion.swaps_axes, motion.flips_x, motion.flips_y
   }
 
-  steps_at(one, spot)
   steps_at(other, motion.move(spot))
 }
 
@@ -78,7 +58,6 @@ pub proof fn matches_later(one: Scene, other: Scene, motion: Motion, generations
   claim one.later(generations).matches(other.later(generations), motion)
 
   if generations > 0 {
-    matches_at(one, other, motion, motion.step)
     matches_later(one, other, motion, generations - 1)
     prove every spot: Spot {
       one.later(generations).has(spot) == other.later(generations).has(motion.move(spot))
@@ -92,30 +71,16 @@ pub proof fn repeats_turned(one: Scene, other: Scene, motion: Motion, period: In
   require one.matches(other, motion), period >= 0, one.repeats(period, step)
   claim other.repeats(period, motion.turn(step))
 
-  there = motion.undone().then(shift(step.x, step.y))
-  matches_back(one, other, motion)
   matches_later(one, other, motion, period)
   matches_through(other, one, one.later(period), motion.undone(), shift(step.x, step.y))
-  matches_through(other, one.later(period), other.later(period), there, motion)
-  prove there.then(motion) == shift(motion.turn(step).x, motion.turn(step).y)
 }
 
 proof fn gait_turns(one: Scene, other: Scene, motion: Motion, period: Int, step: Spot) {
   require one.matches(other, motion), one.has_gait(period, step)
   claim other.has_gait(period, motion.turn(step))
 
-  unfold one.has_gait(period, step)
   repeats_turned(one, other, motion, period, step)
   matches_back(one, other, motion)
-  prove every age in 1..period + 1 {
-    every another: Spot {
-      if other.repeats(age, another) { age == period and another == motion.turn(step) }
-    }
-  } by {
-    repeats_turned(other, one, motion.undone(), age, another)
-  }
-
-  unfold other.has_gait(period, motion.turn(step))
 }
 
 pub proof fn repeats_later(scene: Scene, period: Int, step: Spot, generations: Int) {
@@ -135,7 +100,6 @@ proof fn gait_lasts(scene: Scene, period: Int, step: Spot, generations: Int) {
     (before, now) = (scene.later(generations - 1), scene.later(generations))
     unfold before.has_gait(period, step)
     repeats_later(before, period, step, 1)
-    matches_back(before, before.later(period), shift(step.x, step.y))
     prove every age in 1..period + 1 {
       every other: Spot {
         if now.repeats(age, other) { age == period and other == step }
@@ -144,8 +108,6 @@ proof fn gait_lasts(scene: Scene, period: Int, step: Spot, generations: Int) {
       repeats_later(now, age, other, period - 1)
       repeats_turned(before.later(period), before, shift(-step.x, -step.y), age, other)
     }
-
-    unfold now.has_gait(period, step)
   }
 }
 
@@ -167,9 +129,6 @@ pub proof fn has_one_gait(
 ) {
   require scene.has_gait(period, step), scene.has_gait(other_period, other_step)
   claim period == other_period and step == other_step and period >= 1
-
-  unfold scene.has_gait(period, step)
-  unfold scene.has_gait(other_period, other_step)
 }
 
 pub spec fn Pose.then(self, next: Pose) -> Pose {
@@ -181,13 +140,6 @@ pub proof fn strikes_through(one: Scene, first: Pose, middle: Scene, second: Pos
   claim one.strikes(first.then(second), other)
 
   matches_later(one.later(first.age), middle, first.motion, second.age)
-  matches_through(
-    one.later(first.age + second.age),
-    middle.later(second.age),
-    other,
-    first.motion,
-    second.motion,
-  )
 }
 
 // The same pose, as a traveler strikes it in its first period.
@@ -207,17 +159,9 @@ pub proof fn strikes_early(one: Scene, pose: Pose, other: Scene, period: Int, st
   claim one.strikes(early, other) and early.age < period
   claim early.motion.turn(step) == pose.motion.turn(step)
 
-  unfold one.has_gait(period, step)
   if pose.age >= period {
     sooner = Pose { age: pose.age - period, motion: shift(step.x, step.y).then(pose.motion) }
     repeats_later(one, period, step, sooner.age)
-    matches_through(
-      one.later(sooner.age),
-      one.later(pose.age),
-      other,
-      shift(step.x, step.y),
-      pose.motion,
-    )
     strikes_early(one, sooner, other, period, step)
   }
 }
@@ -232,10 +176,8 @@ pub proof fn strikes_back(one: Scene, pose: Pose, other: Scene, period: Int, ste
   require one.has_gait(period, step), one.strikes(pose, other)
   claim other.strikes(pose.undone(period, step), one)
 
-  unfold one.has_gait(period, step)
   early = pose.earliest(period, step)
   strikes_early(one, pose, other, period, step)
-  matches_back(one.later(early.age), other, early.motion)
   matches_later(other, one.later(early.age), early.motion.undone(), period - early.age)
   matches_back(one, one.later(period), shift(step.x, step.y))
   matches_through(
@@ -250,13 +192,6 @@ pub proof fn strikes_back(one: Scene, pose: Pose, other: Scene, period: Int, ste
 pub proof fn is_among_more(cells: [Cell], cell: Cell) {
   claim every spot: Spot {
     is_among(cells + [cell], spot) == (is_among(cells, spot) or spot == cell.spot())
-  }
-
-  prove every spot: Spot {
-    is_among(cells + [cell], spot) == (is_among(cells, spot) or spot == cell.spot())
-  } by {
-    unfold is_among(cells + [cell], spot)
-    unfold is_among(cells, spot)
   }
 }
 

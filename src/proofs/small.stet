@@ -36,25 +36,12 @@ proof fn reflects(one: Key, other: Key, motion: Motion) {
   prove every spot: Spot { key_has(one, spot) == key_has(other, motion.move(spot)) } by {
     there = motion.move(spot)
     prove motion.move(Spot { x: there.x, y: there.y }) == spot
-    if is_in_key(there) {
-      prove has_bit(other, 8 * there.y + there.x)
-        == key_has(one, motion.move(Spot { x: there.x, y: there.y }))
-    } else if is_in_key(spot) {
-      prove not is_in_key(motion.move(Spot { x: spot.x, y: spot.y }))
-    }
   }
 }
 
 proof fn alike_through(one: Key, middle: Key, other: Key, first: Motion, second: Motion) {
   require are_alike(one, middle, first), are_alike(middle, other, second)
   claim are_alike(one, other, first.then(second))
-
-  prove every spot: Spot {
-    key_has(one, spot) == key_has(other, first.then(second).move(spot))
-  } by {
-    prove first.then(second).move(spot) == second.move(first.move(spot))
-    prove key_has(middle, first.move(spot)) == key_has(other, second.move(first.move(spot)))
-  }
 }
 
 proof fn reflection_is_drawn(key: Key, shape: Frame, cells: Key, crossed: Key) {
@@ -73,8 +60,6 @@ proof fn reflection_is_drawn(key: Key, shape: Frame, cells: Key, crossed: Key) {
   reflects(cells, crossed, crossing)
   prove every motion: Motion {
     if are_alike(crossed, key, motion) { are_alike(cells, key, crossing.then(motion)) }
-  } by {
-    alike_through(cells, crossed, key, crossing, motion)
   }
 
   prove every motion: Motion {
@@ -97,8 +82,6 @@ proof fn drawings_match(
   require any motion: Motion { is_drawn(key, other, motion) }
   claim any pose: Pose { first.alone(rule).strikes(pose, second.alone(rule)) }
 
-  pattern.starts_as_placed(first, rule)
-  pattern.starts_as_placed(second, rule)
   prove every there: Motion {
     every back: Motion {
       if is_drawn(key, one, there) and is_drawn(key, other, back) {
@@ -112,9 +95,6 @@ proof fn drawings_match(
       first.alone(rule).has(spot) == second.alone(rule).has(motion.move(spot))
     } by {
       prove back.move(motion.move(spot)) == there.move(spot)
-      prove other.has(motion.move(spot)) == key_has(key, there.move(spot))
     }
-
-    unfold first.alone(rule).matches(second.alone(rule), motion)
   }
 }

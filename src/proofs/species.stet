@@ -8,15 +8,6 @@ spec fn is_phase(phase: Pattern, scene: Scene, age: Int) -> Bool {
 proof fn phase_follows(before: Pattern, after: Pattern, scene: Scene, age: Int) {
   require is_phase(before, scene, age), is_phase(after, before.alone(scene.rule), 1)
   claim is_phase(after, scene, age + 1)
-
-  plane.matches_later(scene.later(age), before.alone(scene.rule), shift(0, 0), 1)
-  plane.matches_through(
-    scene.later(age + 1),
-    before.alone(scene.rule).later(1),
-    after.alone(scene.rule),
-    shift(0, 0),
-    shift(0, 0),
-  )
 }
 
 proof fn moves_one_way(start: Pattern, one: Pattern, other: Pattern, motion: Motion) {
@@ -25,7 +16,6 @@ proof fn moves_one_way(start: Pattern, one: Pattern, other: Pattern, motion: Mot
 
   prove every spot: Spot { is_among(one.cells, spot) == is_among(other.cells, spot) } by {
     prove motion.move(motion.undone().move(spot)) == spot
-    prove is_among(start.cells, motion.undone().move(spot)) == is_among(one.cells, spot)
   }
 
   pattern.same_cells_are_equal(one, other)
@@ -40,14 +30,6 @@ proof fn repeating_is_moving(start: Pattern, phase: Pattern, rule: Rule, age: In
   claim scene.repeats(age, step) == is_moved(phase.cells, start.cells, motion)
 
   pattern.moving_is_matching(start, phase, rule, motion)
-  if scene.repeats(age, step) {
-    plane.matches_through(scene, scene.later(age), phase.alone(rule), motion, shift(0, 0))
-  }
-
-  if is_moved(phase.cells, start.cells, motion) {
-    plane.matches_back(scene.later(age), phase.alone(rule), shift(0, 0))
-    plane.matches_through(scene, phase.alone(rule), scene.later(age), motion, shift(0, 0))
-  }
 }
 
 proof fn first_repeat_decides(start: Pattern, phase: Pattern, rule: Rule, age: Int, step: Spot) {
@@ -74,20 +56,9 @@ proof fn first_repeat_decides(start: Pattern, phase: Pattern, rule: Rule, age: I
     prove every other: Spot {
       if scene.repeats(age, other) { other == step }
     } by {
-      repeating_is_moving(start, phase, rule, age, other)
       pattern.moves_by_one_step(start.cells, phase.cells, step, other)
     }
   }
-
-  prove every period: Int {
-    every other: Spot {
-      if scene.has_gait(period, other) { step != Spot { x: 0, y: 0 } }
-    }
-  } by {
-    unfold scene.has_gait(period, other)
-  }
-
-  unfold scene.has_gait(age, step)
 }
 
 spec fn are_pictures(pictures: [Pattern], traveler: Scene, step: Spot) -> Bool {
@@ -154,8 +125,6 @@ proof fn has_one_picture(
 
   moving = shift(motion.step.x, motion.step.y)
   pattern.moves_back(phase.cells, turned.cells, turning)
-  pattern.moves_through(turned.cells, phase.cells, picture.cells, turning.undone(), motion)
-  prove turning.undone().then(motion) == moving
   pattern.corner_is_found(turned.cells)
   corner = pattern.corner_of(turned.cells)
   pattern.corner_moves(turned.cells, picture.cells, corner, origin, motion.step)
@@ -179,21 +148,10 @@ proof fn turned_is_picture(
   require any motion: Motion { is_turned_east(picture, phase, step, motion) }
   claim any pose: Pose { portrays(picture, traveler, step, pose) }
 
-  rule = traveler.rule
   prove every motion: Motion {
     if is_turned_east(picture, phase, step, motion) {
       portrays(picture, traveler, step, Pose { age, motion })
     }
-  } by {
-    pattern.moving_is_matching(phase, picture, rule, motion)
-    plane.matches_through(
-      traveler.later(age),
-      phase.alone(rule),
-      picture.alone(rule),
-      shift(0, 0),
-      motion,
-    )
-    prove shift(0, 0).then(motion) == motion
   }
 }
 
@@ -208,23 +166,12 @@ proof fn picture_is_turned(
   claim is_turned_east(picture, phase, step, pose.motion)
 
   rule = traveler.rule
-  plane.matches_back(traveler.later(pose.age), phase.alone(rule), shift(0, 0))
-  plane.matches_through(
-    phase.alone(rule),
-    traveler.later(pose.age),
-    picture.alone(rule),
-    shift(0, 0),
-    pose.motion,
-  )
-  prove shift(0, 0).then(pose.motion) == pose.motion
   pattern.moving_is_matching(phase, picture, rule, pose.motion)
 }
 
 proof fn beats_rival(portrait: Pattern, traveler: Scene, step: Spot, rival: Pattern, pose: Pose) {
   require is_simplest(portrait, traveler, step), portrays(rival, traveler, step, pose)
   claim not is_simpler(rival, portrait)
-
-  unfold is_simplest(portrait, traveler, step)
 }
 
 // The simplest picture from the first period of what was seen is the simplest of all.
@@ -247,13 +194,6 @@ proof fn simplest_of_all(
   claim is_simplest(portrait, scene, checked.step.spot())
 
   plane.poses_share_a_gait(seen, pose, scene, gait.period, step)
-  plane.has_one_gait(
-    scene,
-    gait.period,
-    pose.motion.turn(step),
-    checked.period,
-    checked.step.spot(),
-  )
   prove every rival: Pattern {
     every next: Pose {
       if portrays(rival, scene, checked.step.spot(), next) { not is_simpler(rival, portrait) }
@@ -261,11 +201,7 @@ proof fn simplest_of_all(
   } by {
     plane.strikes_through(seen, pose, scene, next, rival.alone(seen.rule))
     plane.strikes_early(seen, pose.then(next), rival.alone(seen.rule), gait.period, step)
-    prove portrays(rival, seen, step, pose.then(next).earliest(gait.period, step))
-    prove pictures.has(rival)
   }
-
-  unfold is_simplest(portrait, scene, checked.step.spot())
 }
 
 // Each portrait is one of the other's rivals, so neither is simpler.
@@ -275,8 +211,6 @@ proof fn portraits_are_equal(one: Species, other: Species, pose: Pose) {
 
   (first, second) = (one.portrait.alone(one.rule), other.portrait.alone(other.rule))
   (period, step) = (one.gait.period, one.gait.step.spot())
-  plane.matches_at(first.later(pose.age), second, pose.motion, step)
-  plane.poses_share_a_gait(first, pose, second, period, step)
   plane.has_one_gait(
     second,
     period,
@@ -287,11 +221,8 @@ proof fn portraits_are_equal(one: Species, other: Species, pose: Pose) {
   back = pose.undone(period, step)
   plane.strikes_back(first, pose, second, period, step)
   plane.poses_share_a_gait(second, back, first, period, other.gait.step.spot())
-  plane.has_one_gait(first, period, step, period, back.motion.turn(other.gait.step.spot()))
   beats_rival(one.portrait, first, step, other.portrait, pose)
   beats_rival(other.portrait, second, other.gait.step.spot(), one.portrait, back)
-  prove one.portrait == other.portrait
-  plane.has_one_gait(first, period, step, period, other.gait.step.spot())
 }
 
 proof fn sightings_agree(
@@ -314,9 +245,7 @@ proof fn sightings_agree(
   prove every step: Spot {
     if scene.has_gait(period, step) { found == species }
   } by {
-    unfold scene.has_gait(period, step)
     plane.poses_share_a_gait(scene, pose, again.alone(rule), period, step)
-    prove found is not none
     if found is some(other) {
       prove every first: Pose {
         every second: Pose {
@@ -329,13 +258,6 @@ proof fn sightings_agree(
         back = first.undone(period, step)
         plane.strikes_back(scene, first, portrait, period, step)
         plane.strikes_through(portrait, back, scene, pose, again.alone(rule))
-        plane.strikes_through(
-          portrait,
-          back.then(pose),
-          again.alone(rule),
-          second,
-          other.portrait.alone(rule),
-        )
         portraits_are_equal(species, other, back.then(pose).then(second))
       }
     }

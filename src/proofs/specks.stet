@@ -7,7 +7,6 @@ proof fn heads_both_ways(speck: Pattern, rule: Rule, period: Int, step: Spot) {
 
   scene = speck.alone(rule)
   pattern.traveler_has_a_cell(speck, rule, period, step)
-  pattern.starts_as_placed(speck, rule)
   (first, last) = (speck.cells[0].spot(), speck.cells[speck.cells.size - 1].spot())
   half_turn = Motion {
     swaps_axes: false,
@@ -16,15 +15,7 @@ proof fn heads_both_ways(speck: Pattern, rule: Rule, period: Int, step: Spot) {
     step: first.plus(last.x, last.y),
   }
 
-  prove every spot: Spot {
-    is_among(speck.cells, spot) == (spot == first or spot == last)
-  } by {
-    unfold is_among(speck.cells, spot)
-  }
-
-  prove scene.matches(scene, half_turn)
   plane.poses_share_a_gait(scene, Pose { age: 0, motion: half_turn }, scene, period, step)
-  plane.has_one_gait(scene, period, step, period, half_turn.turn(step))
 }
 
 spec fn Count.at(self, lane: Lane, bit: Int) -> Int {
@@ -78,33 +69,19 @@ spec fn are_row_counts(even: Count, odd: Count, bands: [Strip], level: Int) -> B
 proof fn cells_wrap(bands: [Strip], x: Int, y: Int, other_x: Int, other_y: Int) {
   require (x - other_x) % side == 0, (y - other_y) % side == 0
   claim bands_have(bands, x, y) == bands_have(bands, other_x, other_y)
-
-  prove x.floor_mod(side) == other_x.floor_mod(side)
-    and y.floor_mod(side) == other_y.floor_mod(side)
-
-  unfold bands_have(bands, x, y)
-  unfold bands_have(bands, other_x, other_y)
 }
 
 proof fn hubs_wrap(bands: [Strip], x: Int, y: Int, other_x: Int, other_y: Int) {
   require (x - other_x) % side == 0, (y - other_y) % side == 0
   claim is_hub(bands, x, y) == is_hub(bands, other_x, other_y)
 
-  cells_wrap(bands, x, y, other_x, other_y)
   prove every down in -2..3 {
     count_in_row(bands, x, y + down) == count_in_row(bands, other_x, other_y + down)
   } by {
     cells_wrap(bands, x - 2, y + down, other_x - 2, other_y + down)
-    cells_wrap(bands, x - 1, y + down, other_x - 1, other_y + down)
     cells_wrap(bands, x, y + down, other_x, other_y + down)
     cells_wrap(bands, x + 1, y + down, other_x + 1, other_y + down)
-    cells_wrap(bands, x + 2, y + down, other_x + 2, other_y + down)
-    unfold count_in_row(bands, x, y + down)
-    unfold count_in_row(bands, other_x, other_y + down)
   }
-
-  unfold count_in_reach(bands, x, y)
-  unfold count_in_reach(bands, other_x, other_y)
 }
 
 proof fn row_is_counted(even: Count, odd: Count, strip: Strip, bands: [Strip], level: Int) {
@@ -122,13 +99,8 @@ proof fn row_is_counted(even: Count, odd: Count, strip: Strip, bands: [Strip], l
       cells_wrap(bands, x - 1, y, preceding(x), y)
       cells_wrap(bands, x + 1, y, following(x), y)
       cells_wrap(bands, x + 2, y, following(following(x)), y)
-      unfold count_in_row(bands, x, y)
     }
-
-    cases x % 2 == 0
   }
-
-  unfold are_row_counts(even, odd, bands, level)
 }
 
 spec fn are_hubs(strip: Strip, bands: [Strip], level: Int) -> Bool {
@@ -164,12 +136,7 @@ proof fn hubs_are_found(
     }
   } by {
     rows = if x % 2 == 0 { evens } else { odds }
-    prove every i in 0..5 { counts_row(rows[i], bands, level + i - 2, lane, x) } by {
-      unfold are_row_counts(evens[i], odds[i], bands, level + i - 2)
-    }
-
-    unfold count_in_reach(bands, x, band_height * lane + level)
-    cases x % 2 == 0
+    prove every i in 0..5 { counts_row(rows[i], bands, level + i - 2, lane, x) }
   }
 }
 
@@ -205,8 +172,6 @@ proof fn hubs_are_spread(spread: Strip, live: Strip, bands: [Strip], level: Int)
     hubs_wrap(bands, x + 1, y, following(x), y)
     hubs_wrap(bands, x + 2, y, following(following(x)), y)
   }
-
-  unfold is_beside_hubs(spread, bands, level)
 }
 
 proof fn spread_wraps(hubs: [Strip], bands: [Strip], x: Coordinate, y: Int) {
@@ -217,7 +182,6 @@ proof fn spread_wraps(hubs: [Strip], bands: [Strip], x: Coordinate, y: Int) {
   row = y.floor_mod(side)
   unfold bands_have(hubs, x, y)
   unfold is_beside_hubs(hubs[row % band_height], bands, row % band_height)
-  prove bands_have(hubs, x, y) == is_beside_a_hub(bands, x, row)
   prove every across in -2..3 {
     is_hub(bands, x + across, y) == is_hub(bands, x + across, row)
   } by {
@@ -250,6 +214,4 @@ proof fn specks_are_left_out(found: Strip, hubs: [Strip], bands: [Strip], level:
       spread_wraps(hubs, bands, x, y + down)
     }
   }
-
-  unfold has_no_specks(found, bands, level)
 }

@@ -30,7 +30,6 @@ proof fn cell_follows(before: World, next: Strip, rule: Rule, x: Coordinate, y: 
     before.strips[level + 1],
     before.strips[level + 2],
   )
-  unfold before.will_have(rule, 1, x, y) 2
 }
 
 pub proof fn is_after_none(world: World, rule: Rule) { claim world.is_after(world, rule, 0) }
@@ -48,10 +47,7 @@ pub proof fn futures_agree(
   decreases more
   claim middle.will_have(rule, more, x, y) == start.will_have(rule, age + more, x, y)
 
-  unfold middle.will_have(rule, more, x, y)
-  if more == 0 {
-    unfold middle.is_after(start, rule, age)
-  } else {
+  if more == 0 {} else {
     prove every row in 0..side {
       every column in 0..side {
         middle.will_have(rule, more - 1, column, row)
@@ -60,8 +56,6 @@ pub proof fn futures_agree(
     } by {
       futures_agree(start, middle, rule, age, more - 1, column, row)
     }
-
-    unfold start.will_have(rule, age + more, x, y)
   }
 }
 
@@ -69,7 +63,6 @@ pub proof fn ages_add_up(start: World, middle: World, end: World, rule: Rule, ag
   require age >= 0, more >= 0, middle.is_after(start, rule, age), end.is_after(middle, rule, more)
   claim end.is_after(start, rule, age + more)
 
-  unfold end.is_after(middle, rule, more)
   prove every y in 0..side {
     every x in 0..side { end.has(x, y) == start.will_have(rule, age + more, x, y) }
   } by {
