@@ -59,26 +59,59 @@ These shortcuts save work, and none is a guess. Each one's reason is in its modu
   another in its census (twins). With birth on 2, nor is one of one or two cells (specks).
 - A run ends once a glider, or two fronts at the speed of light, can't be caught (escape).
 - A world isn't watched once its censuses repeat, and none is taken under a rule that lets nothing
-  travel (hunt).
+  travel (history, speed).
 
 A hunt is a sample, so a creature that isn't listed may still exist. If a rule explodes or yields
 nothing, the guide says so.
 
 ## What's checked
-Nothing is proved yet.
+### Proved
+The claims are stated in two plain cell-by-cell simulations: `World.will_have` for a world, and
+src/plane.stet for empty space with no edges. They're about calls that return, so they don't rule
+out a panic. `stet prove --list-claims` lists them, and the lemmas are in src/proofs/.
 
-**Checked on every run:** each portrait is simulated alone, cell by cell, and its period and speed
-are measured from that. Indexes and arithmetic stop the program if they go out of range.
+**The brief's promises**
+- Under every rule, and after any number of generations, each cell of a packed world is what the
+  plain simulation gives (`World.succeed`). Each census is of such a generation (`Observer.watch`).
+  The same adder runs the pens, but that they keep their patterns apart is only tested.
+- Every species' portrait, alone in empty space, is its own shape again after its period and no
+  sooner, and has then moved by its step, which isn't zero (`Species`). Printing those figures and
+  drawing the portrait are only tested.
+- If one species' portrait is a phase of another's, however it's turned, mirrored or moved, they're
+  the same species (`has_one_entry`). That the guide prints each species once is only tested.
+- A portrait is a pose of the pattern that was identified, and a pattern that travels within the
+  longest period is never turned away (`Species.identify`).
 
-**Tested:**
-- Packed generations match a plain simulation, in worlds and in pens, under generated rules. The
-  circuit is tried on all 512 neighborhoods, and with each of its 256 tables.
-- Clumps, verdicts and sightings match plain searches that take no shortcuts, and a glider that's
-  watched for long counts once. The speed limits behind the escapes are argued in comments, and
-  tried on generated patterns.
-- Life's glider and two of its spaceships are each one species in every phase and orientation, and
-  pairs in close formation are told apart.
+**The shortcuts**
+
+| Shortcut | What's proved | Claim |
+|-|-|-|
+| No census | Nothing travels under such a rule | `Rule.allows_travel` |
+| Escapes | No clump that travels ever has a shape that's given up on, for its fronts or its glider | `Escape.is_under_way` |
+| Small shapes | Two that share a key are poses of each other, and the memory never makes a key up | `keys_are_not_shared`, `Memory.add` |
+| Twins | They're the same cells, turned or mirrored | `are_twins` |
+| Specks | A live cell is left out just if neither it nor any within two cells has two others that near. One or two cells never travel | `all_but_specks`, `specks_do_not_travel` |
+| Cycles | Each census that's skipped would have seen what an earlier one saw, and the world goes on from the right generation | `History.skip_repeats` |
+
+A traveler's poses all have its period (`poses_share_a_gait`), which is why one's verdict does for
+another. These proofs stop at the shortcuts themselves. That each is taken at all, that it's given
+the right clump, and that its answer is filed and counted rightly, are only tested.
+
+### Checked on every run
+- What traveled in a pen has to travel in the plain simulation, and so does its portrait.
+- A glimpse can't be added to a census that has already been counted.
+- Indexes and arithmetic stop the program if they go out of range.
+
+### Only tested
+- Cutting a world into clumps, running them in pens, and reaching their verdicts each match a plain
+  version. That includes ending a trial that's still or in a cycle, and a traveler whose period is
+  5,648.
+- With all the shortcuts together, sightings match a census that takes none of them. That's tried
+  under any rule up to period 8, under generated rules with fleets of ships of periods up to 12, and
+  in worlds that are in a cycle. A glider or a convoy that's watched for long counts once.
+- Creatures in close formation are told apart, and a spaceship keeps its sparks.
 - test/audit.py reads full-size guides to nine rules. With a simulation of its own, it checks each
   entry's period, speed and pictures, and looks for duplicates and flocks.
 - A guide is the same on one core as on all, and 22 guides are the same as before the program was
   tuned (test/same_guides.sh).
+- Reading a rule, stirring up worlds, their fates, and the guide's names and wording.
