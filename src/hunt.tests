@@ -49,6 +49,15 @@ test "a creature that crashes later is still a sighting" {
   expect findings.creatures.get(species_of(glider)) == Sightings { individuals: 1, worlds: 1 }
 }
 
+test "a creature is seen even when it has no cell that it hadn't two generations ago" {
+  (rule, ship) = (Rule.parse("B368/S245"), drawn("..o/...o/o.o/.o"))
+  start = samples.evolved(ship, rule, 1)
+  earlier = samples.evolved(start, rule, 11)
+  expect samples.evolved(start, rule, 13).cells.all(cell => earlier.has(cell))
+  expect watched(start, Plan { ..ordinary, rule, generations: 13 }).creatures.values()
+    == [Sightings { individuals: 1, worlds: 1 }]
+}
+
 test "each world has one fate" {
   expect watched(drawn("o")).fates.keys() == [:died_out]
   expect watched(each(block, blinker)).fates.keys() == [:settled]
