@@ -55,8 +55,8 @@ test "so does a dotted line, which can step over a window's outermost cells" {
 }
 
 // The plain version follows one cell at a time, and doesn't wrap the positions that it keeps.
-fn plain_clumps(pattern: Pattern) -> List<Shape> {
-  var left = Set.of(pattern.cells), found = List<Shape>()
+fn plain_clumps(pattern: Pattern) -> List<Pattern> {
+  var left = Set.of(pattern.cells), found = List<Pattern>()
   for first in pattern.cells {
     if not left.has(first) { continue }
     left.swap_remove(first)
@@ -75,7 +75,7 @@ fn plain_clumps(pattern: Pattern) -> List<Shape> {
     }
 
     clump = Pattern(cells)
-    if max(clump.bounds().width, clump.bounds().height) <= 62 { found.push(packed(clump)) }
+    if max(clump.bounds().width, clump.bounds().height) <= 62 { found.push(clump) }
   }
 
   found
@@ -89,5 +89,18 @@ test "the clumps are those of a plain search" (seed: u32) {
   scattered =
     Pattern(List.filled_by(rng.below(4000), _ => Cell { y: rng.below(128), x: rng.below(128) }))
   expect all_clumps(scattered).map(shape => shape.rows).sorted()
-    == plain_clumps(scattered).map(shape => shape.rows).sorted()
+    == plain_clumps(scattered).map(clump => packed(clump).rows).sorted()
+}
+
+test "a clump is only left out if the very same one was there before" (seed: u32) {
+  set_time_limit(120s)
+  var rng = random.new(seed)
+  cells = List.filled_by(rng.below(2000), _ => Cell { y: rng.below(128), x: rng.below(128) })
+
+  // Some of the cells have been born since, and some have died.
+  now = Pattern(cells[cells.size / 10..])
+  earlier = Pattern(cells[..cells.size - cells.size / 10])
+  before = Set.of(plain_clumps(earlier))
+  expect stirring(world_of(now), world_of(earlier)).map(shape => shape.rows).sorted()
+    == plain_clumps(now).filter(one => not before.has(one)).map(one => packed(one).rows).sorted()
 }

@@ -141,16 +141,17 @@ fn plain_members(clump: Pattern, plan: Plan) -> List<Species> {
   flock.members(clump, plan.rule, period)
 }
 
-// The plain version takes every census, and simulates each clump that it hasn't met in that pose.
+// The plain version takes every census, and simulates each clump that it hasn't met in that pose,
+// stirring or not. So it would also count a traveler that an oscillator holds in one place, but no
+// such thing is known to turn up.
 fn plain_sightings(start: World, plan: Plan) -> Map<Species, Sightings> {
-  var worlds: List<World> = [start], last_census = 0, most = Map<Species, Sightings>()
+  var now = copy start, most = Map<Species, Sightings>()
   var met = Map<Shape, List<Species>>()
   for generation in 1..=plan.generations {
-    worlds.push(advanced(worlds[generation - 1], plan.rule, 1))
+    now = advanced(now, plan.rule, 1)
     if generation % 13 != 0 and generation != plan.generations { continue }
-    (now, earlier) = (worlds[generation], worlds[max(generation - 2, last_census)])
     var seen = List<Species>()
-    for clump in samples.stirring(now, earlier) {
+    for clump in samples.stirring(now, World()) {
       seen.extend(met.get_or_insert_by(clump, () => plain_members(clump.unpacked(), plan)))
     }
 
@@ -159,9 +160,6 @@ fn plain_sightings(start: World, plan: Plan) -> Map<Species, Sightings> {
         max(seen.count(other => other == species), most.get(species)?.individuals else 0)
       most[species] = Sightings { individuals, worlds: 1 }
     }
-
-    if now == earlier { break }
-    last_census = generation
   }
 
   most
@@ -203,6 +201,24 @@ const menagerie: List<(Text, Text)> = [
   ("B2/S0", "o.o/...o/.o...o/o....o/....o"),
   ("B25/S4", "o/..o/..o/.o"),
 ]
+
+test "a lone creature is seen at any census, in any phase" {
+  set_time_limit(120s)
+  (notation, drawing) = menagerie[each(0..menagerie.size)]
+  rule = Rule.parse(notation)
+  for age in 0..8 {
+    start = samples.evolved(drawn(drawing), rule, age)
+    for generations in [1, 2, 13] {
+      // A phase with a far spark isn't one clump.
+      if samples.stirring(advanced(world_of(start), rule, generations), World()).size > 1 {
+        continue
+      }
+
+      expect watched(start, Plan { ..ordinary, rule, generations }).creatures.values()
+        == [Sightings { individuals: 1, worlds: 1 }]
+    }
+  }
+}
 
 // Changes counts at random, wherever the ship can do without them.
 fn bred(take rule: Rule, ship: Pattern, edit rng: random.Rng) -> Rule {
