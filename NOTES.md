@@ -12,7 +12,8 @@
 4. Creatures that only travel side by side aren't passed off as a new one.
 5. No individual is counted twice, however long it's watched.
 6. The same command prints the same guide, on any number of cores.
-7. A shortcut never changes a guide. A clump is only given up on if it can't be a traveler.
+7. A shortcut never changes a guide. A clump is only given up on if it can't be a traveler, or if
+   it's going nowhere: the very same clump was in the same place two generations before.
 
 ## Other rules
 - A rule is written as B3/S23, in either case, and the slash is optional. 23/3 is refused, since

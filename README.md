@@ -48,8 +48,9 @@ finds nothing, and with 2 for a bad command line.
    bit-sliced addition, under any rule (world, circuit).
 2. Every 13 generations, and at the end, a census cuts it into clumps of cells that are at most two
    apart (clumps). Nothing is ever taken out of a world.
-3. Each clump that's stirring is run alone in empty space, to see whether it travels. Dozens run at
-   once, in pens side by side (trials, paddock). It has to fit in 62 by 62 cells in every phase.
+3. Each clump is run alone in empty space, to see whether it travels, unless the very same clump was
+   in the same place two generations before. Dozens run at once, in pens side by side (trials,
+   paddock). It has to fit in 62 by 62 cells in every phase.
 4. A plain cell-by-cell simulation splits a traveler into the parts that fly just as well alone
    (flock), and chooses one portrait from all of each part's poses (species).
 5. A species' sightings in one world are the most that were seen there at once (tally).
@@ -103,15 +104,15 @@ the right clump, and that its answer is filed and counted rightly, are only test
 - Indexes and arithmetic stop the program if they go out of range.
 
 ### Only tested
-- Cutting a world into clumps, running them in pens, and reaching their verdicts each match a plain
-  version. That includes ending a trial that's still or in a cycle, and a traveler whose period is
-  5,648.
+- Cutting a world into clumps, leaving out those that were there before, running the rest in pens,
+  and reaching their verdicts each match a plain version. That includes ending a trial that's still
+  or in a cycle, and a traveler whose period is 5,648.
 - With all the shortcuts together, sightings match a census that takes none of them. That's tried
   under any rule up to period 8, under generated rules with fleets of ships of periods up to 12, and
   in worlds that are in a cycle. A glider or a convoy that's watched for long counts once.
 - Creatures in close formation are told apart, and a spaceship keeps its sparks.
 - test/audit.py reads full-size guides to nine rules. With a simulation of its own, it checks each
   entry's period, speed and pictures, and looks for duplicates and flocks.
-- A guide is the same on one core as on all, and 22 guides are the same as before the program was
-  tuned (test/same_guides.sh).
+- A guide is the same on one core as on all, and 22 guides are pinned by their checksums
+  (test/same_guides.sh).
 - Reading a rule, stirring up worlds, their fates, and the guide's names and wording.

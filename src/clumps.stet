@@ -10,9 +10,9 @@ import ./specks
 import ./strip { Strip, Words, lane_count, lanes_where, words }
 import ./world { Bands, World, across_bands, band_height }
 
-// Passes on each clump that has a cell which was dead in `earlier`, and is small enough to be a
-// Shape. If `earlier` is two generations back, that cheaply leaves out most of what stays in one
-// place. With `skips_specks`, it leaves out the clumps of one or two cells too.
+// Passes on each clump that's small enough to be a Shape, unless `earlier` has the very same clump
+// in the same place. If `earlier` is two generations back, that cheaply leaves out most of what
+// isn't going anywhere. With `skips_specks`, it leaves out the clumps of one or two cells too.
 pub inline fn each_stirring(
   now: World,
   earlier: World,
@@ -21,10 +21,11 @@ pub inline fn each_stirring(
   found: fn(Frame),
 ) {
   var cells: Blocks = [Strip {}; block_count], seeds: Blocks = [Strip {}; block_count]
+  stirred = near_changes(now, earlier)
   if skips_specks {
-    sort_into_blocks(specks.all_but_specks(now), earlier, edit cells, edit seeds)
+    sort_into_blocks(specks.all_but_specks(now), stirred, edit cells, edit seeds)
   } else {
-    sort_into_blocks(now.bands(), earlier, edit cells, edit seeds)
+    sort_into_blocks(now.bands(), stirred, edit cells, edit seeds)
   }
 
   for block in 0..block_count {
@@ -40,19 +41,30 @@ pub inline fn each_stirring(
   }
 }
 
+// Returns the cells that are at most two from one that has changed. A clump with none of them had
+// the same cells before, and the same empty space around it. Deaths matter as much as births, since
+// a traveler may have no cell that it hadn't two generations ago.
+simd fn near_changes(now: World, earlier: World) -> Bands {
+  var beside: Bands = [Strip {}; band_height], near: Bands = [Strip {}; band_height]
+  for level in 0..band_height {
+    (is_now, was) = (now.bands()[level], earlier.bands()[level])
+    beside[level] = is_now.without(was).union(was.without(is_now)).within_two_columns()
+  }
+
+  for level in 0..band_height { near[level] = world.within_two_rows(beside, level) }
+  near
+}
+
 // A world's rows in order, eight to a strip.
 type Blocks = [Strip; block_count]
 
 const block_count = side / lane_count
 
-simd fn sort_into_blocks(now: [Strip], earlier: World, edit cells: Blocks, edit seeds: Blocks) {
+simd fn sort_into_blocks(now: [Strip], stirred: Bands, edit cells: Blocks, edit seeds: Blocks) {
   require now.size == band_height
 
   each_block(level => now[level], (i, block) => { cells[i] = block })
-  each_block(
-    level => now[level].without(earlier.bands()[level]),
-    (i, block) => { seeds[i] = block },
-  )
+  each_block(level => now[level].intersection(stirred[level]), (i, block) => { seeds[i] = block })
 }
 
 // Given the strip at each level of the bands, passes on each block with its index.

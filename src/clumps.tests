@@ -15,7 +15,7 @@ test "a gap of one cell joins, and a gap of two separates" {
   expect all_clumps(drawn(each("o..o", "o///o", "o//...o"))).size == 2
 }
 
-test "a clump with no new cell is left out, and one with any is kept whole" {
+test "a clump that hasn't changed is left out, and one that has is kept whole" {
   far_block = block.moved(Cell { y: 1, x: 20 })
   now = world_of(Pattern.union([glider, far_block]))
   earlier = world_of(Pattern.union([drawn(".o./..o/oo."), far_block]))

@@ -8,7 +8,7 @@ import ./plane { Motion, Pose, Spot, is_among, shift }
 import ./row { Coordinate, following, preceding, side }
 import ./rule { Rule }
 import ./strip { Lane, Strip, Words, lane_count, words }
-import ./world { Bands, World, across_bands, band_height, bands_have, is_level }
+import ./world { Bands, World, across_bands, band_height, bands_have, is_level, within_two_rows }
 
 pub proof fn specks_do_not_travel(speck: Pattern, rule: Rule) {
   require speck.cells.size <= 2
@@ -105,29 +105,6 @@ spec fn has_no_specks(strip: Strip, bands: [Strip], level: Int) -> Bool {
       strip.has(lane, x) == (bands_have(bands, x, y) and is_near_a_hub(bands, x, y))
     }
   }
-}
-
-inline fn within_two_rows(bands: Bands, level: Int) -> Strip {
-  claim every lane in 0..lane_count {
-    every x in 0..side {
-      result.has(lane, x)
-        == any down in -2..3 { bands_have(bands, x, band_height * lane + level + down) }
-    }
-  }
-
-  var near = Strip {}
-  for step in -2..3 {
-    invariant every lane in 0..lane_count {
-      every x in 0..side {
-        near.has(lane, x)
-          == any down in -2..step { bands_have(bands, x, band_height * lane + level + down) }
-      }
-    }
-
-    near = near.union(across_bands(bands, level + step))
-  }
-
-  near
 }
 
 // Where a number of cells is at least one, two and three.

@@ -83,6 +83,30 @@ pub inline fn across_bands(bands: [Strip], level: Int) -> Strip {
   bands[level]
 }
 
+// Returns the rows at a level, joined with the two above and the two below.
+pub inline fn within_two_rows(bands: Bands, level: Int) -> Strip {
+  claim every lane in 0..lane_count {
+    every x in 0..side {
+      result.has(lane, x)
+        == any down in -2..3 { bands_have(bands, x, band_height * lane + level + down) }
+    }
+  }
+
+  var near = Strip {}
+  for step in -2..3 {
+    invariant every lane in 0..lane_count {
+      every x in 0..side {
+        near.has(lane, x)
+          == any down in -2..step { bands_have(bands, x, band_height * lane + level + down) }
+      }
+    }
+
+    near = near.union(across_bands(bands, level + step))
+  }
+
+  near
+}
+
 pub inline fn World.row(self, y: Coordinate) -> Row {
   @strips[y % band_height + 1].row(y / band_height)
 }

@@ -1,6 +1,6 @@
 #!/bin/sh
-# Making the hunt faster mustn't change a guide. These checksums are from the untuned program, which
-# tried each clump alone, one after another, until it came back, died, repeated or grew too large.
+# Making the hunt faster mustn't change a guide. These checksums are from a build that tried every
+# clump of each census, stirring or not.
 set -e
 
 while read -r expected arguments; do
@@ -14,13 +14,13 @@ done << END
 3438186533 B36/S23
 2745415229 B37/S23
 3474798600 B3678/S34678 -w 6000
-761308209  B368/S245
+2464353868 B368/S245
 633262285  B38/S135
 1107104429 B2/S0
 1323135704 B34/S34
 1768372563 B3/S12345
 2089438283 B2/S -w 500 -s 7
-385558880  B25/S4 -w 500
+1654591289 B25/S4 -w 500
 633168834  B35678/S5678 -w 500
 3889847796 B36/S125 -g 77
 2352566399 B1357/S1357 -w 200
