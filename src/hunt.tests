@@ -64,6 +64,12 @@ test "each world has one fate" {
   expect watched(glider).fates.keys() == [:active]
 }
 
+test "a world that's down to blinkers has settled, even one generation after a census" {
+  start = drawn("oo.o/.o/o.o")
+  expect samples.evolved(start, life, 14) == samples.evolved(start, life, 12)
+  expect watched(start, Plan { ..ordinary, generations: 14 }).fates.keys() == [:settled]
+}
+
 test "a replicator has overrun its world, though it cancels itself out around the edges" {
   replicator = Rule.parse("B1357/S1357")
   expect advanced(world_of(glider), replicator, 100).population() == 0
