@@ -72,7 +72,7 @@ pub inline fn History.advance(
   proved require circuit.rule == @rule, @age + stride <= Int.max_value()
   claim @start == old @start and @rule == old @rule and @age == old @age + stride
   claim @is_regular == (old @is_regular and stride == census_interval)
-  claim earlier.is_after(@start, @rule, @age - min(stride, look_back))
+  claim earlier.is_after(@start, @rule, max(@age - look_back, 0))
 
   last_part = min(stride, look_back)
   earlier.succeed(@worlds[@now], circuit, stride - last_part, edit scratch)

@@ -123,9 +123,13 @@ fn Observer.new(plan: Plan) -> Observer {
 }
 
 simd fn Observer.watch(edit self, start: World) {
-  // Whatever is skipped, a census is of a true generation of its world.
-  claim before Observer.take_census(_, now, _, _) {
-    any age in 1..old @plan.generations + 1 { now.is_after(start, old @plan.rule, age) }
+  // Whatever is skipped, a census is of a true generation of its world, and compares that with the
+  // one that was two before it.
+  claim before Observer.take_census(_, now, then, _) {
+    any age in 1..old @plan.generations + 1 {
+      now.is_after(start, old @plan.rule, age)
+        and then.is_after(start, old @plan.rule, max(age - 2, 0))
+    }
   }
 
   var history = History(start, @circuit), earlier = World(), scratch = World(), frame = Frame {}

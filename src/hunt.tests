@@ -274,17 +274,15 @@ test "nor under generated rules that have a traveler, with a fleet of them about
 
 // The plain version watches every generation, even of a world that's in a cycle.
 fn plain_fate(start: World, plan: Plan) -> Fate {
-  var worlds: List<World> = [start], last_census = 0, is_overrun = false
+  var worlds: List<World> = [start], is_overrun = false
   for generation in 1..=plan.generations {
     worlds.push(advanced(worlds[generation - 1], plan.rule, 1))
     if generation % 13 != 0 and generation != plan.generations { continue }
     population = worlds[generation].population()
     is_overrun = is_overrun or population >= max(2 * start.population(), 2048)
-    if worlds[generation] == worlds[max(generation - 2, last_census)] {
+    if worlds[generation] == worlds[max(generation - 2, 0)] {
       return fate(is_overrun, population, true)
     }
-
-    last_census = generation
   }
 
   fate(is_overrun, worlds[plan.generations].population(), false)
