@@ -19,8 +19,9 @@
 - A rule is written as B3/S23, in either case, and the slash is optional. 23/3 is refused, since
   people disagree about which half comes first.
 - A world has "exploded" if at any census its population has doubled and fills an eighth of it. It's
-  still hunted to the end. It has "settled down" if it's the same as two generations before, and
-  "stayed active" covers the rest that live, including those with only slower oscillators.
+  still hunted to the end. It has "settled down" if it's the same as two generations before (or
+  as its start, after just one), and "stayed active" covers the rest that live, including those with
+  only slower oscillators.
 - A guide calls a universe explosive if over half of its worlds exploded. An empty guide calls it
   barren if over half died out.
 - Travelers that affect each other, or that touch in every phase, count as one creature.

@@ -73,8 +73,9 @@ out a panic. `stet prove --list-claims` lists them, and the lemmas are in src/pr
 
 **The brief's promises**
 - Under every rule, and after any number of generations, each cell of a packed world is what the
-  plain simulation gives (`World.succeed`). Each census is of such a generation (`Observer.watch`).
-  The same adder runs the pens, but that they keep their patterns apart is only tested.
+  plain simulation gives (`World.succeed`). Each census is of such a generation, and looks back just
+  two (`Observer.watch`). The same adder runs the pens, but that they keep their patterns apart is
+  only tested.
 - Every species' portrait, alone in empty space, is its own shape again after its period and no
   sooner, and has then moved by its step, which isn't zero (`Species`). Printing those figures and
   drawing the portrait are only tested.

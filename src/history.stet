@@ -9,8 +9,8 @@ import ./world { World, ages_add_up }
 // This is a prime, so that successive censuses catch a creature in different phases.
 pub const census_interval = 13
 
-// A census compares a world with itself this many generations before.
-const look_back = 2
+// A census compares a world with itself this many generations before, or else with its start.
+pub const look_back = 2
 
 // This many of a world's latest censuses are kept, which shows up cycles of up to 16 generations.
 const history_size = 17
@@ -23,9 +23,9 @@ pub type History {
   worlds: [World; history_size],
   populations: [Int; history_size],
   now: Slot,
+  pub readonly age: Int,
   pub readonly start: ProofOnly<World>,
   pub readonly rule: ProofOnly<Rule>,
-  pub readonly age: ProofOnly<Int>,
 
   // Whether each census so far was a whole interval after the last.
   pub readonly is_regular: ProofOnly<Bool>,
@@ -46,9 +46,9 @@ pub inline fn History.new(start: World, circuit: Circuit) -> History {
     worlds,
     populations,
     now: 0,
+    age: 0,
     start: proof_only(start),
     rule: proof_only(circuit.rule),
-    age: proof_only(0),
     is_regular: proof_only(true),
   }
 }
@@ -61,7 +61,8 @@ pub inline fn History.latest(self) -> read World {
 
 pub inline fn History.population(self) -> Int { @populations[@now] }
 
-// Goes on to the next census, and leaves in `earlier` what that's compared with.
+// Goes on to the next census, and leaves in `earlier` what that's compared with. A short stride
+// looks back past the last census, so it needs the `earlier` that was left then.
 pub inline fn History.advance(
   edit self,
   circuit: Circuit,
@@ -70,18 +71,26 @@ pub inline fn History.advance(
   edit scratch: World,
 ) {
   proved require circuit.rule == @rule, @age + stride <= Int.max_value()
+  proved require stride >= look_back or earlier.is_after(@start, @rule, max(@age - look_back, 0))
   claim @start == old @start and @rule == old @rule and @age == old @age + stride
   claim @is_regular == (old @is_regular and stride == census_interval)
   claim earlier.is_after(@start, @rule, max(@age - look_back, 0))
 
-  last_part = min(stride, look_back)
-  earlier.succeed(@worlds[@now], circuit, stride - last_part, edit scratch)
-  proof ages_add_up(@start, @worlds[@now], earlier, @rule, @age, stride - last_part)
+  earlier_age = max(@age + stride - look_back, 0)
+  if stride >= look_back {
+    earlier.succeed(@worlds[@now], circuit, earlier_age - @age, edit scratch)
+    proof ages_add_up(@start, @worlds[@now], earlier, @rule, @age, earlier_age - @age)
+  } else {
+    (last, last_age) = (copy earlier, max(@age - look_back, 0))
+    earlier.succeed(last, circuit, earlier_age - last_age, edit scratch)
+    proof ages_add_up(@start, last, earlier, @rule, last_age, earlier_age - last_age)
+  }
+
   @now = (@now + 1) % history_size
-  @worlds[@now].succeed(earlier, circuit, last_part, edit scratch)
-  proof ages_add_up(@start, earlier, @worlds[@now], @rule, @age + stride - last_part, last_part)
+  @age += stride
+  @worlds[@now].succeed(earlier, circuit, @age - earlier_age, edit scratch)
+  proof ages_add_up(@start, earlier, @worlds[@now], @rule, earlier_age, @age - earlier_age)
   @populations[@now] = @worlds[@now].population()
-  @age = proof_only(@age + stride)
   @is_regular = proof_only(@is_regular and stride == census_interval)
 }
 
@@ -126,7 +135,7 @@ pub inline fn History.skip_repeats(edit self, censuses: Int) -> Bool {
   back = length - censuses % length
   proof cycle_is_skipped(self, length, censuses)
   @now = slot_before(@now, back)
-  @age = proof_only(@age + census_interval * censuses)
+  @age += census_interval * censuses
   @is_regular = proof_only(false)
   true
 }

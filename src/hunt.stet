@@ -5,7 +5,7 @@ import ./circuit { Circuit }
 import ./clumps
 import ./escape { Escape }
 import ./frame { Frame }
-import ./history { History, census_interval }
+import ./history { History, census_interval, look_back }
 import ./patch
 import ./rule { Rule }
 import ./small { Key, Memory }
@@ -132,7 +132,7 @@ simd fn Observer.watch(edit self, start: World) {
     }
   }
 
-  var history = History(start, @circuit), earlier = World(), scratch = World(), frame = Frame {}
+  var history = History(start, @circuit), earlier = copy start, scratch = World(), frame = Frame {}
 
   // A world is overrun once its population has doubled and fills an eighth of it. That stands even
   // if it dies later, as a replicator does when it meets itself around the edges.
@@ -140,7 +140,9 @@ simd fn Observer.watch(edit self, start: World) {
   var remaining: Int = @plan.generations, is_settled = false, is_overrun = false
   while remaining > 0 and not is_settled {
     invariant remaining >= 0 and history.age + remaining == @plan.generations
-    invariant history.is_regular or remaining < census_interval
+    invariant history.is_regular or remaining < census_interval + look_back
+    invariant remaining >= look_back
+      or earlier.is_after(start, @plan.rule, max(history.age - look_back, 0))
 
     stride = min(remaining, census_interval)
     history.advance(@circuit, stride, edit earlier, edit scratch)
@@ -150,11 +152,10 @@ simd fn Observer.watch(edit self, start: World) {
     if @plan.rule.allows_travel() { @take_census(history.latest(), earlier, edit frame) }
 
     // Once a world is in a cycle, its censuses only repeat, apart from one that's cut short at the
-    // end.
-    if not is_settled
-        and remaining >= census_interval
-        and history.skip_repeats(remaining / census_interval) {
-      remaining %= census_interval
+    // end. Enough generations are left for the next to look back on.
+    repeats = (remaining - look_back) / census_interval
+    if not is_settled and repeats > 0 and history.skip_repeats(repeats) {
+      remaining -= repeats * census_interval
     }
   }
 
