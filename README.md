@@ -100,7 +100,8 @@ another. These proofs stop at the shortcuts themselves. That each is taken at al
 the right clump, and that its answer is filed and counted rightly, are only tested.
 
 ### Checked on every run
-- What traveled in a pen has to travel in the plain simulation, and so does its portrait.
+- What traveled in a pen has to travel in the plain simulation, and so do its portrait and each
+  part that it's split into.
 - A glimpse can't be added to a census that has already been counted.
 - Indexes and arithmetic stop the program if they go out of range.
 

@@ -7,12 +7,7 @@ import ./pattern { Cell, Pattern }
 import ./rule { Rule }
 import ./species { Gait, Species }
 
-// Returns the species of each creature in a pattern. It's empty if the pattern doesn't travel.
-pub fn members(seen: Pattern, rule: Rule, max_period: Int) -> List<Species> {
-  split(Species.identify(seen, rule, max_period) else return [])
-}
-
-// Does the same for a traveler that has been identified as if it were one creature.
+// Returns the species of each creature in a traveler that has been identified as if it were one.
 pub fn split(whole: Species) -> List<Species> {
   rule = whole.rule
 
@@ -22,7 +17,9 @@ pub fn split(whole: Species) -> List<Species> {
   for _ in 0..whole.gait.period {
     parts = independent_parts(phase, rule, whole.gait)
     if parts.size > 1 {
-      return parts.flat_map(part => members(part, rule, whole.gait.period))
+      return parts.flat_map(part => {
+        split(Species.identify(part, rule, whole.gait.period) else panic("each part travels alone"))
+      })
     }
 
     phase = phase.next(rule)

@@ -1,4 +1,4 @@
-import ./samples { evolved, glider, heavyweight, life, lightweight, moon, seeds }
+import ./samples { evolved, glider, heavyweight, life, lightweight, members, moon, seeds }
 
 fn species_of(ship: Pattern, rule: Rule) -> Species {
   Species.identify(ship, rule, 4) else panic("it travels")

@@ -1,5 +1,4 @@
 import random
-import ./flock
 import ./pattern { Cell, Orientation, Pattern }
 import ./samples { advanced, blinker, block, drawn, glider, life, lightweight, world_of }
 import ./shape { Shape }
@@ -128,7 +127,7 @@ test "a world's sightings are those of a plain census" {
     world = advanced(world, life, 1)
     if generation % 13 != 0 and generation != 80 { continue }
     seen =
-      samples.stirring(world, World()).flat_map(clump => flock.members(clump.unpacked(), life, 4))
+      samples.stirring(world, World()).flat_map(clump => samples.members(clump.unpacked(), life, 4))
     for species in seen {
       individuals =
         max(seen.count(other => other == species), expected.get(species)?.individuals else 0)
@@ -144,7 +143,7 @@ test "a world's sightings are those of a plain census" {
 
 fn plain_members(clump: Pattern, plan: Plan) -> List<Species> {
   period = samples.plain_period(clump, plan.rule, plan.max_period) else return []
-  flock.members(clump, plan.rule, period)
+  samples.members(clump, plan.rule, period)
 }
 
 // The plain version takes every census, and simulates each clump that it hasn't met in that pose,

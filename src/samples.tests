@@ -1,11 +1,13 @@
 // Well-known rules and patterns, for the tests to share.
 import ./circuit { Circuit }
 import ./clumps
+import ./flock
 import ./frame { Frame }
 import ./pattern { Cell, Pattern }
 import ./row { Row }
 import ./rule { Rule }
 import ./shape { Shape }
+import ./species { Species }
 import ./world { World }
 
 pub const life = Rule { birth: 0b1000, survival: 0b1100 }
@@ -60,6 +62,11 @@ pub fn plain_period(start: Pattern, rule: Rule, max_period: Int) -> Int? {
   }
 
   none
+}
+
+// Returns the species of each creature in a pattern. It's empty if the pattern doesn't travel.
+pub fn members(seen: Pattern, rule: Rule, max_period: Int) -> List<Species> {
+  flock.split(Species.identify(seen, rule, max_period) else return [])
 }
 
 // Makes a generated rule into one that can be hunted, by taking away birth on 0 neighbors.
