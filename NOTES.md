@@ -3,6 +3,10 @@
 ## Open questions
 - Should rules with birth on 0 neighbors be hunted? Their empty space doesn't stay empty, so I take
   it that nothing can be "alone in empty space" there. The guide says so, and lists nothing.
+- Should two travelers that touch in every phase, but never affect each other, be told apart? They
+  count as one creature, which is an exception to rule 4. Under B258/S4567, such a pair is
+  `6bo$8bo$3bo4bo$4o2bo4bo$b10obo$b10obo$4o7bo$3bo!`. It was made on purpose, and no hunt is known
+  to have met one. Telling them apart would take a search through the ways to divide touching cells.
 
 ## Rules that must always hold
 1. Every generation is exactly what a plain cell-by-cell simulation gives.

@@ -97,7 +97,8 @@ out a panic. `stet prove --list-claims` lists them, and the lemmas are in src/pr
 
 A traveler's poses all have its period (`poses_share_a_gait`), which is why one's verdict does for
 another. These proofs stop at the shortcuts themselves. That each is taken at all, that it's given
-the right clump, and that its answer is filed and counted rightly, are only tested.
+the right clump, and that its answer is filed and counted rightly, are only tested. So is the early
+end of a world that has settled down.
 
 ### Checked on every run
 - What traveled in a pen has to travel in the plain simulation, and so do its portrait and each
