@@ -143,11 +143,11 @@ fn fact(label: Str, value: Str) -> Text { label.pad_end(label_width) + value }
 
 // Gives a speed in lowest terms, where c is one cell in each generation.
 fn speed(gait: Gait) -> Text {
-  (x, y) = (gait.step.x, gait.step.y)
-  if y != 0 and y != x { return "({x},{y})c/{gait.period} oblique" }
-  divisor = x.gcd(gait.period)
-  cells = if x == divisor { "" } else { "{x / divisor}" }
-  generations = if gait.period == divisor { "" } else { "/{gait.period / divisor}" }
+  divisor = gait.period.gcd(gait.step.x).gcd(gait.step.y)
+  (x, y, period) = (gait.step.x / divisor, gait.step.y / divisor, gait.period / divisor)
+  if y != 0 and y != x { return "({x},{y})c/{period} oblique" }
+  cells = if x == 1 { "" } else { "{x}" }
+  generations = if period == 1 { "" } else { "/{period}" }
   "{cells}c{generations} {if y == 0 { "orthogonal" } else { "diagonal" }}"
 }
 

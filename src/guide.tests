@@ -21,6 +21,9 @@ test speed_of {
   4, 0, 4  => "c orthogonal"
   4, 0, 10 => "2c/5 orthogonal"
   2, 1, 6  => "(2,1)c/6 oblique"
+  4, 2, 12 => "(2,1)c/6 oblique"
+  4, 2, 13 => "(4,2)c/13 oblique"
+  6, 4, 24 => "(3,2)c/12 oblique"
 }
 
 test "an entry has a name, a portrait, a period, a speed and a count of sightings" {

@@ -10,6 +10,7 @@ import sys
 from collections import Counter
 from fractions import Fraction
 from itertools import combinations
+from math import gcd
 
 # Each rule has the (period, cells) of some creatures that an ordinary hunt has to find.
 EXPECTED = {
@@ -114,7 +115,8 @@ def audit_entry(entry, rule):
         assert Fraction(int(cells), int(time)) == Fraction(east, period), entry
         assert direction == ("diagonal" if south else "orthogonal"), entry
     else:
-        assert f"({east},{south})c/{period} oblique" in entry, entry
+        x, y, time = (n // gcd(east, south, period) for n in (east, south, period))
+        assert f"({x},{y})c/{time} oblique" in entry, entry
 
     frames = read_frames(entry)
     offset = [a - b for a, b in zip(min(frames[0]), min(phases[0]))]
