@@ -2,7 +2,7 @@ import random
 import ./samples { drawn, evolved, glider, life, packed, seeds }
 
 fn is_escaping(pattern: Pattern, rule: Rule) -> Bool {
-  Escape.under(rule).is_under_way(samples.framed(packed(pattern)))
+  Escape.under(rule).is_under_way(Frame.of(packed(pattern)))
 }
 
 test "each kind of escape has its own rules" {

@@ -83,6 +83,15 @@ pub inline fn Frame.trim(edit self, row_count: Size) -> Margin? {
   Margin { left, top }
 }
 
+pub fn Frame.of(shape: Shape) -> Frame {
+  claim result.is_trimmed()
+
+  var frame = Frame {}
+  frame.rows[..shape.rows.size].copy_from(shape.rows)
+  _ = frame.trim(shape.rows.size) else panic("a Shape fits a frame")
+  frame
+}
+
 // Returns the union of the rows, and a bit for each that has a cell.
 inline fn survey(rows: Rows, row_count: Size) -> (u64, u64) {
   require row_count <= frame_side

@@ -4,7 +4,7 @@ import ./rule { Rule }
 import ./samples { blinker, life, packed }
 
 fn Paddock.admit_pattern(edit self, edit yard: Yard, pattern: Pattern, ticket: Int, max_stay: Int) {
-  shape = samples.framed(packed(pattern))
+  shape = Frame.of(packed(pattern))
   guest = Guest {
     ticket: u32(ticket),
     width: shape.width,

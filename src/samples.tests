@@ -108,10 +108,3 @@ pub fn advanced(before: World, rule: Rule, generations: Size) -> World {
   after.succeed(before, Circuit(rule), generations, edit scratch)
   after
 }
-
-pub fn framed(shape: Shape) -> Frame {
-  var frame = Frame {}
-  frame.rows[..shape.rows.size].copy_from(shape.rows)
-  _ = frame.trim(shape.rows.size) else panic("a Shape fits a frame")
-  frame
-}

@@ -1,7 +1,7 @@
 import ./pattern { Orientation }
 import ./samples { drawn, packed }
 
-fn key(pattern: Pattern) -> Key? { key_of(samples.framed(packed(pattern))) }
+fn key(pattern: Pattern) -> Key? { key_of(Frame.of(packed(pattern))) }
 
 test "a key is the least of a shape's eight pictures" (bits: u64, sparser: u64, shift: u8) {
   pattern = samples.from_bits(((bits & sparser) | (u64(1) << 63)) >> (shift % 64))

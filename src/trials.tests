@@ -7,7 +7,7 @@ import ./samples { drawn, glider, life, packed, plain_period, slow_rule, slow_sh
 fn periods(shapes: [Shape], circuit: Circuit, escape: Escape, max_period: Int) -> List<Int?> {
   var trials = Trials<Int>(circuit, escape, max_period), verdicts = List<Verdict<Int>>()
   for index, shape in shapes {
-    if trials.add(index, samples.framed(shape)) is none {
+    if trials.add(index, Frame.of(shape)) is none {
       verdicts.push(Verdict { tag: index, journey: none })
     }
 

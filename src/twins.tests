@@ -10,11 +10,11 @@ test "twins are just the shapes that are mirrored east to west, or in the diagon
     x: rng.below(width),
   }))
 
-  frame = samples.framed(packed(one))
+  frame = Frame.of(packed(one))
   twins = [packed(one.oriented(:mirror_x)), packed(one.oriented(:mirror_diagonal))]
   for way in Orientation.all {
     other = packed(one.oriented(way))
-    expect Build.of(samples.framed(other)) == Build.of(frame)
+    expect Build.of(Frame.of(other)) == Build.of(frame)
     expect are_twins(frame, other) == twins.has(other)
   }
 
@@ -24,6 +24,6 @@ test "twins are just the shapes that are mirrored east to west, or in the diagon
 test "shapes that have the same build and differ in one cell aren't twins" {
   one = samples.drawn("ooo./o..o/.o..")
   near_twin = samples.drawn("ooo./o..o/..o.").oriented(each(Orientation.all))
-  expect Build.of(samples.framed(packed(near_twin))) == Build.of(samples.framed(packed(one)))
-  expect not are_twins(samples.framed(packed(one)), packed(near_twin))
+  expect Build.of(Frame.of(packed(near_twin))) == Build.of(Frame.of(packed(one)))
+  expect not are_twins(Frame.of(packed(one)), packed(near_twin))
 }
