@@ -1,4 +1,5 @@
 // Writes up a hunt as a field guide.
+import ./collection { Collection }
 import ./drawing
 import ./hunt { Fate, Findings, Plan }
 import ./names
@@ -12,23 +13,38 @@ const page_width = 80
 const indent = "   "
 const label_width = 11
 
-pub fn write(plan: Plan, findings: Findings) -> Text {
+pub fn write(plan: Plan, findings: Findings, collection: Collection? = none) -> Text {
   var sections: List<Text> = [title(plan.rule), expedition(plan, findings), verdict(plan, findings)]
+  listings = contents(findings, collection)
+  if collection is some(kept) { sections.push(exchange(kept, listings)) }
+  for i, listing in listings { sections.push(entry(i + 1, listing, plan, collection)) }
+  sections.join("\n\n")
+}
+
+// A species has no sightings if only the collection gave it.
+data Listing { name: Text, species: Species, sightings: Sightings? }
+
+fn contents(findings: Findings, collection: Collection?) -> List<Listing> {
+  var creatures = findings.creatures.keys()
+  if collection is some(kept) {
+    creatures.append(kept.lines.keys().filter(species => not findings.creatures.has(species)))
+  }
 
   // The commonest come first. No two have the same portrait, so that settles any tie.
-  creatures = findings.creatures.entry_list().sorted_by(creature => {
+  creatures.sort_by(species => {
     (
-      -creature.value.individuals,
-      creature.key.portrait.population(),
-      creature.key.portrait.cells[..],
+      -(findings.creatures.get(species)?.individuals else 0),
+      species.portrait.population(),
+      species.portrait.cells[..],
     )
   })
 
-  for i, name in names.for_all(creatures.map(creature => creature.key)) {
-    sections.push(entry("{i + 1}. {name}", creatures[i].key, creatures[i].value, plan))
-  }
-
-  sections.join("\n\n")
+  all_names = names.for_all(creatures)
+  List.filled_by(creatures.size, i => Listing {
+    name: all_names[i],
+    species: creatures[i],
+    sightings: findings.creatures.get(creatures[i]),
+  })
 }
 
 // The whole guide to a rule with birth on 0 neighbors, which isn't hunted.
@@ -121,22 +137,34 @@ table advice(usual_fate: Fate?, found_any: Bool) -> Str? {
   _               | false => "Its creatures may just be rare. Try more --worlds, or another --seed."
 }
 
-fn entry(heading: Str, species: Species, sightings: Sightings, plan: Plan) -> Text {
+// Says what the guide and the collection give each other.
+fn exchange(kept: Collection, listings: [Listing]) -> Text {
+  (tried, traveled) = (counted(kept.tried, "pattern"), kept.traveled.with_commas())
+  added = listings.count(listing => listing.sightings is none)
+  gained = listings.count(listing => not kept.lines.has(listing.species))
+  """
+    We tried {tried} from the collection, and {traveled} traveled.
+    It adds {added.with_commas()} species to this guide, and gains {gained.with_commas()}.
+    """
+}
+
+fn entry(number: Int, listing: Listing, plan: Plan, collection: Collection?) -> Text {
+  species = listing.species
   gait = species.gait
   columns = page_width - indent.size
-  seen = "{sightings.individuals.with_commas()} in {counted(sightings.worlds, "world")}"
   var lines = drawing.film_strip(species, columns)
   lines.push("")
   lines.push(fact("Period", counted(gait.period, "generation")))
   lines.push(fact("Speed", "{speed(gait)}: {stride(gait)} each period"))
   lines.push(fact("Size", counted(species.portrait.population(), "cell")))
-  lines.push(fact("Sightings", "{seen} ({rarity(plan.worlds / sightings.worlds)})"))
+  lines.push(fact("Sightings", seen(listing.sightings, plan)))
+  if collection is some(kept) { lines.push(fact("Collected", provenance(species, kept))) }
   for i, line in drawing.rle(species.portrait, species.rule, columns - label_width) {
     lines.push(fact(if i == 0 { "RLE" } else { "" }, line))
   }
 
   body = lines.map(line => if line.is_empty() { "" } else { "{indent}{line}" })
-  "{heading}\n{"─".repeat(page_width)}\n{body.join("\n")}"
+  "{number}. {listing.name}\n{"─".repeat(page_width)}\n{body.join("\n")}"
 }
 
 fn fact(label: Str, value: Str) -> Text { label.pad_end(label_width) + value }
@@ -154,6 +182,15 @@ fn speed(gait: Gait) -> Text {
 fn stride(gait: Gait) -> Text {
   east = "{counted(gait.step.x, "cell")} east"
   if gait.step.y == 0 { east } else { "{east} and {gait.step.y} south" }
+}
+
+fn seen(sightings: Sightings?, plan: Plan) -> Text {
+  some(Sightings { individuals, worlds }) = sightings else return "none"
+  "{individuals.with_commas()} in {counted(worlds, "world")} ({rarity(plan.worlds / worlds)})"
+}
+
+fn provenance(species: Species, kept: Collection) -> Text {
+  if kept.lines.get(species) is some(line) { "at line {line}" } else { "just now" }
 }
 
 table rarity(worlds_per_find: Int) -> Str {

@@ -3,11 +3,12 @@ import ./samples { glider, heavyweight, life, lightweight }
 
 const ordinary = Plan { rule: life, seed: 7, worlds: 2000, generations: 500, max_period: 200 }
 
+fn species_of(ship: Pattern) -> Species { Species.identify(ship, life, 4) else panic("it travels") }
+
 fn sighted(ships: [(Pattern, Int)]) -> Findings {
   var findings = Findings { fates: Map.of_pairs([(Fate.active, 1990), (Fate.died_out, 10)]) }
   for (ship, worlds) in ships {
-    species = Species.identify(ship, life, 4) else panic("it travels")
-    findings.creatures[species] = Sightings { individuals: 2 * worlds, worlds }
+    findings.creatures[species_of(ship)] = Sightings { individuals: 2 * worlds, worlds }
   }
 
   findings
@@ -79,4 +80,38 @@ test "an empty guide says why it's empty" {
   findings = Findings { fates: Map.of_pairs([(fate, 2000)]) }
   text = write(Plan { ..ordinary, rule: Rule.parse(notation) }, findings)
   expect text.contains("Nothing was seen to travel.\n{expected}")
+}
+
+fn holding(ships: [(Pattern, Int)], tried: Int) -> Collection {
+  lines = Map.of(ships, ((ship, line)) => (species_of(ship), line))
+  Collection { tried, traveled: tried, lines }
+}
+
+fn facts(guide: Str, label: Str) -> List<Text> {
+  guide.lines().filter_map(line => line.strip_prefix("   {label}")).map(rest => copy rest.trim())
+}
+
+test "a collection's species follow the hunt's, smallest first, and each says where it's from" {
+  kept = holding([(heavyweight, 1234), (glider, 7)], 2)
+  text = write(ordinary, sighted([(lightweight, 1)]), kept)
+  expect text.contains("It adds 2 species to this guide, and gains 1.\n\n1. ")
+  expect facts(text, "Size") == ["9 cells", "5 cells", "13 cells"]
+  expect facts(text, "Sightings") == ["2 in 1 world (rare)", "none", "none"]
+  expect facts(text, "Collected") == ["just now", "at line 7", "at line 1234"]
+}
+
+test "a collection only adds to the guide, which keeps its advice, order, names and sightings" {
+  findings = if each(false, true) { sighted([(glider, 1), (heavyweight, 9)]) } else { sighted([]) }
+  text = write(ordinary, findings, holding([(lightweight, 1), (glider, 3)], 2))
+  paragraphs = text.split_text("\n\n").list().filter(part => not part.starts_with("We tried"))
+  rest = paragraphs.join("\n\n").lines().filter(line => not line.starts_with("   Collected"))
+  expect rest.join("\n").starts_with(write(ordinary, findings) + "\n\n")
+}
+
+fn paragraph_for(tried: Int) -> Text { exchange(holding([], tried), []).lines()[0] }
+
+test paragraph_for {
+  0    => "We tried 0 patterns from the collection, and 0 traveled."
+  1    => "We tried 1 pattern from the collection, and 1 traveled."
+  2500 => "We tried 2,500 patterns from the collection, and 2,500 traveled."
 }
