@@ -1,4 +1,5 @@
-// The creatures that a file of patterns gives under one rule.
+// Keeps creatures from hunt to hunt, in a file of patterns.
+import io
 import ./circuit { Circuit }
 import ./flock
 import ./frame { Frame }
@@ -7,7 +8,8 @@ import ./rle { Entry }
 import ./species { Species }
 import ./trials { Journey, Trials, Verdict }
 
-// `lines` has the header of the first pattern that gave each species.
+// What the file gives under one rule. `lines` has the header of the first pattern that gave each
+// species.
 pub data Collection { tried: Int, traveled: Int, lines: Map<Species, Int> }
 
 pub fn Collection.read(contents: [u8], plan: Plan) -> Collection {
@@ -47,4 +49,43 @@ fn journeys(entries: [Entry], plan: Plan) -> List<(Int, Journey)> {
   verdicts.append(trials.work(to_the_end: true))
   verdicts.sort_by_int(verdict => verdict.tag)
   verdicts.filter_map(verdict => verdict.journey.map(journey => (verdict.tag, journey)))
+}
+
+// A missing file is empty.
+pub fn Collection.load(path: Path, plan: Plan) -> Collection {
+  Collection.read(io.read(path) catch io.Error { reason: :missing, .. } { [] }, plan)
+}
+
+// A species, and the lines that put it in a file.
+pub data Specimen { species: Species, text: Text }
+
+// Other hunts may have added to the file since it was loaded, so it's tried again while they wait.
+// It's replaced all at once, since a kill or a full disk could cut an append short.
+pub fn add(path: Path, finds: [Specimen], plan: Plan) {
+  claim if finds.is_empty() { io.update never called }
+  claim never uses files except [io.update]
+
+  if finds.is_empty() { return }
+  io.update(path, saved => {
+    contents = saved else []
+    extended(contents, Collection.read(contents, plan), finds)
+  })
+}
+
+// Returns a file's new contents, where `held` is what the old ones give.
+fn extended(contents: [u8], held: Collection, finds: [Specimen]) -> List<u8> {
+  claim result.starts_with(contents)
+  spec lacking = finds.filter(find => not held.lines.has(find.species))
+  spec line_end = if contents.last() is none | some('\n') { "" } else { "\n" }
+  claim if lacking.is_empty() {
+    result == contents
+  } else {
+    result == contents + line_end.bytes + lacking.flat_map(find => find.text.bytes)
+  }
+
+  gains = finds.filter(find => not held.lines.has(find.species))
+  var grown = copy contents
+  if gains.is_empty() { return grown }
+  if not contents.is_empty() and not contents.ends_with("\n") { grown.push('\n') }
+  grown + gains.flat_map(find => find.text.bytes)
 }

@@ -1,5 +1,5 @@
 // Writes up a hunt as a field guide.
-import ./collection { Collection }
+import ./collection { Collection, Specimen }
 import ./drawing
 import ./hunt { Fate, Findings, Plan }
 import ./names
@@ -12,6 +12,7 @@ import ./tally { Sightings }
 const page_width = 80
 const indent = "   "
 const label_width = 11
+const rle_width = page_width - indent.size - label_width
 
 pub fn write(plan: Plan, findings: Findings, collection: Collection? = none) -> Text {
   var sections: List<Text> = [title(plan.rule), expedition(plan, findings), verdict(plan, findings)]
@@ -19,6 +20,16 @@ pub fn write(plan: Plan, findings: Findings, collection: Collection? = none) -> 
   if collection is some(kept) { sections.push(exchange(kept, listings)) }
   for i, listing in listings { sections.push(entry(i + 1, listing, plan, collection)) }
   sections.join("\n\n")
+}
+
+// Returns what the collection gains, as it's named and drawn in the guide, and in the same order.
+pub fn gains(findings: Findings, kept: Collection) -> List<Specimen> {
+  contents(findings, kept).filter_map(listing => {
+    species = listing.species
+    if kept.lines.has(species) { return none }
+    lines = drawing.rle(species.portrait, species.rule, rle_width)
+    Specimen { species, text: "#N {listing.name}\n{lines.join("\n")}\n" }
+  })
 }
 
 // A species has no sightings if only the collection gave it.
@@ -151,15 +162,14 @@ fn exchange(kept: Collection, listings: [Listing]) -> Text {
 fn entry(number: Int, listing: Listing, plan: Plan, collection: Collection?) -> Text {
   species = listing.species
   gait = species.gait
-  columns = page_width - indent.size
-  var lines = drawing.film_strip(species, columns)
+  var lines = drawing.film_strip(species, page_width - indent.size)
   lines.push("")
   lines.push(fact("Period", counted(gait.period, "generation")))
   lines.push(fact("Speed", "{speed(gait)}: {stride(gait)} each period"))
   lines.push(fact("Size", counted(species.portrait.population(), "cell")))
   lines.push(fact("Sightings", seen(listing.sightings, plan)))
   if collection is some(kept) { lines.push(fact("Collected", provenance(species, kept))) }
-  for i, line in drawing.rle(species.portrait, species.rule, columns - label_width) {
+  for i, line in drawing.rle(species.portrait, species.rule, rle_width) {
     lines.push(fact(if i == 0 { "RLE" } else { "" }, line))
   }
 

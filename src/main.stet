@@ -2,6 +2,8 @@
 //
 // Searches a Life-like cellular automaton for traveling patterns, and prints a guide to them.
 import cli
+import io
+import ./collection { Collection }
 import ./guide
 import ./hunt { Plan, Positive }
 import ./rule { Rule }
@@ -14,6 +16,7 @@ data Options {
   generations: Positive = 500,  // how long to watch each world
   seed: u64 = 1,                // another seed gives other worlds
   max_period: Positive = 200,   // the longest period to look for
+  collection: cli.File?,        // RLE patterns to try, and a place to keep the finds
 }
 
 Options is cli.Cli {
@@ -21,10 +24,13 @@ Options is cli.Cli {
   worlds as "-w --worlds",
   generations as "-g --generations",
   seed as "-s --seed",
-  max_period as "-p --max-period"
+  max_period as "-p --max-period",
+  collection as "-c --collection FILE"
 }
 
 fn main() -> u8 {
+  claim never uses files except [files.read, collection.add]
+
   options = cli.read<Options>("fieldguide") catch e { return cli.report(e) }
   rule = Rule.parse(options.rule) catch e {
     return cli.report(cli.invalid("fieldguide", e.message))
@@ -43,6 +49,25 @@ fn main() -> u8 {
     max_period: options.max_period,
   }
 
+  if options.collection is some(file) { return hunt_and_collect(plan, file) }
   Console.print(guide.write(plan, hunt.run(plan)))
+  0
+}
+
+fn hunt_and_collect(plan: Plan, file: cli.File) -> u8 {
+  kept = Collection.load(file.path(), plan) catch e {
+    return io.report(2, "fieldguide: can't read the collection: {e}")
+  }
+
+  findings = hunt.run(plan)
+  text = guide.write(plan, findings, kept)
+
+  // The finds are saved first, since printing ends the program if nobody is reading.
+  collection.add(file.path(), guide.gains(findings, kept), plan) catch e {
+    Console.print(text)
+    return io.report(1, "fieldguide: can't write the collection: {e}")
+  }
+
+  Console.print(text)
   0
 }

@@ -1,4 +1,4 @@
-import server/scenarios { run_command }
+import server/scenarios { read_file, run_command, start_command, write_file }
 
 fn with_tool(scene: fn()) { scenarios.run(main, autostart: false, scene) }
 
@@ -39,5 +39,96 @@ test "a bad command line is refused, with the reason" with scenarios {
     result = run_command(arguments)
     expect result.exit_code == 2 and result.stdout == ""
     expect result.stderr.contains(reason)
+  })
+}
+
+// This hunt finds the glider, and nothing else.
+const small_hunt = "B3/S23 -w 1 -g 40 -s 3 -p 4"
+const glider_lines = "#N Micronympha magnirostris\nx = 3, y = 3, rule = B3/S23\nobo$b2o$bo!\n"
+const block_lines = "x = 2, y = 2\n2o$2o!"
+
+test "a collection keeps what it had and gains what's new, just once" with scenarios {
+  (had, line_end, line) = each(
+    ("", "", 2),
+    (block_lines, "\n", 4),
+    ("{block_lines}\r\n\n", "", 5),
+    ("#C no patterns\r", "\n", 3),
+  )
+
+  with_tool(() => {
+    write_file("zoo", had)
+    first = run_command("{small_hunt} -c zoo")
+    expect first.exit_code == 0 and first.stdout.contains("Collected  just now\n")
+    expect read_file("zoo") == had + line_end + glider_lines
+
+    again = run_command("{small_hunt} --collection zoo")
+    expect again.exit_code == 0 and again.stdout.contains("Collected  at line {line}\n")
+    expect read_file("zoo") == had + line_end + glider_lines
+  })
+}
+
+test "it doesn't gain a creature that it has in another pose, or in a flock" with scenarios {
+  had = "x = 0, y = 0\n" + each("3o$o$bo!", "bo9bo$2bo9bo$3o7b3o!")
+  with_tool(() => {
+    write_file("zoo", had)
+    expect run_command("{small_hunt} -c zoo").stdout.contains("and gains 0.")
+    expect read_file("zoo") == had
+  })
+}
+
+test "a missing collection is only created if it gains something" with scenarios {
+  with_tool(() => {
+    result = run_command("B3/S23 -w 1 -g 1 -p 1 -c zoo")
+    expect result.exit_code == 0 and read_file("zoo") is none
+    expect result.stdout.ends_with(
+      "\n\nWe tried 0 patterns from the collection, and 0 traveled.\n"
+        + "It adds 0 species to this guide, and gains 0.\n"
+    )
+
+    expect run_command("{small_hunt} -c zoo").exit_code == 0
+    expect read_file("zoo") == glider_lines
+  })
+}
+
+test "a malformed collection is refused with its line, under any rule that's hunted"
+    with scenarios {
+  had = each(
+    "#N Glider\nx = 3, y = 3\nobo$b2o$\nbA!\n",
+    "{block_lines}\n\nx = 3, y = 3\nobo$b2o$\nbo\n",
+  )
+  with_tool(() => {
+    write_file("bad.rle", had)
+    for rule in ["B3/S23", "B1/S"] {
+      result = run_command("{rule} -c bad.rle")
+      expect result.exit_code == 2 and result.stdout == "" and result.stderr.contains("line 4:")
+    }
+
+    expect run_command("B03/S23 -c bad.rle") == run_command("B03/S23")
+    expect read_file("bad.rle") == had
+  })
+}
+
+test "so is one that can't be read" with scenarios {
+  with_tool(() => {
+    write_file("folder/zoo", "")
+    result = run_command("{small_hunt} -c folder")
+    expect result.exit_code == 2 and result.stdout == "" and result.stderr.contains("can't read")
+  })
+}
+
+test "if it can't be written, the guide is still printed" with scenarios {
+  with_tool(() => {
+    result = run_command("{small_hunt} -c nowhere/zoo")
+    expect result.exit_code == 1 and result.stderr.contains("can't write the collection")
+    expect result.stdout == run_command("{small_hunt} -c zoo").stdout
+  })
+}
+
+test "the finds are kept even if nobody reads the guide" with scenarios {
+  with_tool(() => {
+    process = start_command("{small_hunt} -c zoo")
+    process.close_output()
+    expect process.wait_for_exit(1m) == 141
+    expect read_file("zoo") == glider_lines
   })
 }

@@ -8,6 +8,10 @@ pub data Entry { line: Int, shape: Shape? }
 
 pub data Malformed { line: Int, problem: Problem }
 
+pub Malformed is Shown {
+  fn text(self) -> LogLine { "line {@line}: {@problem.message}" }
+}
+
 pub table Problem | message: LogLine {
   bad_header      | "expected a pattern's header, as in x = 3, y = 3"
   bad_run         | "expected runs of b, o and $, as in 2bo$3o"
