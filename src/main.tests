@@ -1,4 +1,7 @@
-import server/scenarios { read_file, run_command, start_command, write_file }
+import sim
+import server/scenarios {
+  CommandResult, check_all_or_nothing, read_file, run_command, start_command, write_file,
+}
 
 fn with_tool(scene: fn()) { scenarios.run(main, autostart: false, scene) }
 
@@ -130,5 +133,66 @@ test "the finds are kept even if nobody reads the guide" with scenarios {
     process.close_output()
     expect process.wait_for_exit(1m) == 141
     expect read_file("zoo") == glider_lines
+  })
+}
+
+// The first of these finds one species, and the second finds that one and another.
+const seeds_hunt = "B2/S -w 1 -g 5 -p 1 -s 3 -c zoo"
+const luckier_hunt = "B2/S -w 1 -g 5 -p 1 -s 6 -c zoo"
+
+fn collected_names() -> List<Text> {
+  contents = read_file("zoo") else panic("the collection exists")
+  contents.lines().filter_map(line => line.strip_prefix("#N ")).map(name => copy name).sorted()
+}
+
+// Runs `meanwhile` just before each of a command's file operations in turn. If it has to wait for
+// the command's lock, the command goes on after 5 s, before that operation would time out.
+fn interrupted(command: Str, meanwhile: concurrent fn()) -> CommandResult {
+  operation = each(1..=30)
+  (result, other) =
+    sim.pause_at_file_operation(operation, 5s, () => run_command(command), _ => meanwhile())
+  if operation == 30 { expect other is none }  // So no operation was left out.
+  if other is none { meanwhile() }
+  result
+}
+
+test "hunts at once all keep their finds, without doubles" with scenarios {
+  set_time_limit(120s)
+  with_tool(() => {
+    if each(false, true) { write_file("zoo", block_lines) }
+    result = interrupted(luckier_hunt, () => {
+      others = [start_command(seeds_hunt), start_command("{small_hunt} -c zoo")]
+      for other in others { expect other.wait_for_exit(5m) == 0 }
+    })
+
+    expect result.exit_code == 0
+    expect collected_names()
+      == ["Leptocephala crassipes", "Leptocephala hirtipennis", "Micronympha magnirostris"]
+  })
+}
+
+test "a kill, a power cut or a failing disk leaves the old file or the new one" with scenarios {
+  set_time_limit(120s)
+  with_tool(() => {
+    if each(false, true) { write_file("zoo", block_lines) }
+
+    // A second run that has nothing to gain leaves the file alone, so it doesn't sync what an
+    // interrupted one left. A power cut may then bring back the old file.
+    check_all_or_nothing(luckier_hunt, second_run_lasts: false)
+  })
+}
+
+test "a collection that's spoiled during the hunt isn't added to" with scenarios {
+  with_tool(() => {
+    (result, _) = sim.pause_at_file_operation(
+      2,
+      1m,
+      () => run_command("{small_hunt} -c zoo"),
+      _ => write_file("zoo", "x = 3, y = 3\nbo$"),
+    )
+
+    expect result.exit_code == 1 and result.stdout.contains("Collected  just now")
+    expect result.stderr.contains("can't write the collection: line 1:")
+    expect read_file("zoo") == "x = 3, y = 3\nbo$"
   })
 }
