@@ -55,6 +55,9 @@ fn main() -> u8 {
 }
 
 fn hunt_and_collect(plan: Plan, file: cli.File) -> u8 {
+  claim before hunt.run(_) { Collection.load returned _ }
+  claim if result == 0 { collection.add returned _ }
+
   kept = Collection.load(file.path(), plan) catch e {
     return io.report(2, "fieldguide: can't read the collection: {e}")
   }
