@@ -115,3 +115,25 @@ test paragraph_for {
   1    => "We tried 1 pattern from the collection, and 1 traveled."
   2500 => "We tried 2,500 patterns from the collection, and 2,500 traveled."
 }
+
+test "the collection gains the hunt's new species in the guide's order, as the guide has them" {
+  schick_engine = samples.drawn(
+    ".o..o/o/o...o/oooo.........oo/......ooo.....oo/......oo.oo......ooo/"
+      + "......ooo.....oo/oooo.........oo/o...o/o/.o..o"
+  )
+
+  var findings = sighted([(glider, 1), (lightweight, 2), (heavyweight, 3)])
+  engine = Species.identify(schick_engine, life, 12) else panic("it travels")
+  findings.creatures[engine] = Sightings { individuals: 9, worlds: 9 }
+  kept = holding([(lightweight, 1)], 1)
+  gained = gains(findings, kept)
+  expect gained.map(find => find.species) == [engine, species_of(heavyweight), species_of(glider)]
+  expect gained[0].text.lines().size > 3
+
+  text = write(ordinary, findings, kept)
+  for find in gained {
+    lines = find.text.lines()
+    expect text.contains(". {lines[0].trim_prefix("#N ")}\n")
+    expect text.contains("just now\n   RLE        {lines[1..].join("\n              ")}")
+  }
+}

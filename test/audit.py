@@ -124,26 +124,46 @@ def audit_entry(entry, rule):
     return phases[:period]
 
 
-def hunt(rule):
-    return subprocess.check_output([os.environ["PROGRAM"], rule], encoding="utf-8")
-
-
-def audit(rule):
-    guide = hunt(rule)
+def hunt(rule, *options):
+    guide = subprocess.check_output([os.environ["PROGRAM"], rule, *options], encoding="utf-8")
     assert all(len(line) <= 80 for line in guide.split("\n")), guide
-    introduction, *entries = re.split(r"\n\n\d+\. ", guide)
-    assert (f"found {len(entries)} species" if entries else "Nothing was seen") in introduction
+    return re.split(r"\n\n\d+\. ", guide)
 
-    seen, found = set(), []
+
+def audit_entries(entries, rule):
+    """Returns each creature's phases."""
+    seen, creatures = set(), []
     for entry in entries:
         phases = audit_entry(entry, rule)
         own = {pose for phase in phases for pose in poses(phase)}
         assert not own & seen, f"this creature is listed twice: {entry}"
         seen |= own
-        found.append((len(phases), len(phases[0])))
-    assert all(creature in found for creature in EXPECTED.get(rule, [])), guide
+        creatures.append(phases)
+    return creatures
+
+
+def audit(rule):
+    introduction, *entries = hunt(rule)
+    assert (f"found {len(entries)} species" if entries else "Nothing was seen") in introduction
+    creatures = audit_entries(entries, rule)
+    found = [(len(phases), len(phases[0])) for phases in creatures]
+    assert all(creature in found for creature in EXPECTED.get(rule, [])), (rule, found)
     print(rule, found)
+    return creatures
 
 
-for rule in sys.argv[1:] or EXPECTED:
-    audit(rule)
+def audit_collections(finds):
+    """Tries every rule's creatures under each rule, mirrored and in their last phase."""
+    with open("zoo.rle", "w") as zoo:
+        for phases in (phases for creatures in finds.values() for phases in creatures):
+            cells = shape({(y, x) for x, y in phases[-1]})
+            rows = ("".join("bo"[(x, y) in cells] for x in range(62)) for y in range(62))
+            print("x = 62, y = 62", "$\n".join(rows) + "!", sep="\n", file=zoo)
+
+    for rule, creatures in finds.items():
+        _, *entries = hunt(rule, "-w", "1", "-g", "1", "-c", "zoo.rle")
+        collected = audit_entries([entry for entry in entries if "at line" in entry], rule)
+        assert all(phases in collected for phases in creatures), rule
+
+
+audit_collections({rule: audit(rule) for rule in sys.argv[1:] or EXPECTED})
