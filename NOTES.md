@@ -3,8 +3,8 @@
 ## Open questions
 - Is `0o` a run? The ticket doesn't say, and it could mean no cells or one. I refuse a count of 0,
   with its line, so that no pattern is misread.
-- Should `Collected  at line 1234` have a comma? I take the ticket's commas to be for its counts, and
-  leave a line's number as an editor would take it, there and in messages.
+- Should `Collected  at line 1234` have a comma? I take the ticket's commas to be for its counts,
+  and leave a line's number as an editor would take it, there and in messages.
 
 ## Rules that must always hold
 1. Every generation is exactly what a plain cell-by-cell simulation gives.

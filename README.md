@@ -35,12 +35,39 @@ Some other places to visit:
 |-|-|-|
 | `-w`, `--worlds` | 2000 | How many worlds to stir up |
 | `-g`, `--generations` | 500 | How long to watch each |
-| `-s`, `--seed` | 1 | Which worlds they are. The same command always prints the same guide |
+| `-s`, `--seed` | 1 | Which worlds they are. The same command and collection always give the same guide |
 | `-p`, `--max-period` | 200 | The longest period to look for |
+| `-c`, `--collection` | none | A file of RLE patterns to try, which also keeps what's found |
 
 An ordinary hunt takes 0.01 to 0.3 s on four cores with AVX-512, depending on the rule, and about
 three times as long with only AVX2. Even 20,000 worlds need only 11 MB. It exits with 0 even if it
-finds nothing, and with 2 for a bad command line.
+finds nothing, with 1 if the collection can't be written, and with 2 for a bad command line or a
+collection that can't be read.
+
+## Keeping a collection
+    tmp/fieldguide B37/S13 -c zoo.rle     # finds two creatures, and keeps them
+    tmp/fieldguide B3/S1367 -c zoo.rle    # finds none, but one of those flies here too
+
+The file holds any number of RLE patterns, so you can paste in your own from Golly. A missing file
+is empty. Blank lines and lines that begin with `#` are skipped, and so are a header's figures and
+rule. Anything that isn't runs of `b`, `o` and `$` between a header and a `!` is refused with its
+line, before the hunt.
+
+Each pattern is tried alone in empty space, under the command's rule. It travels if, exactly as
+given, it returns to its shape in a new place within `--max-period`, and fits in 62 by 62 cells in
+every phase. Its creatures are listed after the hunt's, unless the hunt saw them too, and every
+entry says at which line it was collected, or "just now". Trying 20,000 small patterns takes about
+0.2 s.
+
+The file gains each "just now" species at its end, and isn't written if there are none. Several
+hunts can share it, and any of them can be killed. To make that safe, a longer copy takes the file's
+place, so its folder has to be writable, and a hard link to it is left with the old contents. A
+symbolic link is followed.
+
+## Limits
+- Travelers that touch in every phase count as one creature, even if they never affect each other.
+  Under B258/S4567, such a pair is `6bo$8bo$3bo4bo$4o2bo4bo$b10obo$b10obo$4o7bo$3bo!`.
+- A rule with birth on 0 has no empty space, so it isn't hunted, and the collection is ignored.
 
 ## How it hunts
 1. A world is 128 by 128 cells, and its edges wrap around. It starts with 1 to 16 random patches
@@ -61,6 +88,9 @@ These shortcuts save work, and none is a guess. Each one's reason is in its modu
 - A run ends once a glider, or two fronts at the speed of light, can't be caught (escape).
 - A world isn't watched once its censuses repeat, and none is taken under a rule that lets nothing
   travel (history, speed).
+
+A collection's patterns (rle, collection) go through steps 3 and 4, whole. They needn't be clumps,
+so no run of theirs is ended for a glider or a front.
 
 A hunt is a sample, so a creature that isn't listed may still exist. If a rule explodes or yields
 nothing, the guide says so.
@@ -100,6 +130,16 @@ another. These proofs stop at the shortcuts themselves. That each is taken at al
 the right clump, and that its answer is filed and counted rightly, are only tested. So is the early
 end of a world that has settled down.
 
+**The collection**
+- The new contents that are worked out for the file are the old bytes, and then just the finds that
+  weren't found in it, each whole, after any missing newline. With no such finds they're the old
+  bytes (`extended`). Finding what the file gives, writing a find as RLE, and saving it safely among
+  other hunts are only tested.
+- A hunt doesn't start unless the collection was read, and doesn't exit with 0 unless adding to it
+  succeeded (`hunt_and_collect`). Nothing else writes a file, and nor does that if it's given no
+  finds (`main`, `collection.add`).
+- A collected creature is a `Species` like any other, so what's proved of those holds for it too.
+
 ### Checked on every run
 - What traveled in a pen has to travel in the plain simulation, and so do its portrait and each
   part that it's split into.
@@ -115,7 +155,13 @@ end of a world that has settled down.
   in worlds that are in a cycle. A glider or a convoy that's watched for long counts once.
 - Creatures in close formation are told apart, and a spaceship keeps its sparks.
 - test/audit.py reads full-size guides to nine rules. With a simulation of its own, it checks each
-  entry's period, speed and pictures, and looks for duplicates and flocks.
+  entry's period, speed and pictures, and looks for duplicates and flocks. It does the same with
+  all of their creatures in one collection.
+- A collection gives what a plain simulation of each pattern does, for convoys, debris and small
+  patterns under any rule. What a guide prints reads back, and counts may be of any size.
+- Hunts that share a collection keep all their finds, without doubles, wherever one of them is
+  paused. A kill, a power cut or a failing disk at any file operation leaves the old file or the new
+  one. test/shared_collection.py runs and kills real hunts, on a file of thousands of patterns.
 - A guide is the same on one core as on all, and 22 guides are pinned by their checksums
   (test/same_guides.sh).
 - Reading a rule, stirring up worlds, their fates, and the guide's names and wording.
