@@ -1,10 +1,12 @@
 # Notes
 
 ## Open questions
-- Is `0o` a run? The ticket doesn't say, and it could mean no cells or one. I refuse a count of 0,
-  with its line, so that no pattern is misread.
-- Should `Collected  at line 1234` have a comma? I take the ticket's commas to be for its counts,
-  and leave a line's number as an editor would take it, there and in messages.
+- What if a list names a seed twice, as `5,5` and `1-3,2-4` do? The ticket doesn't refuse that, and
+  hunting it twice would count its individuals twice, against rule 5. So it's hunted once, and counts
+  once toward the worlds in all and their limit.
+- Should two seeds count separately if their worlds come out alike? That takes a huge and exact gap:
+  seed 8709371129873690708 starts with seed 0's second world. I count each seed's worlds as its own,
+  since the ticket gives it the ones that it gets alone.
 
 ## Rules that must always hold
 1. Every generation is exactly what a plain cell-by-cell simulation gives.
@@ -13,7 +15,7 @@
 3. A creature gets one entry, however it was turned, mirrored or caught mid-stride.
 4. Creatures that only travel side by side aren't passed off as a new one, unless they touch in
    every phase.
-5. No individual is counted twice, however long it's watched.
+5. No individual is counted twice, however long it's watched or often its seed is listed.
 6. The same command and collection give the same guide, on any number of cores.
 7. A shortcut never changes a guide. A clump is only given up on if it can't be a traveler, or if
    it's going nowhere: the very same clump was in the same place two generations before.
@@ -23,11 +25,17 @@
    any pose or flock. So repeating a command leaves it unchanged.
 10. Every finished hunt's finds end up in its collection, though other hunts share it or are killed.
 11. Rules 2 to 4 hold for collected creatures too.
+12. A seed has the same worlds in a list as alone, and a list's counts are the totals of its seeds'.
+13. A single seed gives exactly the guide that it gave before there were lists.
+14. The order of a list of seeds changes nothing but the line that quotes it.
 
 ## Other rules
 - A rule is written as B3/S23, in either case, and the slash is optional. 23/3 is refused, since
   people disagree about which half comes first.
-- A rule with birth on 0 isn't hunted, and its collection is ignored.
+- A rule with birth on 0 isn't hunted, and its collection is ignored. A bad `--seed`, or too many
+  worlds in all, is still refused.
+- A seed may have leading zeros. The guide drops them from a single seed, and keeps them in a list
+  or a range, whose line may run past 80 columns.
 - A world has "exploded" if at any census its population has doubled and fills an eighth of it. It's
   still hunted to the end. It has "settled down" if it's the same as two generations before (or
   as its start, after just one), and "stayed active" covers the rest that live, including those with
@@ -45,7 +53,8 @@
   is also how ties are broken.
 - In a collection, spaces, tabs and carriage returns are skipped wherever they are. So a comment may
   be indented, and a count may be broken by a space or a line's end. A count may be of any size, and
-  a header's figures are any digits. A count before `!` is refused.
+  a header's figures are any digits. A count of 0, or one before `!`, is refused.
+- A line's number has no commas, in a guide or a message.
 - A collection gains its species in the guide's order, each as `#N `, its name and its RLE lines. A
   missing last newline is supplied first.
 - A guide describes the collection as it was first read, so it may count a gain that another hunt
