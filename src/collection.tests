@@ -3,9 +3,10 @@ import ./drawing
 import ./pattern { Cell, Orientation, Pattern }
 import ./rule { Rule }
 import ./samples { drawn, evolved, glider, heavyweight, life, lightweight, members }
+import ./seeds { Seeds }
 
 fn plan_for(rule: Rule, max_period: Int) -> Plan {
-  Plan { rule, seed: 1, worlds: 1, generations: 1, max_period }
+  Plan { rule, seeds: Seeds.one(1), worlds_per_seed: 1, generations: 1, max_period }
 }
 
 // Each pattern takes two lines, so their headers are at 1, 3, 5 and so on.

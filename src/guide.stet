@@ -88,13 +88,13 @@ fn in_words(counts: Counts) -> Text {
 fn expedition(plan: Plan, findings: Findings) -> Text {
   world_size = "{row.side} by {row.side} cells"
   var text = """
-    We stirred up {counted(plan.worlds, "world")} of {world_size}, from seed {plan.seed}.
+    We stirred up {counted(plan.worlds(), "world")} of {world_size}, from {plan.seeds.label}.
     Within {counted(plan.generations, "generation")}:
     """
 
   for fate in Fate.all {
     worlds = findings.fates.get(fate) else continue
-    count = worlds.with_commas().pad_start(plan.worlds.with_commas().size)
+    count = worlds.with_commas().pad_start(plan.worlds().with_commas().size)
     text += "\n{indent}{count} {outcome(fate)}"
   }
 
@@ -120,7 +120,7 @@ fn verdict(plan: Plan, findings: Findings) -> Text {
     },
   ]
 
-  usual_fate = Fate.all.first_where(fate => (findings.fates.get(fate) else 0) > plan.worlds / 2)
+  usual_fate = Fate.all.first_where(fate => (findings.fates.get(fate) else 0) > plan.worlds() / 2)
   if remark(plan.rule, usual_fate, count > 0) is some(text) { lines.push(text) }
   lines.join("\n")
 }
@@ -196,7 +196,7 @@ fn stride(gait: Gait) -> Text {
 
 fn seen(sightings: Sightings?, plan: Plan) -> Text {
   some(Sightings { individuals, worlds }) = sightings else return "none"
-  "{individuals.with_commas()} in {counted(worlds, "world")} ({rarity(plan.worlds / worlds)})"
+  "{individuals.with_commas()} in {counted(worlds, "world")} ({rarity(plan.worlds() / worlds)})"
 }
 
 fn provenance(species: Species, kept: Collection) -> Text {

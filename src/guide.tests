@@ -1,7 +1,14 @@
 import ./pattern { Cell, Pattern }
 import ./samples { glider, heavyweight, life, lightweight }
+import ./seeds { Seeds }
 
-const ordinary = Plan { rule: life, seed: 7, worlds: 2000, generations: 500, max_period: 200 }
+const ordinary = Plan {
+  rule: life,
+  seeds: Seeds.one(7),
+  worlds_per_seed: 2000,
+  generations: 500,
+  max_period: 200,
+}
 
 fn species_of(ship: Pattern) -> Species { Species.identify(ship, life, 4) else panic("it travels") }
 
@@ -80,6 +87,14 @@ test "an empty guide says why it's empty" {
   findings = Findings { fates: Map.of_pairs([(fate, 2000)]) }
   text = write(Plan { ..ordinary, rule: Rule.parse(notation) }, findings)
   expect text.contains("Nothing was seen to travel.\n{expected}")
+}
+
+test "several seeds' worlds are counted together, for the columns, the rarities and the advice" {
+  several = Plan { ..ordinary, seeds: Seeds.parse("9,01-3"), worlds_per_seed: 500 }
+  var findings = sighted([(glider, each(10, 11, 100, 101, 500, 501))])
+  exploded = each(1000, 1001)
+  findings.fates = Map.of_pairs([(Fate.overrun, exploded), (Fate.active, 2000 - exploded)])
+  expect write(several, findings) == write(ordinary, findings).replace("seed 7.", "seeds 9,01-3.")
 }
 
 fn holding(ships: [(Pattern, Int)], tried: Int) -> Collection {

@@ -8,6 +8,7 @@ import ./frame { Frame }
 import ./history { History, census_interval, look_back }
 import ./patch
 import ./rule { Rule }
+import ./seeds { Seeds }
 import ./small { Key, Memory }
 import ./species { Species }
 import ./tally { Census, Sightings, Tally, Traveler }
@@ -19,10 +20,25 @@ pub type Positive = Int where it >= 1, "must be at least 1"
 
 pub data Plan {
   rule: Rule,
-  seed: u64,
-  worlds: Positive,
+  seeds: Seeds,
+  worlds_per_seed: Positive,
   generations: Positive,
   max_period: Positive,
+}
+
+// Returns none if there would be more worlds in all than one seed may have.
+pub fn total_worlds(seeds: Seeds, worlds_per_seed: Positive) -> Positive? {
+  Positive.of(seeds.count() * worlds_per_seed)
+}
+
+pub fn Plan.worlds(self) -> Positive {
+  total_worlds(@seeds, @worlds_per_seed) else panic("too many worlds are refused before a hunt")
+}
+
+// A hunt numbers its worlds from 0, one seed after another. Returns a world's seed, and its index
+// among that seed's worlds.
+fn Plan.origin(self, number: Int) -> (u64, Int) {
+  (@seeds.at(number / @worlds_per_seed), number % @worlds_per_seed)
 }
 
 // How a world was doing when we stopped watching it.
@@ -59,9 +75,9 @@ type Job = watch(observer: Box<Observer>?, first: Int, end: Int) | conclude(Box<
 type Report = idle(Box<Observer>) | concluded(Findings)
 
 fn Expedition.next_job(edit self) -> Job? {
-  if @next_world == @plan.worlds { return :conclude(try @idle.pop()) }
+  if @next_world == @plan.worlds() { return :conclude(try @idle.pop()) }
   first = @next_world
-  @next_world += min(worlds_per_job, @plan.worlds - first)
+  @next_world += min(worlds_per_job, @plan.worlds() - first)
   :watch(@idle.pop(), first, @next_world)
 }
 
@@ -69,7 +85,11 @@ fn Job.run(take self, plan: Plan) -> Report {
   match take self {
     :watch(idle, first, end) => {
       var observer = take idle else Box.of(Observer(plan))
-      for index in first..end { observer.watch(patch.stirred_world(plan.seed, index)) }
+      for number in first..end {
+        (seed, index) = plan.origin(number)
+        observer.watch(patch.stirred_world(seed, index))
+      }
+
       :idle(observer)
     }
     :conclude(idle) => {

@@ -4,7 +4,13 @@ import ./samples { advanced, blinker, block, drawn, glider, life, lightweight, w
 import ./shape { Shape }
 import ./species { Gait }
 
-const ordinary = Plan { rule: life, seed: 1, worlds: 1, generations: 100, max_period: 30 }
+const ordinary = Plan {
+  rule: life,
+  seeds: Seeds.one(1),
+  worlds_per_seed: 1,
+  generations: 100,
+  max_period: 30,
+}
 
 fn watched(start: Pattern, plan: Plan = ordinary) -> Findings {
   var observer = Observer(plan)
@@ -79,12 +85,15 @@ test "a replicator has overrun its world, though it cancels itself out around th
 
 test "a hunt on all cores adds up to its worlds, each watched with no memory" {
   set_time_limit(120s)
-  plan = Plan { ..ordinary, worlds: each(1, 35), generations: 60, max_period: 8 }
-  worlds = List.filled_by(plan.worlds, index => {
+  (list, worlds_per_seed) = each(("1", 1), ("1", 35), ("8,1,2", 1), ("8,1,2", 12))
+  seeds = Seeds.parse(list)
+  plan = Plan { ..ordinary, seeds, worlds_per_seed, generations: 60, max_period: 8 }
+  listed = list.split(',').map(item => item.to_u64() else panic("it's a seed"))
+  worlds = listed.flat_map(seed => List.filled_by(worlds_per_seed, index => {
     var observer = Observer { ..Observer(plan), max_remembered: 0 }
-    observer.watch(patch.stirred_world(plan.seed, index))
+    observer.watch(patch.stirred_world(seed, index))
     observer.findings()
-  })
+  }))
 
   findings = run(plan)
   expect Set.of(findings.creatures.keys()) == Set.of(worlds.flat_map(one => one.creatures.keys()))
@@ -111,8 +120,8 @@ test "an observer that has to catch up often finds what one that never does find
   var patient = Observer(plan)
   var forgetful = Observer { ..Observer(plan), max_remembered: each(1, 8) }
   for index in 0..30 {
-    patient.watch(patch.stirred_world(plan.seed, index))
-    forgetful.watch(patch.stirred_world(plan.seed, index))
+    patient.watch(patch.stirred_world(plan.seeds.at(0), index))
+    forgetful.watch(patch.stirred_world(plan.seeds.at(0), index))
   }
 
   expect forgetful.findings() == patient.findings()
@@ -171,7 +180,7 @@ fn plain_sightings(start: World, plan: Plan) -> Map<Species, Sightings> {
 }
 
 fn expect_plain_sightings(plan: Plan, index: Int) {
-  start = patch.stirred_world(plan.seed, index)
+  start = patch.stirred_world(plan.seeds.at(0), index)
   var observer = Observer(plan)
   observer.watch(start)
   expect observer.findings().creatures == plain_sightings(start, plan)
@@ -181,7 +190,13 @@ test "no shortcut changes a world's sightings, under any rule" (any_rule: Rule, 
   set_time_limit(120s)
   rule = samples.huntable(any_rule)
   expect_plain_sightings(
-    Plan { ..ordinary, rule, seed, generations: 1 + Int(seed % 70), max_period: 8 },
+    Plan {
+      ..ordinary,
+      rule,
+      seeds: Seeds.one(seed),
+      generations: 1 + Int(seed % 70),
+      max_period: 8,
+    },
     0,
   )
 }

@@ -7,6 +7,7 @@ import ./collection { Collection }
 import ./guide
 import ./hunt { Plan, Positive }
 import ./rule { Rule }
+import ./seeds { Seeds }
 
 // Hunts for traveling patterns under a Life-like rule, and prints a field guide.
 // RULE gives the neighbor counts for birth and survival. Conway's Life is B3/S23.
@@ -43,8 +44,8 @@ fn main() -> u8 {
 
   plan = Plan {
     rule,
-    seed: options.seed,
-    worlds: options.worlds,
+    seeds: Seeds.one(options.seed),
+    worlds_per_seed: options.worlds,
     generations: options.generations,
     max_period: options.max_period,
   }
