@@ -13,9 +13,9 @@ import ./seeds { Seeds }
 // RULE gives the neighbor counts for birth and survival. Conway's Life is B3/S23.
 data Options {
   rule: Text,
-  worlds: Positive = 2000,      // how many worlds to stir up
+  worlds: Positive = 2000,      // worlds to stir up from each seed
   generations: Positive = 500,  // how long to watch each world
-  seed: u64 = 1,                // another seed gives other worlds
+  seeds: Text = "1",            // a seed, or a list like 5,13,24-26
   max_period: Positive = 200,   // the longest period to look for
   collection: cli.File?,        // RLE patterns to try, and a place to keep the finds
 }
@@ -24,7 +24,7 @@ Options is cli.Cli {
   rule as "RULE",
   worlds as "-w --worlds",
   generations as "-g --generations",
-  seed as "-s --seed",
+  seeds as "-s --seed SEEDS",
   max_period as "-p --max-period",
   collection as "-c --collection FILE"
 }
@@ -33,6 +33,15 @@ fn main() -> u8 {
   claim never uses files except [files.read, collection.add]
 
   options = cli.read<Options>("fieldguide") catch e { return cli.report(e) }
+  seeds = Seeds.parse(options.seeds) catch e {
+    return cli.report(cli.invalid("fieldguide", e.message))
+  }
+
+  if hunt.total_worlds(seeds, options.worlds) is none {
+    message: LogLine = "--seed and --worlds come to more than {Int.max_value()} worlds in all"
+    return cli.report(cli.invalid("fieldguide", message))
+  }
+
   rule = Rule.parse(options.rule) catch e {
     return cli.report(cli.invalid("fieldguide", e.message))
   }
@@ -44,7 +53,7 @@ fn main() -> u8 {
 
   plan = Plan {
     rule,
-    seeds: Seeds.one(options.seed),
+    seeds,
     worlds_per_seed: options.worlds,
     generations: options.generations,
     max_period: options.max_period,

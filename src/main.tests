@@ -36,12 +36,55 @@ test "a bad command line is refused, with the reason" with scenarios {
     ("B3/S23 --generations 0", "at least 1"),
     ("B3/S23 --max-period 0", "at least 1"),
     ("B3/S23 --seed x", "--seed"),
+    ("B3/S23 --seed=", "--seed has an empty item"),
+    ("B3/S23 -s 1,,2", "--seed has an empty item"),
+    ("B3/S23 -s 1,9-7", "--seed has a range that runs backward"),
+    ("B03/S23 -s 1,9-7", "--seed has a range that runs backward"),
+    ("B3/S23 -s -1", "--seed takes whole numbers"),
+    ("B3/S23 -s -,1", "--seed"),
   )
 
   with_tool(() => {
     result = run_command(arguments)
     expect result.exit_code == 2 and result.stdout == ""
     expect result.stderr.contains(reason)
+  })
+}
+
+// Birth on 0 lets the largest hunts be accepted without being run.
+test "there may be as many worlds in all as --worlds accepts, and no more" with scenarios {
+  (most, too_many) = each(
+    ("-w 1 -s 1-9223372036854775807", "-w 1 -s 0-9223372036854775807"),
+    ("-w 1317624576693539401 -s 1-7", "-w 1317624576693539402 -s 1-7"),
+    ("-w 9223372036854775807 -s 5,5", "-w 9223372036854775807 -s 5,6"),
+    ("-w 1 -s 9223372036854775809-18446744073709551615", "-w 1 -s 0-18446744073709551615"),
+    ("-w 9223372036854775807", "-w 9223372036854775807 -s 0-18446744073709551615"),
+  )
+
+  with_tool(() => {
+    expect run_command("B03/S23 {most}") == run_command("B03/S23")
+    for rule in ["B03/S23", "B3/S23"] {
+      result = run_command("{rule} {too_many}")
+      expect result.exit_code == 2 and result.stdout == ""
+      expect result.stderr.contains("--seed and --worlds come to more than 9223372036854775807 ")
+    }
+  })
+}
+
+test "the order of a list, or a repeat in it, changes only the line that quotes it" with scenarios {
+  set_time_limit(120s)
+  (plain, label, list) = each(
+    ("2-4", "seeds 2-4", "4,02,3"),
+    ("2-4", "seeds 2-4", "3-4,2-3,4"),
+    ("003", "seed 3", "3-3"),
+    ("3", "seed 3", "3,3"),
+  )
+
+  with_tool(() => {
+    guide_text = run_command("B3/S23 -w 2 -g 40 -p 4 -s {plain}").stdout
+    expect guide_text.contains("Sightings") and guide_text.contains("from {label}.\n")
+    stdout = guide_text.replace("from {label}.\n", "from seeds {list}.\n")
+    expect run_command("B3/S23 -w 2 -g 40 -p 4 -s {list}") == CommandResult { stdout }
   })
 }
 
