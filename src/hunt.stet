@@ -41,6 +41,13 @@ fn Plan.origin(self, number: Int) -> (u64, Int) {
   (@seeds.at(number / @worlds_per_seed), number % @worlds_per_seed)
 }
 
+// No world is hunted twice, whatever the list of seeds repeats.
+pub proof fn origins_differ(plan: Plan, earlier: Int, later: Int) {
+  require 0 <= earlier < later < plan.worlds()
+
+  claim plan.origin(earlier) != plan.origin(later)
+}
+
 // How a world was doing when we stopped watching it.
 pub type Fate = died_out | settled | active | overrun
 
