@@ -33,9 +33,9 @@ Some other places to visit:
 
 | Option | Default | What it sets |
 |-|-|-|
-| `-w`, `--worlds` | 2000 | How many worlds to stir up |
+| `-w`, `--worlds` | 2000 | How many worlds to stir up from each seed |
 | `-g`, `--generations` | 500 | How long to watch each |
-| `-s`, `--seed` | 1 | Which worlds they are. The same command and collection always give the same guide |
+| `-s`, `--seed` | 1 | Which worlds they are: a seed, or a list like `5,13,24-26`. The same command and collection always give the same guide |
 | `-p`, `--max-period` | 200 | The longest period to look for |
 | `-c`, `--collection` | none | A file of RLE patterns to try, which also keeps what's found |
 
@@ -43,6 +43,17 @@ An ordinary hunt takes 0.01 to 0.3 s on four cores with AVX-512, depending on th
 three times as long with only AVX2. Even 20,000 worlds need only 11 MB. It exits with 0 even if it
 finds nothing, with 1 if the collection can't be written, and with 2 for a bad command line or a
 collection that can't be read.
+
+## Hunting several seeds
+    tmp/fieldguide B3678/S34678 -s 5,13,24-26    # one guide to 10,000 worlds
+
+A list has seeds and ranges, with commas between them and no spaces. A seed is a whole number from 0
+to 18446744073709551615, and a range includes both of its ends. Each seed gets `--worlds` worlds,
+the same ones that it gets alone, and the guide gives their totals. The order doesn't matter, and a
+seed that's listed twice, as in `1-3,2-4`, is hunted once.
+
+An empty item, a range that runs backward, and an item that's neither a seed nor a range are refused
+before the hunt. So are more than 9223372036854775807 worlds in all.
 
 ## Keeping a collection
     tmp/fieldguide B37/S13 -c zoo.rle     # finds two creatures, and keeps them
@@ -130,6 +141,14 @@ another. These proofs stop at the shortcuts themselves. That each is taken at al
 the right clump, and that its answer is filed and counted rightly, are only tested. So is the early
 end of a world that has settled down.
 
+**A list of seeds**
+- However its ranges overlap or are ordered, the seeds to hunt are just those in them, each once
+  (`Seeds.of`, `Seeds.at`, `no_seed_is_left_out`, `no_seed_comes_twice`). Reading those ranges from
+  the command line is only tested.
+- A hunt numbers its worlds, and no two numbers stand for the same world of the same seed
+  (`origins_differ`). That each seed gets all of its worlds, that each number is watched once, and
+  the totals and their limit, are only tested.
+
 **The collection**
 - The new contents that are worked out for the file are the old bytes, and then just the finds that
   weren't found in it, each whole, after any missing newline. With no such finds they're the old
@@ -162,6 +181,8 @@ end of a world that has settled down.
 - Hunts that share a collection keep all their finds, without doubles, wherever one of them is
   paused. A kill, a power cut or a failing disk at any file operation leaves the old file or the new
   one. test/shared_collection.py runs and kills real hunts, on a file of thousands of patterns.
+- A list's guide has the totals of its seeds' own guides (test/seed_totals.py), and its order and
+  repeats change only the line that quotes it.
 - A guide is the same on one core as on all, and 22 guides are pinned by their checksums
   (test/same_guides.sh).
 - Reading a rule, stirring up worlds, their fates, and the guide's names and wording.

@@ -41,7 +41,7 @@ fn Plan.origin(self, number: Int) -> (u64, Int) {
   (@seeds.at(number / @worlds_per_seed), number % @worlds_per_seed)
 }
 
-// No world is hunted twice, whatever the list of seeds repeats.
+// No world has two numbers, whatever the list of seeds repeats.
 pub proof fn origins_differ(plan: Plan, earlier: Int, later: Int) {
   require 0 <= earlier < later < plan.worlds()
 
