@@ -110,20 +110,22 @@ nothing, the guide says so.
 ### Proved
 The claims are stated in two plain cell-by-cell simulations: `World.will_have` for a world, and
 src/plane.stet for empty space with no edges. They're about calls that return, so they don't rule
-out a panic. `stet prove --list-claims` lists them, and the lemmas are in src/proofs/.
+out a panic. `stet prove --list-claims` lists them, and the lemmas are in src/proofs/. A pattern's
+*poses* are its phases, however they're turned, mirrored or moved.
 
 **The brief's promises**
 - Under every rule, and after any number of generations, each cell of a packed world is what the
-  plain simulation gives (`World.succeed`). Each census is of such a generation, and looks back just
-  two (`Observer.watch`). The same adder runs the pens, but that they keep their patterns apart is
-  only tested.
+  plain simulation gives (`World.succeed`). Each census compares such a generation with the one two
+  before it (`Observer.watch`). The same adder runs the pens, but that they keep their patterns
+  apart is only tested.
 - Every species' portrait, alone in empty space, is its own shape again after its period and no
   sooner, and has then moved by its step, which isn't zero (`Species`). Printing those figures and
   drawing the portrait are only tested.
 - If one species' portrait is a phase of another's, however it's turned, mirrored or moved, they're
   the same species (`has_one_entry`). That the guide prints each species once is only tested.
-- A portrait is a pose of the pattern that was identified, and a pattern that travels within the
-  longest period is never turned away (`Species.identify`).
+- Once a traveler has been found, it's always given a species, whose portrait is one of its poses
+  (`Species.identify`). Finding the travelers in a world or a collection, splitting up those that
+  fly side by side, and counting their sightings are only tested.
 
 **The shortcuts**
 
@@ -131,15 +133,16 @@ out a panic. `stet prove --list-claims` lists them, and the lemmas are in src/pr
 |-|-|-|
 | No census | Nothing travels under such a rule | `Rule.allows_travel` |
 | Escapes | No clump that travels ever has a shape that's given up on, for its fronts or its glider | `Escape.is_under_way` |
-| Small shapes | Two that share a key are poses of each other, and the memory never makes a key up | `keys_are_not_shared`, `Memory.add` |
+| Small shapes | A shape is only recalled if it's a pose of one that was remembered | `keys_are_not_shared`, `Memory.add` |
 | Twins | They're the same cells, turned or mirrored | `are_twins` |
-| Specks | A live cell is left out just if neither it nor any within two cells has two others that near. One or two cells never travel | `all_but_specks`, `specks_do_not_travel` |
+| Specks | Only clumps of one or two cells are left out, and those never travel | `all_but_specks`, `specks_do_not_travel` |
 | Cycles | Each census that's skipped would have seen what an earlier one saw, and the world goes on from the right generation | `History.skip_repeats` |
 
 A traveler's poses all have its period (`poses_share_a_gait`), which is why one's verdict does for
 another. These proofs stop at the shortcuts themselves. That each is taken at all, that it's given
-the right clump, and that its answer is filed and counted rightly, are only tested. So is the early
-end of a world that has settled down.
+the right clump, and that its answer is filed and counted rightly, are only tested. A hunt also stops
+watching a world once it has settled down. That shortcut has no proof, and on rare occasions it
+reports a world as settled when it exploded (REVIEWS.md).
 
 **A list of seeds**
 - However its ranges overlap or are ordered, the seeds to hunt are just those in them, each once
@@ -152,11 +155,11 @@ end of a world that has settled down.
 **The collection**
 - The new contents that are worked out for the file are the old bytes, and then just the finds that
   weren't found in it, each whole, after any missing newline. With no such finds they're the old
-  bytes (`extended`). Finding what the file gives, writing a find as RLE, and saving it safely among
-  other hunts are only tested.
+  bytes (`extended`). Choosing the finds, seeing which the file already has, writing them as RLE,
+  and saving the new contents safely among other hunts are only tested.
 - A hunt doesn't start unless the collection was read, and doesn't exit with 0 unless adding to it
-  succeeded (`hunt_and_collect`). Nothing else writes a file, and nor does that if it's given no
-  finds (`main`, `collection.add`).
+  succeeded (`hunt_and_collect`). Adding to it is the only way that the program writes a file, and
+  with no finds to add, nothing is written (`main`, `collection.add`).
 - A collected creature is a `Species` like any other, so what's proved of those holds for it too.
 
 ### Checked on every run
