@@ -1,5 +1,54 @@
 # Reviews
 
+## 2027-01-07, at 5355841
+I found one new bug: a hunt can miss a common creature altogether. The last review's bug, below, is
+still there.
+
+### Bug: the second commonest creature of B2/S0 is never listed
+- **Input:** `fieldguide B2/S0`, which is one of README.md's examples. A short case is
+  `fieldguide B2/S0 -w 11 -g 52`.
+- **Right answer:** an entry for this ship of 12 cells, which moves 6 cells in 6 generations:
+
+      x = 9, y = 6, rule = B2/S0
+      o4bo$3b2obo$8bo$8bo$3b2obo$o4bo!
+
+  It's well within the "62 cells across, with periods up to 200" that the guide says it looked for,
+  and SPEC.md has the hunt isolate "anything that seems to crawl". I ran the program's own starting
+  worlds in a simulation of my own. The ship is there at a census, whole and with two empty cells
+  all around its bounds, in at least 342 of the 2,000. So it's "common", and should be entry 2. The
+  present entry 2 is in 83 worlds (73 by my stricter count). In the short case, it flies in the
+  eleventh world from generation 36 to 64, and so through the censuses at 39 and 52.
+- **What it did:** it lists 11 species, down to some that were seen once, and not this one. The
+  short case lists only the ship of 4 cells. Given the pattern with `-c`, the program agrees that
+  it's one creature, and prints `Sightings  none`.
+- **It isn't bad luck,** which is all that README.md's "A hunt is a sample" warns of. With
+  `-w 200000` it still has no sightings. Neither README.md's limits nor NOTES.md says that some
+  creatures of this size can't be found.
+- **Other cases:** the same ship with `7bo$7bo` for `8bo$8bo` is missed too, and is in at least 22
+  of those worlds. Both fly, and go unlisted, under 17 other rules that I tried, such as B25/S07 and
+  B26/S0. In every phase, each has a gap of two or more empty cells between its parts. I found no
+  other such ship, but only searched from small patches.
+
+### For the owner to decide
+- `-c a.rle -c b.rle` uses only b.rle. Nothing says that a.rle wasn't tried and gained nothing.
+- `-s 1,000` used to be refused, and now hunts seeds 0 and 1. That follows the ticket, but the guide
+  says "from seeds 1,000" on a line where a comma also marks thousands.
+
+### What I tried
+- A search of my own under 9,000 random rules, which follows a patch until it settles into travel.
+  That found the bug. A longer one, under about 3,000 rules, found nothing more.
+- About 308,000 close pairs of ships that leave each other alone, from hunts under 7,000 rules, half
+  of them with birth on 2. Ships of several pieces were also tried under other rules that they fly
+  in. No pair passed as new.
+- Under 150 rules, with huge seeds and odd `-w` and `-g`: a single seed's guide against the build
+  from before lists, and a list's sightings against its seeds' own. All agreed.
+- One collection of 20,000 small patterns under those 150 rules in turn, each twice. No repeat
+  changed it, and no hunt took over 0.5 s.
+- Collections with a name of 255 bytes or one that isn't UTF-8, a loop of links, a missing folder,
+  /dev/stdin, /dev/fd and a limit on file size. None lost a byte, and each failure was reported.
+- Eight rules without AVX-512 (under valgrind), which gave the same guides. Hunts of 400,000 worlds
+  or a million generations needed no more than about 14 MB.
+
 ## 2027-01-06, at 8318781
 I found one small bug, in the count of worlds that exploded, and none in the creatures, their
 sightings, lists of seeds or collections.
