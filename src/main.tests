@@ -51,6 +51,26 @@ test "a bad command line is refused, with the reason" with scenarios {
   })
 }
 
+test "an option that's given twice is refused, by its long name" with scenarios {
+  (short, long, value, other) = each(
+    ("-w", "--worlds", "1", "2"),
+    ("-g", "--generations", "1", "2"),
+    ("-s", "--seed", "1", "2"),
+    ("-p", "--max-period", "1", "2"),
+    ("-c", "--collection", "a.rle", "b.rle"),
+  )
+
+  // Birth on 0 isn't hunted, so only the command line can be refused.
+  first = each("{short} {value}", "{long} {value}")
+  with_tool(() => {
+    for again in ["{short} {value}", "{short}{other}", "{long} {other}", "{long}={value}"] {
+      result = run_command("{first} B03/S23 {again}")
+      expect result.exit_code == 2 and result.stdout == ""
+      expect result.stderr.contains("{long} was given twice")
+    }
+  })
+}
+
 // Birth on 0 lets the largest hunts be accepted without being run.
 test "there may be as many worlds in all as --worlds accepts, and no more" with scenarios {
   (most, too_many) = each(
@@ -119,6 +139,14 @@ test "it doesn't gain a creature that it has in another pose, or in a flock" wit
     write_file("zoo", had)
     expect run_command("{small_hunt} -c zoo").stdout.contains("and gains 0.")
     expect read_file("zoo") == had
+  })
+}
+
+test "neither of two collections is written" with scenarios {
+  with_tool(() => {
+    result = run_command("{small_hunt} -c a.rle --collection b.rle")
+    expect result.exit_code == 2 and result.stdout == ""
+    expect read_file("a.rle") is none and read_file("b.rle") is none
   })
 }
 
