@@ -39,6 +39,8 @@ Some other places to visit:
 | `-p`, `--max-period` | 200 | The longest period to look for |
 | `-c`, `--collection` | none | A file of RLE patterns to try, which also keeps what's found |
 
+An option that's given twice is refused, in either spelling and even with the same value.
+
 An ordinary hunt takes 0.01 to 0.3 s on four cores with AVX-512, depending on the rule, and about
 three times as long with only AVX2. Even 20,000 worlds need only 11 MB. It exits with 0 even if it
 finds nothing, with 1 if the collection can't be written, and with 2 for a bad command line or a

@@ -32,7 +32,7 @@ Options is cli.Cli {
 fn main() -> u8 {
   claim never uses files except [files.read, collection.add]
 
-  options = cli.read<Options>("fieldguide") catch e { return cli.report(e) }
+  options = cli.read<Options>("fieldguide", reject_repeats: true) catch e { return cli.report(e) }
   seeds = Seeds.parse(options.seeds) catch e {
     return cli.report(cli.invalid("fieldguide", e.message))
   }
