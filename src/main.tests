@@ -142,6 +142,16 @@ test "it doesn't gain a creature that it has in another pose, or in a flock" wit
   })
 }
 
+test "nor one that it has on lines that end in carriage returns" with scenarios {
+  had = "#N Block\rx = 2, y = 2\r2o$2o!\r\n\r#N Glider\rx = 3, y = 3\robo$b2o$\rbo!\r"
+  with_tool(() => {
+    write_file("zoo", had)
+    guide_text = run_command("{small_hunt} -c zoo").stdout
+    expect guide_text.contains("We tried 2 patterns") and guide_text.contains("at line 6\n")
+    expect read_file("zoo") == had
+  })
+}
+
 test "neither of two collections is written" with scenarios {
   with_tool(() => {
     result = run_command("{small_hunt} -c a.rle --collection b.rle")
