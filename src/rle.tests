@@ -59,6 +59,39 @@ test "anything else is refused, with its line" {
   expect refusal(text) == Malformed { line, problem }
 }
 
+table FileLine | text: Str {
+  blank        | ""
+  spaces       | " \t"
+  comment      | "#N Glider"
+  header       | "x = 3, y = 3, rule = B3/S23"
+  runs         | "bo$2"
+  last_runs    | "bo$3o!"
+}
+
+table LineEnd     | text: Str {
+  newline         | "\n"
+  carriage_return | "\r"
+  both            | "\r\n"
+}
+
+test "any mix of line ends reads as newlines do" (
+  lines: List<(FileLine, LineEnd)>,
+  last: FileLine,
+) {
+  var mixed = "", plain = ""
+  for (line, end) in lines {
+    // A newline that comes right after a carriage return doesn't end a line of its own.
+    if mixed.ends_with("\r") and line is :blank and end is :newline { mixed.add(" ") }
+    mixed.add("{line.text}{end.text}")
+    plain.add("{line.text}\n")
+
+    // Each start of the file is read, since most are soon malformed.
+    (one, other) = (mixed + last.text, plain + last.text)
+    expect refusal(one) == refusal(other)
+    if refusal(other) is none { expect entries(one) == entries(other) }
+  }
+}
+
 test "a pattern has a shape if its live cells fit in 62 by 62" {
   expect shape_of(each("62o!", "o61$o!", "61bo$o!", "o$61bo!", "30bo$o$61bo!")) is not none
   expect shape_of(each("63o!", "o62$o!", "62bo$o!", "o$62bo!", "30bo$o$62bo!")) is none
