@@ -22,7 +22,7 @@
 8. Whatever happens, a collection keeps every byte that it had, in place, and gains only whole
    patterns.
 9. A collection never gains a creature that it already gives under that rule and those limits, in
-   any pose or flock. So repeating a command leaves it unchanged.
+   any pose or flock, and whichever line ends it has. So repeating a command leaves it unchanged.
 10. Every finished hunt's finds end up in its collection, though other hunts share it or are killed.
 11. Rules 2 to 4 hold for collected creatures too.
 12. A seed has the same worlds in a list as alone, and a list's counts are the totals of its seeds'.
@@ -51,11 +51,11 @@
   If two in one guide would share a name, the later gets "var. 2".
 - Species that only the collection gave follow the hunt's, from the fewest cells to the most, which
   is also how ties are broken.
-- In a collection, spaces, tabs and carriage returns are skipped wherever they are. So a comment may
-  be indented, and a count may be broken by a space or a line's end. A count may be of any size, and
-  a header's figures are any digits. A count of 0, or one before `!`, is refused.
+- In a collection, spaces and tabs are skipped wherever they are. So a comment may be indented, and
+  a count may be broken by a space or a line's end. A count may be of any size, and a header's
+  figures are any digits. A count of 0, or one before `!`, is refused.
 - A line's number has no commas, in a guide or a message.
 - A collection gains its species in the guide's order, each as `#N `, its name and its RLE lines. A
-  missing last newline is supplied first.
+  missing last newline is supplied first, even after a carriage return.
 - A guide describes the collection as it was first read, so it may count a gain that another hunt
   has made meanwhile. A collection that has become unreadable by then is one that can't be written.

@@ -62,9 +62,9 @@ before the hunt. So are more than 9223372036854775807 worlds in all.
     tmp/fieldguide B3/S1367 -c zoo.rle    # finds none, but one of those flies here too
 
 The file holds any number of RLE patterns, so you can paste in your own from Golly. A missing file
-is empty. Blank lines and lines that begin with `#` are skipped, and so are a header's figures and
-rule. Anything that isn't runs of `b`, `o` and `$` between a header and a `!` is refused with its
-line, before the hunt.
+is empty. A line ends in a newline, a carriage return, or the pair of them. Blank lines and lines
+that begin with `#` are skipped, and so are a header's figures and rule. Anything that isn't runs of
+`b`, `o` and `$` between a header and a `!` is refused with its line, before the hunt.
 
 Each pattern is tried alone in empty space, under the command's rule. It travels if, exactly as
 given, it returns to its shape in a new place within `--max-period`, and fits in 62 by 62 cells in
@@ -182,7 +182,8 @@ reports a world as settled when it exploded (REVIEWS.md).
   entry's period, speed and pictures, and looks for duplicates and flocks. It does the same with
   all of their creatures in one collection.
 - A collection gives what a plain simulation of each pattern does, for convoys, debris and small
-  patterns under any rule. What a guide prints reads back, and counts may be of any size.
+  patterns under any rule. What a guide prints reads back, counts may be of any size, and any mix of
+  line ends reads as newlines do.
 - Hunts that share a collection keep all their finds, without doubles, wherever one of them is
   paused. A kill, a power cut or a failing disk at any file operation leaves the old file or the new
   one. test/shared_collection.py runs and kills real hunts, on a file of thousands of patterns.

@@ -21,11 +21,12 @@ pub table Problem | message: LogLine {
 
 const digits = ascii_set("0123456789")
 
+// A line ends in a newline, a carriage return, or the pair of them.
 pub fn entries(contents: [u8]) -> List<Entry> {
   var found = List<Entry>(), draft: Draft? = none, line = 0
-  for spaced in contents.split('\n') {
+  for spaced in contents.replace("\r\n", "\n").replace("\r", "\n").split('\n') {
     line += 1
-    text = spaced.filter(byte => byte is not ' ' | '\t' | '\r')
+    text = spaced.filter(byte => byte is not ' ' | '\t')
     if text.is_empty() or text[0] == '#' { continue }
     if edit draft is some(open) {
       is_finished = open.read(text) catch Problem(problem) { fail Malformed { line, problem } }

@@ -114,5 +114,6 @@ test "a damaged file is read, or refused at one of its lines" (at: u8, byte: u8?
   var contents = copy "#N Glider\nx = 3, y = 3, rule = B3/S23\nbo$2bo$\n3o!\nx=0,y=0\n61b$9o!".bytes
   index = at % contents.size
   if byte is some(other) { contents[index] = other } else { contents.truncate(index) }
-  if refusal(contents) is some(found) { expect 1 <= found.line <= contents.split('\n').count() }
+  line_ends = contents.count(one => one is '\n' | '\r') - Int(contents.contains("\r\n"))
+  if refusal(contents) is some(found) { expect 1 <= found.line <= line_ends + 1 }
 }
