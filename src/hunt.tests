@@ -286,7 +286,7 @@ test "nor under generated rules that have a traveler, with a fleet of them about
   }
 }
 
-// The plain version watches every generation, even of a world that's in a cycle.
+// The plain version watches every generation, even of a world that has settled or is in a cycle.
 fn plain_fate(start: World, plan: Plan) -> Fate {
   var worlds: List<World> = [start], is_overrun = false
   for generation in 1..=plan.generations {
@@ -294,12 +294,30 @@ fn plain_fate(start: World, plan: Plan) -> Fate {
     if generation % 13 != 0 and generation != plan.generations { continue }
     population = worlds[generation].population()
     is_overrun = is_overrun or population >= max(2 * start.population(), 2048)
-    if worlds[generation] == worlds[max(generation - 2, 0)] {
-      return fate(is_overrun, population, true)
-    }
   }
 
-  fate(is_overrun, worlds[plan.generations].population(), false)
+  last = worlds[plan.generations]
+  fate(is_overrun, last.population(), last == worlds[max(plan.generations - 2, 0)])
+}
+
+// From generation 26 on, this world alternates, and it's only crowded in the odd generations.
+test "a world that has settled explodes if a later census sees its fuller phase" {
+  (generations, expected) = each(
+    (26, Fate.settled),
+    (27, Fate.overrun),
+    (28, Fate.settled),
+    (38, Fate.settled),
+    (39, Fate.overrun),
+    (40, Fate.overrun),
+    (500, Fate.overrun),
+  )
+
+  plan = Plan { ..ordinary, rule: Rule.parse("B345678/S45678"), generations }
+  start = patch.stirred_world(586, 0)
+  var observer = Observer(plan)
+  observer.watch(start)
+  expect plain_fate(start, plan) == expected
+  expect observer.findings().fates.keys() == [expected]
 }
 
 test "a world that's in a cycle has the fate and sightings that it would if it were watched" {
