@@ -38,6 +38,7 @@ pub inline fn History.new(start: World, circuit: Circuit) -> History {
     and result.rule == circuit.rule
     and result.age == 0
     and result.is_regular
+    and result.population() == start.population()
 
   var worlds = [World(); history_size], populations = [-1; history_size]
   (worlds[0], populations[0]) = (start, start.population())
@@ -75,6 +76,7 @@ pub inline fn History.advance(
   claim @start == old @start and @rule == old @rule and @age == old @age + stride
   claim @is_regular == (old @is_regular and stride == census_interval)
   claim earlier.is_after(@start, @rule, max(@age - look_back, 0))
+  claim @population() == @latest().population()
 
   earlier_age = max(@age + stride - look_back, 0)
   if stride >= look_back {
@@ -95,7 +97,7 @@ pub inline fn History.advance(
 }
 
 // Whether the world is the same at two ages.
-spec fn agree(start: World, rule: Rule, age: Int, other: Int) -> Bool {
+pub spec fn agree(start: World, rule: Rule, age: Int, other: Int) -> Bool {
   opaque
   every y in 0..side {
     every x in 0..side {

@@ -1,4 +1,6 @@
 // Runs many worlds, and counts the creatures that turn up in them.
+part proofs/hunt
+
 import cores
 import parallel
 import ./circuit { Circuit }
@@ -149,6 +151,36 @@ fn Observer.new(plan: Plan) -> Observer {
   }
 }
 
+// Whether the plain simulation's population has doubled by this age, and fills an eighth of the
+// world, or else whether it hasn't.
+spec fn crowding_is(answer: Bool, start: World, rule: Rule, age: Int) -> Bool {
+  opaque
+  any now: World {
+    now.is_after(start, rule, age) and is_crowded(now, start) == answer
+  }
+}
+
+spec fn is_crowded(now: World, start: World) -> Bool {
+  now.population() >= 2 * start.population() and 8 * now.population() >= cell_count
+}
+
+spec fn is_census(age: Int, generations: Int) -> Bool {
+  1 <= age <= generations and (age % census_interval == 0 or age == generations)
+}
+
+// Whether some census finds the world crowded, or else whether each one finds that it isn't.
+spec fn explosion_is(answer: Bool, start: World, rule: Rule, generations: Int) -> Bool {
+  if answer {
+    any age: Int {
+      is_census(age, generations) and crowding_is(true, start, rule, age)
+    }
+  } else {
+    every age: Int {
+      if is_census(age, generations) { crowding_is(false, start, rule, age) }
+    }
+  }
+}
+
 simd fn Observer.watch(edit self, start: World) {
   // Whatever is skipped, a census is of a true generation of its world, and compares that with the
   // one that was two before it.
@@ -157,6 +189,11 @@ simd fn Observer.watch(edit self, start: World) {
       now.is_after(start, old @plan.rule, age)
         and then.is_after(start, old @plan.rule, max(age - 2, 0))
     }
+  }
+
+  // However early it's left, a world has exploded just if one of its censuses would say so.
+  claim before fate(has_exploded, _, _) {
+    explosion_is(has_exploded, start, old @plan.rule, old @plan.generations)
   }
 
   var history = History(start, @circuit), earlier = copy start, scratch = World(), frame = Frame {}
@@ -170,21 +207,39 @@ simd fn Observer.watch(edit self, start: World) {
     invariant history.is_regular or remaining < census_interval + look_back
     invariant remaining >= look_back
       or earlier.is_after(start, @plan.rule, max(history.age - look_back, 0))
+    invariant remaining == 0 or history.age % census_interval == 0
+    invariant if is_overrun {
+      explosion_is(true, start, @plan.rule, @plan.generations)
+    } else {
+      is_calm_until(history.age, start, @plan.rule, @plan.generations)
+    }
+
+    invariant if is_settled and remaining > 0 {
+      has_settled(history) and (is_overrun or not is_crowded(history.latest(), start))
+    }
 
     stride = min(remaining, census_interval)
     history.advance(@circuit, stride, edit earlier, edit scratch)
     remaining -= stride
     is_settled = history.latest().is_same_as(earlier)
     is_overrun = is_overrun or history.population() >= overrun_population
+    prove crowding_is(history.population() >= overrun_population, start, @plan.rule, history.age)
     if @plan.rule.allows_travel() { @take_census(history.latest(), earlier, edit frame) }
 
     // Once a world is in a cycle, its censuses only repeat, apart from one that's cut short at the
     // end. Enough generations are left for the next to look back on.
     repeats = (remaining - look_back) / census_interval
+    spec taken = history.age / census_interval
     if not is_settled and repeats > 0 and history.skip_repeats(repeats) {
+      proof if not is_overrun {
+        repeats_are_calm(start, @plan.rule, @plan.generations, taken, repeats)
+      }
+
       remaining -= repeats * census_interval
     }
   }
+
+  proof if remaining > 0 { phase_recurs(history, history.latest(), 0) }
 
   @fates.increment(fate(is_overrun, history.population(), is_settled))
   @census.world += 1

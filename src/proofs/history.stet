@@ -23,7 +23,7 @@ spec fn History.has_cycle(self, length: Int) -> Bool {
     and @worlds[slot_before(@now, length)] == @worlds[@now]
 }
 
-proof fn agree_later(start: World, rule: Rule, now: World, age: Int, other: Int, more: Int) {
+pub proof fn agree_later(start: World, rule: Rule, now: World, age: Int, other: Int, more: Int) {
   require age >= 0,
     other >= 0,
     more >= 0,
