@@ -99,8 +99,8 @@ These shortcuts save work, and none is a guess. Each one's reason is in its modu
 - A clump isn't run if it's a small one whose verdict is known (small), or the mirror image of
   another in its census (twins). With birth on 2, nor is one of one or two cells (specks).
 - A run ends once a glider, or two fronts at the speed of light, can't be caught (escape).
-- A world isn't watched once its censuses repeat, and none is taken under a rule that lets nothing
-  travel (history, speed).
+- A world isn't watched once it has settled or its censuses repeat, and none is taken under a rule
+  that lets nothing travel (hunt, history, speed).
 
 A collection's patterns (rle, collection) go through steps 3 and 4, whole. They needn't be clumps,
 so no run of theirs is ended for a glider or a front.
@@ -139,12 +139,12 @@ out a panic. `stet prove --list-claims` lists them, and the lemmas are in src/pr
 | Twins | They're the same cells, turned or mirrored | `are_twins` |
 | Specks | Only clumps of one or two cells are left out, and those never travel | `all_but_specks`, `specks_do_not_travel` |
 | Cycles | Each census that's skipped would have seen what an earlier one saw, and the world goes on from the right generation | `History.skip_repeats` |
+| Leaving early | Though it has settled or is in a cycle, a world is taken to have exploded just if one of its censuses would say so | `Observer.watch` |
 
 A traveler's poses all have its period (`poses_share_a_gait`), which is why one's verdict does for
 another. These proofs stop at the shortcuts themselves. That each is taken at all, that it's given
-the right clump, and that its answer is filed and counted rightly, are only tested. A hunt also stops
-watching a world once it has settled down. That shortcut has no proof, and on rare occasions it
-reports a world as settled when it exploded (REVIEWS.md).
+the right clump, and that its answer is filed and counted rightly, are only tested. So are counting a
+world's cells, and telling the other three fates apart.
 
 **A list of seeds**
 - However its ranges overlap or are ordered, the seeds to hunt are just those in them, each once

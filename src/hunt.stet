@@ -241,6 +241,17 @@ simd fn Observer.watch(edit self, start: World) {
 
   proof if remaining > 0 { phase_recurs(history, history.latest(), 0) }
 
+  // A world that has settled alternates between two phases, so later censuses see nothing stir.
+  // But if the next is an odd number of generations on, it has the other phase's population.
+  next_stride = min(remaining, census_interval)
+  if next_stride % 2 == 1 {
+    var other = World()
+    other.succeed(history.latest(), @circuit, 1, edit scratch)
+    is_overrun = is_overrun or other.population() >= overrun_population
+    proof phase_recurs(history, other, 1)
+    prove crowding_is(is_crowded(other, start), start, @plan.rule, history.age + next_stride)
+  }
+
   @fates.increment(fate(is_overrun, history.population(), is_settled))
   @census.world += 1
 }
