@@ -3,12 +3,20 @@
 // Distance can't tell them apart: a spaceship's loose sparks may be further from its body than
 // another spaceship is. So each piece is simulated alone, and pieces are joined wherever they do
 // something else together than they do apart.
-import ./pattern { Cell, Pattern }
+import ./pattern { Cell, Orientation, Pattern }
 import ./rule { Rule }
 import ./species { Gait, Species }
 
 // Returns the species of each creature in a traveler that has been identified as if it were one.
 pub fn split(whole: Species) -> List<Species> {
+  individuals(whole.portrait, whole).map(one => one.species)
+}
+
+// One creature, and the cells that it has where it was seen.
+pub data Individual { species: Species, body: Pattern }
+
+// Returns each creature in a traveler, where `seen` is any pose of the whole.
+pub fn individuals(seen: Pattern, whole: Species) -> List<Individual> {
   rule = whole.rule
 
   // Companions may touch in some phases, so each is tried. Starting from the portrait makes the
@@ -17,15 +25,33 @@ pub fn split(whole: Species) -> List<Species> {
   for _ in 0..whole.gait.period {
     parts = independent_parts(phase, rule, whole.gait)
     if parts.size > 1 {
-      return parts.flat_map(part => {
-        split(Species.identify(part, rule, whole.gait.period) else panic("each part travels alone"))
+      return posed_as(seen, parts, whole).flat_map(part => {
+        species =
+          Species.identify(part, rule, whole.gait.period) else panic("each part travels alone")
+        individuals(part, species)
       })
     }
 
     phase = phase.next(rule)
   }
 
-  [whole]
+  [Individual { species: whole, body: seen }]
+}
+
+// Runs, turns and moves a traveler's independent parts until they make up `seen`.
+fn posed_as(seen: Pattern, take parts: List<Pattern>, whole: Species) -> List<Pattern> {
+  for _ in 0..whole.gait.period {
+    phase = Pattern.union(parts)
+    for way in Orientation.all {
+      turned = phase.oriented(way)
+      step = seen.bounds().corner.minus(turned.bounds().corner)
+      if turned.moved(step) == seen { return parts.map(part => part.oriented(way).moved(step)) }
+    }
+
+    parts = parts.map(part => part.next(whole.rule))
+  }
+
+  panic("what was seen is a pose of the whole")
 }
 
 // Divides a traveler into parts that each make the same journey alone.

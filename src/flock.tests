@@ -51,6 +51,19 @@ test "a line of three is three" {
   expect members(line, life, 4) == List.filled(3, species_of(glider, life))
 }
 
+test "each creature has its own cells, however the flock was seen" {
+  (age, way) = (each(0..4), each(Orientation.all))
+  ships = [
+    lightweight,
+    evolved(heavyweight, life, 1).moved(Cell { y: 8, x: -3 }),
+    lightweight.moved(Cell { y: 0, x: 9 }),
+  ].map(ship => evolved(ship, life, age).oriented(way).moved(Cell { y: 7, x: -20 }))
+
+  seen = Pattern.union(ships)
+  expect Set.of(individuals(seen, species_of(seen, life)))
+    == Set.of(ships.map(body => Individual { species: species_of(body, life), body }))
+}
+
 test "the Schick engine is one creature, though its two escorts could fly alone" {
   engine = samples.drawn(
     ".o..o/o/o...o/oooo.........oo/......ooo.....oo/......oo.oo......ooo/"
