@@ -37,7 +37,7 @@ pub fn Collection.read(contents: [u8], plan: Plan) -> Collection {
 fn journeys(entries: [Entry], plan: Plan) -> List<(Int, Journey)> {
   if not plan.rule.allows_travel() { return [] }
 
-  // An escape only rules out a clump. A pattern may be a convoy, whose leader is never caught.
+  // An escape only rules out a wide group. A pattern may be a convoy, whose leader is never caught.
   var trials = Trials<Int>(Circuit(plan.rule), :nothing_known, plan.max_period)
   var verdicts = List<Verdict<Int>>()
   for entry in entries {

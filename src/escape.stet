@@ -1,5 +1,6 @@
-// Sees early that a clump will never be itself again, because part of it is getting away for good.
-// Such clumps are the largest by the time that they'd be given up on, so they cost the most.
+// Sees early that a clump or a wide group will never be itself again, because part of it is getting
+// away for good. Those are the largest by the time that they'd be given up on, so they cost the
+// most.
 part proofs/fronts, proofs/glider
 
 import ./frame { Frame, with_byte }
@@ -22,13 +23,13 @@ spec fn has_gliders(rule: Rule) -> Bool {
   }
 }
 
-// Whether no clump that travels ever looks like this.
+// Whether no wide group that travels ever looks like this.
 pub spec fn is_hopeless(scene: Scene) -> Bool {
   opaque
-  every clump: Pattern {
+  every group: Pattern {
     every pose: Pose {
-      if clump.is_clump() and clump.alone(scene.rule).strikes(pose, scene) {
-        not clump.alone(scene.rule).travels()
+      if group.is_wide_group() and group.alone(scene.rule).strikes(pose, scene) {
+        not group.alone(scene.rule).travels()
       }
     }
   }
@@ -61,7 +62,7 @@ pub fn Escape.under(rule: Rule) -> Escape {
   :nothing_known
 }
 
-// If this is true of what a clump has turned into, the clump doesn't travel.
+// If this is true of what a clump or a wide group has turned into, it doesn't travel.
 pub inline fn Escape.is_under_way(self, shape: Frame) -> Bool {
   proved require shape.is_trimmed()
   claim if result { @rules_out(shape) }
@@ -144,7 +145,7 @@ inline fn rows_with(shape: Frame, columns: u64) -> u64 {
 
 // Without birth on 1 or 2, or survival on 4 or 5, a pattern gains at most one diagonal in two
 // generations, and a glider is just that fast. So nothing catches one that has a head start, and
-// the pattern is never one clump again.
+// the pattern is never one wide group again.
 //
 // To be quick, this only looks for a glider that has its side of the shape to itself.
 inline fn has_leading_glider(shape: Frame) -> Bool {
@@ -190,8 +191,8 @@ inline fn leads_from_columns(shape: Frame, left: Int) -> Bool {
 }
 
 // A glider is safe if the rear corner of its 3 by 3 cells is this many diagonals ahead of all else.
-// The rest may gain one on it, and cells that are five diagonals apart have no neighbor in common.
-const head_start = 6
+// The rest may gain one on it, and no step of a wide group crosses seven diagonals.
+const head_start = 8
 
 // Whether the 3 by 3 cells from (left, top) are a glider with a head start.
 fn leads_from(shape: Frame, left: Int, top: Int) -> Bool {

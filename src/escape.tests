@@ -57,11 +57,11 @@ test "a glider escapes just if it's heading away with a head start" {
   (way, phase) = (each(Orientation.all), each(0..4))
   ship = evolved(glider, life, phase).at_origin()
   expect not is_escaping(ship.oriented(way), life)
-  for y in -9..=9 {
-    for x in -9..=9 {
+  for y in -11..=11 {
+    for x in -11..=11 {
       if -3 < y < 5 and -3 < x < 5 { continue }
       both = Pattern.union([ship, Pattern([Cell { y, x }])])
-      expect is_escaping(both.oriented(way), life) == (x + y <= -6)
+      expect is_escaping(both.oriented(way), life) == (x + y <= -8)
     }
   }
 }
@@ -77,13 +77,13 @@ test "whatever is behind an escaping glider never comes within its reach" (seed:
   var ship = evolved(glider, life, phase % 4).at_origin()
   var rest = Pattern(List.filled_by(30, _ => {
     x = rng.between(-8, 2)
-    Cell { y: -6 - x - rng.below(4), x }
+    Cell { y: -8 - x - rng.below(4), x }
   }))
 
   for _ in 0..16 {
     (ship, rest) = (ship.next(rule), rest.next(rule))
     rear = ship.cells.map(cell => cell.x + cell.y).min() else panic("it flies")
-    expect rest.cells.all(cell => cell.x + cell.y <= rear - 5)
+    expect rest.cells.all(cell => cell.x + cell.y <= rear - 7)
   }
 
   expect ship.at_origin() == evolved(glider, life, phase % 4).at_origin()

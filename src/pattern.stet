@@ -60,8 +60,9 @@ pub spec fn is_in_order(cells: [Cell]) -> Bool {
 
 pub spec fn Pattern.alone(self, rule: Rule) -> Scene { Scene { start: @cells, rule, age: 0 } }
 
-// Whether, however it's cut in two, the parts have cells that are at most two apart each way.
-pub spec fn Pattern.is_clump(self) -> Bool {
+// Whether, however it's cut in two, the parts have cells that are at most three apart each way.
+// That goes for a clump too.
+pub spec fn Pattern.is_wide_group(self) -> Bool {
   opaque
   every part: List<Cell> {
     if @cells.any(cell => part.has(cell)) and @cells.any(cell => not part.has(cell)) {
@@ -69,8 +70,8 @@ pub spec fn Pattern.is_clump(self) -> Bool {
         any other in @cells {
           part.has(one)
             and not part.has(other)
-            and -2 <= one.x - other.x <= 2
-            and -2 <= one.y - other.y <= 2
+            and -3 <= one.x - other.x <= 3
+            and -3 <= one.y - other.y <= 3
         }
       }
     }

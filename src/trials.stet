@@ -21,7 +21,8 @@ pub data Verdict<T> { tag: T, journey: Journey? }
 // Each shape has a tag of the caller's, which comes back with its verdict.
 pub type Trials<T> { circuit: Circuit, paddocks: List<Box<Paddock>?>, docket: Docket<T> }
 
-// The rule has to leave empty space empty. Unless no escape is known, each shape has to be a clump.
+// The rule has to leave empty space empty. Unless no escape is known, each shape has to be a clump
+// or a wide group.
 pub fn Trials.new<T>(circuit: Circuit, escape: Escape, max_period: Int) -> Trials<T> {
   require max_period >= 1
   proved require escape.suits(circuit.rule)

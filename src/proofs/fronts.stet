@@ -193,12 +193,12 @@ proof fn fronts_are_ruled_out(shape: Frame, west: u64, east: u64) {
     }
   } by {
     two_fronts_spread(shape, west, east, phase, rule)
-    prove every clump: Pattern {
+    prove every group: Pattern {
       every pose: Pose {
-        if clump.alone(rule).strikes(pose, phase.alone(rule)) { not clump.alone(rule).travels() }
+        if group.alone(rule).strikes(pose, phase.alone(rule)) { not group.alone(rule).travels() }
       }
     } by {
-      plane.poses_travel_alike(clump.alone(rule), pose, phase.alone(rule))
+      plane.poses_travel_alike(group.alone(rule), pose, phase.alone(rule))
     }
   }
 }

@@ -1,4 +1,5 @@
-// Why nothing catches a glider that has a head start, and why that rules out a traveling clump.
+// Why nothing catches a glider that has a head start, and why that rules out a traveling wide
+// group.
 part of escape
 
 // A glider that heads southeast, with its middle at the origin. Its other two phases mirror these.
@@ -170,7 +171,7 @@ proof fn is_never_caught(chase: Chase, whole: Scene, age: Int) {
 
   claim is_union(whole.later(age), chase.ship.later(age), chase.rest.later(age))
   claim is_within(chase.ship.later(age), heading, chase.rear(age))
-  claim is_behind(chase.rest.later(age), heading, chase.rear(age) - 5)
+  claim is_behind(chase.rest.later(age), heading, chase.rear(age) - 7)
 
   glider_flies(chase.ship, chase.phase, chase.motion, age)
   speed.gains_half_a_diagonal(
@@ -223,24 +224,24 @@ proof fn rest_lives_on(chase: Chase, whole: Scene, period: Int, step: Spot, age:
   }
 }
 
-// Whether the four diagonals before `rear` are empty, and there are live cells on both sides.
+// Whether the six diagonals before `rear` are empty, and there are live cells on both sides.
 spec fn is_cut(scene: Scene, heading: Spot, rear: Int) -> Bool {
   is_diagonal(heading)
     and (any spot: Spot { scene.has(spot) and along(heading, spot) >= rear })
     and (any spot: Spot { scene.has(spot) and along(heading, spot) < rear })
     and every spot: Spot {
-      if scene.has(spot) { not (rear - 5 < along(heading, spot) < rear) }
+      if scene.has(spot) { not (rear - 7 < along(heading, spot) < rear) }
     }
 }
 
-proof fn clump_is_uncut(clump: Pattern, rule: Rule, heading: Spot, rear: Int) {
-  require is_cut(clump.alone(rule), heading, rear)
-  claim not clump.is_clump()
+proof fn group_is_uncut(group: Pattern, rule: Rule, heading: Spot, rear: Int) {
+  require is_cut(group.alone(rule), heading, rear)
+  claim not group.is_wide_group()
 
   // The cells beyond the cut are a part that nothing else is near.
-  part = clump.cells.filter(cell => along(heading, cell.spot()) >= rear)
-  prove every cell in clump.cells { clump.alone(rule).has(cell.spot()) }
-  prove every cell in clump.cells { part.has(cell) == (along(heading, cell.spot()) >= rear) }
+  part = group.cells.filter(cell => along(heading, cell.spot()) >= rear)
+  prove every cell in group.cells { group.alone(rule).has(cell.spot()) }
+  prove every cell in group.cells { part.has(cell) == (along(heading, cell.spot()) >= rear) }
 }
 
 proof fn cut_moves(scene: Scene, other: Scene, motion: Motion, heading: Spot, rear: Int) {
@@ -252,7 +253,7 @@ proof fn cut_moves(scene: Scene, other: Scene, motion: Motion, heading: Spot, re
 
   prove every spot: Spot {
     if other.has(spot) {
-      not (rear - 5 < along(turned, spot) - along(turned, motion.step) < rear)
+      not (rear - 7 < along(turned, spot) - along(turned, motion.step) < rear)
     }
   } by {
     prove motion.move(motion.undone().move(spot)) == spot
@@ -263,20 +264,20 @@ proof fn chase_is_hopeless(chase: Chase, whole: Scene) {
   require chase.has_head_start(whole), any spot: Spot { chase.rest.has(spot) }
   claim is_hopeless(whole)
 
-  prove every clump: Pattern {
+  prove every group: Pattern {
     every pose: Pose {
       every period: Int {
         every step: Spot {
-          if clump.alone(whole.rule).strikes(pose, whole)
-              and clump.alone(whole.rule).has_gait(period, step) {
-            not clump.is_clump()
+          if group.alone(whole.rule).strikes(pose, whole)
+              and group.alone(whole.rule).has_gait(period, step) {
+            not group.is_wide_group()
           }
         }
       }
     }
   } by {
     (start, back, heading) =
-      (clump.alone(whole.rule), pose.undone(period, step), heading_of(chase.motion))
+      (group.alone(whole.rule), pose.undone(period, step), heading_of(chase.motion))
     plane.poses_share_a_gait(start, pose, whole, period, step)
     plane.strikes_early(start, pose, whole, period, step)
     plane.strikes_back(start, pose, whole, period, step)
@@ -284,8 +285,8 @@ proof fn chase_is_hopeless(chase: Chase, whole: Scene) {
     is_never_caught(chase, whole, back.age)
     cut_moves(whole.later(back.age), start, back.motion, heading, chase.rear(back.age))
     turned = back.motion.turn(heading)
-    clump_is_uncut(
-      clump,
+    group_is_uncut(
+      group,
       whole.rule,
       turned,
       chase.rear(back.age) + along(turned, back.motion.step),
