@@ -1,9 +1,11 @@
 import random
 import ./pattern { Cell, Orientation, Pattern }
-import ./samples { block, drawn, glider, packed, stirring, world_of }
+import ./samples { block, drawn, glider, packed, plain_groups, stirring, world_of, wrapped }
 import ./shape { Shape }
 
 fn all_clumps(pattern: Pattern) -> List<Shape> { stirring(world_of(pattern), World()) }
+
+fn all_wide_groups(pattern: Pattern) -> List<Shape> { stirring(world_of(pattern), World(), :wide) }
 
 test "a clump comes out whole, even across the edges or the middle" {
   place = Cell { y: each(-2, -1, 0, 50), x: each(-2, -1, 0, 62, 63, 64) }
@@ -54,53 +56,67 @@ test "so does a dotted line, which can step over a window's outermost cells" {
   }
 }
 
-// The plain version follows one cell at a time, and doesn't wrap the positions that it keeps.
-fn plain_clumps(pattern: Pattern) -> List<Pattern> {
-  var left = Set.of(pattern.cells), found = List<Pattern>()
-  for first in pattern.cells {
-    if not left.has(first) { continue }
-    left.swap_remove(first)
-    var cells: List<Cell> = [first], done = 0
-    while done < cells.size {
-      for i in 0..25 {
-        near = cells[done].plus(Cell { y: i / 5 - 2, x: i % 5 - 2 })
-        in_world = Cell { y: near.y.floor_mod(128), x: near.x.floor_mod(128) }
-        if left.has(in_world) {
-          left.swap_remove(in_world)
-          cells.push(near)
-        }
-      }
-
-      done += 1
-    }
-
-    clump = Pattern(cells)
-    if max(clump.bounds().width, clump.bounds().height) <= 62 { found.push(clump) }
-  }
-
-  found
+test "a gap of two cells makes a wide group, and a gap of three doesn't" {
+  linked = drawn(each("o..o", "o///o", "o///...o", "...o///o"))
+  expect all_wide_groups(linked) == [packed(linked)]
+  expect all_wide_groups(drawn(each("o.o", "o...o", "o////o", "o///....o"))).is_empty()
 }
 
-test "the clumps are those of a plain search" (seed: u32) {
+test "a wide group comes out whole and once, wherever it falls, and so do its clumps" {
+  dots = each(2, 6, 10, 11, 12, 15, 21)
+  line = drawn("o..".repeat(dots)).oriented(each(:unchanged, :mirror_diagonal))
+  for offset in 120..128 {
+    placed = line.moved(Cell { y: offset, x: offset })
+    for seed in placed.cells {
+      (now, earlier) =
+        (world_of(placed), world_of(Pattern(placed.cells.filter(cell => cell != seed))))
+      expect stirring(now, earlier, :wide) == [packed(placed)]
+      expect stirring(now, earlier).size == dots
+    }
+  }
+}
+
+test "a wide group over 62 cells across is left out, but its clumps aren't" {
+  length = each(62, 63, 64, 125)
+  line = drawn("o".repeat(30) + ".." + "o".repeat(length - 32)).oriented(each(Orientation.all))
+  expect all_wide_groups(line).size == Int(length == 62)
+  expect all_clumps(line).size == if length == 125 { 1 } else { 2 }
+}
+
+fn rows_of(groups: [Pattern]) -> List<List<u64>> { groups.map(one => packed(one).rows).sorted() }
+
+fn expect_plain_census(now: Pattern, earlier: Pattern) {
+  (all, before) = (plain_groups(now, 2), Set.of(plain_groups(earlier, 2)))
+  wide_before = Set.of(plain_groups(earlier, 3))
+  wide = plain_groups(now, 3).filter(one => not wide_before.has(one))
+  in_wide = Set.of(wide.flat_map(one => wrapped(one).cells))
+  expected = all.filter(one => not before.has(one) or in_wide.has(wrapped(one).cells[0]))
+  expect stirring(world_of(now), world_of(earlier)).map(shape => shape.rows).sorted()
+    == rows_of(expected)
+
+  single = Set.of(all)
+  expect stirring(world_of(now), world_of(earlier), :wide).map(shape => shape.rows).sorted()
+    == rows_of(wide.filter(one => not single.has(one)))
+}
+
+test "the clumps and wide groups are those of a plain search" (seed: u32) {
   set_time_limit(120s)
   var rng = random.new(seed)
 
-  // Toward the top of this range, clumps grow long and winding, and then circle the world.
+  // Toward the top of this range, they grow long and winding, and then circle the world.
   scattered =
     Pattern(List.filled_by(rng.below(4000), _ => Cell { y: rng.below(128), x: rng.below(128) }))
-  expect all_clumps(scattered).map(shape => shape.rows).sorted()
-    == plain_clumps(scattered).map(clump => packed(clump).rows).sorted()
+  expect_plain_census(scattered, Pattern([]))
 }
 
-test "a clump is only left out if the very same one was there before" (seed: u32) {
+test "one is only left out if the very same one was there before" (seed: u32) {
   set_time_limit(120s)
   var rng = random.new(seed)
   cells = List.filled_by(rng.below(2000), _ => Cell { y: rng.below(128), x: rng.below(128) })
 
   // Some of the cells have been born since, and some have died.
-  now = Pattern(cells[cells.size / 10..])
-  earlier = Pattern(cells[..cells.size - cells.size / 10])
-  before = Set.of(plain_clumps(earlier))
-  expect stirring(world_of(now), world_of(earlier)).map(shape => shape.rows).sorted()
-    == plain_clumps(now).filter(one => not before.has(one)).map(one => packed(one).rows).sorted()
+  expect_plain_census(
+    Pattern(cells[cells.size / 10..]),
+    Pattern(cells[..cells.size - cells.size / 10]),
+  )
 }

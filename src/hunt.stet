@@ -258,7 +258,10 @@ simd fn Observer.watch(edit self, start: World) {
 
 simd fn Observer.take_census(edit self, now: World, earlier: World, edit frame: Frame) {
   skips_specks = @plan.rule.lives(false, 2)
-  clumps.each_stirring(now, earlier, skips_specks, edit frame, shape => @examine(shape))
+  clumps.each_stirring(now, earlier, skips_specks, edit frame, (shape, reach) => {
+    if reach is :clump { @examine(shape) }
+  })
+
   @census.number += 1
   @new_trials.clear()
   if @trials.has_backlog() { @hear_verdicts(to_the_end: false) }

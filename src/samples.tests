@@ -1,6 +1,6 @@
 // Well-known rules and patterns, for the tests to share.
 import ./circuit { Circuit }
-import ./clumps
+import ./clumps { Reach }
 import ./flock
 import ./frame { Frame }
 import ./pattern { Cell, Pattern }
@@ -97,10 +97,45 @@ pub fn world_of(pattern: Pattern) -> World {
   world
 }
 
-pub fn stirring(now: World, earlier: World) -> List<Shape> {
+// Returns the clumps that a census is given, or else its wide groups of several clumps.
+pub fn stirring(now: World, earlier: World, reach: Reach = :clump) -> List<Shape> {
   var found = List<Shape>(), frame = Frame {}
-  clumps.each_stirring(now, earlier, false, edit frame, clump => found.push(clump.shape()))
+  clumps.each_stirring(now, earlier, false, edit frame, (shape, needed) => {
+    if needed == reach { found.push(shape.shape()) }
+  })
+
   found
+}
+
+// Returns each set of a world's cells that's linked by steps of at most `reach` each way, if it
+// fits in 62 by 62. It follows one cell at a time, and doesn't wrap the positions that it keeps.
+pub fn plain_groups(pattern: Pattern, reach: Int) -> List<Pattern> {
+  var left = List.filled(128 * 128, false), found = List<Pattern>()
+  for cell in pattern.cells { left[cell.y * 128 + cell.x] = true }
+  for first in pattern.cells {
+    if not replace(edit left[first.y * 128 + first.x], false) { continue }
+    var cells: List<Cell> = [first], done = 0
+    while done < cells.size {
+      from = cells[done]
+      for y in from.y - reach..=from.y + reach {
+        for x in from.x - reach..=from.x + reach {
+          if replace(edit left[(y & 127) * 128 + (x & 127)], false) { cells.push(Cell { y, x }) }
+        }
+      }
+
+      done += 1
+    }
+
+    group = Pattern(cells)
+    if max(group.bounds().width, group.bounds().height) <= 62 { found.push(group) }
+  }
+
+  found
+}
+
+// Brings each cell around the edges and into the world.
+pub fn wrapped(pattern: Pattern) -> Pattern {
+  Pattern(pattern.cells.map(cell => Cell { y: cell.y.floor_mod(128), x: cell.x.floor_mod(128) }))
 }
 
 pub fn advanced(before: World, rule: Rule, generations: Size) -> World {

@@ -80,6 +80,16 @@ pub inline fn Strip.within_two_columns(self) -> Strip {
   }
 }
 
+// Adds the three cells on each side of every live one.
+pub inline fn Strip.within_three_columns(self) -> Strip {
+  pairs = words(k => @even[k] | @odd[k])
+  six = words(k => pairs[k] | pairs[k].rotate_left(1) | pairs[k].rotate_right(1))
+  Strip {
+    even: words(k => six[k] | @odd[k].rotate_left(2)),
+    odd: words(k => six[k] | @even[k].rotate_right(2)),
+  }
+}
+
 pub spec fn is_turned(turned: Strip, strip: Strip, distance: Lane) -> Bool {
   every lane in 0..lane_count {
     from = if lane < distance { lane + lane_count - distance } else { lane - distance }
