@@ -63,6 +63,15 @@ test "a creature is seen even when it has no cell that it hadn't two generations
     == [Sightings { individuals: 1, worlds: 1 }]
 }
 
+const wide_ship = "o....o/...oo.o/........o/........o/...oo.o/o....o"
+
+test "a creature is seen though it's never one clump" {
+  rule = Rule.parse("B2/S0")
+  species = Species.identify(drawn(wide_ship), rule, 6) else panic("it travels")
+  expect watched(drawn(wide_ship), Plan { ..ordinary, rule }).creatures.get(species)
+    == Sightings { individuals: 1, worlds: 1 }
+}
+
 test "each world has one fate" {
   expect watched(drawn("o")).fates.keys() == [:died_out]
   expect watched(each(block, blinker)).fates.keys() == [:settled]
