@@ -65,10 +65,5 @@ test "each creature has its own cells, however the flock was seen" {
 }
 
 test "the Schick engine is one creature, though its two escorts could fly alone" {
-  engine = samples.drawn(
-    ".o..o/o/o...o/oooo.........oo/......ooo.....oo/......oo.oo......ooo/"
-      + "......ooo.....oo/oooo.........oo/o...o/o/.o..o"
-  )
-
-  expect members(engine, life, 12).map(member => member.gait.period) == [12]
+  expect members(samples.schick_engine, life, 12).map(member => member.gait.period) == [12]
 }

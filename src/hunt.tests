@@ -1,7 +1,7 @@
 import random
+import ./flock { Individual }
 import ./pattern { Cell, Orientation, Pattern }
 import ./samples { advanced, blinker, block, drawn, glider, life, lightweight, world_of }
-import ./shape { Shape }
 import ./species { Gait }
 
 const ordinary = Plan {
@@ -136,48 +136,30 @@ test "an observer that has to catch up often finds what one that never does find
   expect forgetful.findings() == patient.findings()
 }
 
-// This takes none of the shortcuts: it gives every clump to the plain simulation, with no pen.
-test "a world's sightings are those of a plain census" {
-  set_time_limit(120s)
-  start = patch.stirred_world(2, each(0..8))
-  var world = copy start, expected = Map<Species, Sightings>()
-  for generation in 1..=80 {
-    world = advanced(world, life, 1)
-    if generation % 13 != 0 and generation != 80 { continue }
-    seen =
-      samples.stirring(world, World()).flat_map(clump => samples.members(clump.unpacked(), life, 4))
-    for species in seen {
-      individuals =
-        max(seen.count(other => other == species), expected.get(species)?.individuals else 0)
-      expected[species] = Sightings { individuals, worlds: 1 }
-    }
-  }
-
-  plan = Plan { ..ordinary, generations: 80, max_period: 4 }
-  var observer = Observer(plan)
-  observer.watch(start)
-  expect observer.findings().creatures == expected
+fn plain_individuals(group: Pattern, plan: Plan) -> List<Individual> {
+  period = samples.plain_period(group, plan.rule, plan.max_period) else return []
+  flock.individuals(group, Species.identify(group, plan.rule, period) else panic("it travels"))
 }
 
-fn plain_members(clump: Pattern, plan: Plan) -> List<Species> {
-  period = samples.plain_period(clump, plan.rule, plan.max_period) else return []
-  samples.members(clump, plan.rule, period)
-}
-
-// The plain version takes every census, and simulates each clump that it hasn't met in that pose,
-// stirring or not. So it would also count a traveler that an oscillator holds in one place, but no
-// such thing is known to turn up.
+// The plain version takes every census, and simulates each clump and wide group that it hasn't met
+// in that pose, stirring or not. So it would also count a traveler that an oscillator holds in one
+// place, but no such thing is known to turn up. It knows an individual by its cells in the world.
 fn plain_sightings(start: World, plan: Plan) -> Map<Species, Sightings> {
   var now = copy start, most = Map<Species, Sightings>()
-  var met = Map<Shape, List<Species>>()
+  var met = Map<Pattern, List<Individual>>()
   for generation in 1..=plan.generations {
     now = advanced(now, plan.rule, 1)
     if generation % 13 != 0 and generation != plan.generations { continue }
-    var seen = List<Species>()
-    for clump in samples.stirring(now, World()) {
-      seen.extend(met.get_or_insert_by(clump, () => plain_members(clump.unpacked(), plan)))
+    var sighted = Set<Individual>()
+    cells = samples.cells_of(now)
+    for group in samples.plain_groups(cells, 2) + samples.plain_groups(cells, 3) {
+      (pose, corner) = (group.at_origin(), group.bounds().corner)
+      for one in met.get_or_insert_by(pose, () => plain_individuals(pose, plan)) {
+        sighted.add(Individual { ..one, body: samples.wrapped(one.body.moved(corner)) })
+      }
     }
 
+    seen = sighted.map(one => one.species)
     for species in seen {
       individuals =
         max(seen.count(other => other == species), most.get(species)?.individuals else 0)
@@ -193,6 +175,12 @@ fn expect_plain_sightings(plan: Plan, index: Int) {
   var observer = Observer(plan)
   observer.watch(start)
   expect observer.findings().creatures == plain_sightings(start, plan)
+}
+
+test "a world's sightings are those of a plain census" {
+  set_time_limit(120s)
+  plan = Plan { ..ordinary, seeds: Seeds.one(2), generations: 80, max_period: 4 }
+  expect_plain_sightings(plan, each(0..8))
 }
 
 test "no shortcut changes a world's sightings, under any rule" (any_rule: Rule, seed: u64) {
@@ -229,22 +217,29 @@ const menagerie: List<(Text, Text)> = [
   ("B2/S", "o/.o/.o/o"),
   ("B2/S0", "o.o/...o/.o...o/o....o/....o"),
   ("B25/S4", "o/..o/..o/.o"),
+  ("B2/S0", wide_ship),
+  ("B2/S0", "o....o/...oo.o/.......o/.......o/...oo.o/o....o"),
+  ("B2/S", "..o/o.o.o/......o/....o.o///.....o/......o/......o/.....o"),
 ]
 
 test "a lone creature is seen at any census, in any phase" {
   set_time_limit(120s)
   (notation, drawing) = menagerie[each(0..menagerie.size)]
   rule = Rule.parse(notation)
+  species = Species.identify(drawn(drawing), rule, 30) else panic("it travels")
   for age in 0..8 {
     start = samples.evolved(drawn(drawing), rule, age)
     for generations in [1, 2, 13] {
-      // A phase with a far spark isn't one clump.
-      if samples.stirring(advanced(world_of(start), rule, generations), World()).size > 1 {
-        continue
-      }
+      // A phase with a far spark isn't one wide group.
+      seen = samples.cells_of(advanced(world_of(start), rule, generations))
+      if samples.plain_groups(seen, 3).size > 1 { continue }
+      plan = Plan { ..ordinary, rule, generations }
+      found = watched(start, plan).creatures
+      expect found.get(species) == Sightings { individuals: 1, worlds: 1 }
 
-      expect watched(start, Plan { ..ordinary, rule, generations }).creatures.values()
-        == [Sightings { individuals: 1, worlds: 1 }]
+      // There may be others, but only parts that fly alone.
+      expect found.size == 1 or samples.plain_groups(seen, 2).size > 1
+      expect found == plain_sightings(world_of(start), plan)
     }
   }
 }
@@ -293,6 +288,49 @@ test "nor under generated rules that have a traveler, with a fleet of them about
     expect found == plain_sightings(start, plan)
     expect generations > 2 or not found.is_empty()
   }
+}
+
+// Each plot has a few ships that head the same way. Some collide, and the rest fly in one clump, in
+// one wide group or apart.
+test "nor when they fly in close formation" (seed: u32) {
+  set_time_limit(120s)
+  var rng = random.new(seed)
+  (notation, drawing) = menagerie[rng.below(menagerie.size)]
+  rule = Rule.parse(notation)
+  kinds = menagerie.filter(one => one.0 == notation and (one.1 == drawing or rng.chance(0.5)))
+  start = world_of(Pattern.union(List.filled_by(9, plot => {
+    ships = List.filled_by(rng.between(2, 3), _ => {
+      ship = samples.evolved(drawn(kinds[rng.below(kinds.size)].1), rule, rng.below(4))
+      ship.at_origin().moved(Cell { y: rng.below(16), x: rng.below(16) })
+    })
+
+    formation = Pattern.union(ships).oriented(Orientation.all[rng.below(8)])
+    formation.at_origin().moved(Cell { y: plot / 3 * 42 - 9, x: plot % 3 * 42 - 9 })
+  })))
+
+  plan = Plan { ..ordinary, rule, generations: rng.between(1, 15), max_period: 12 }
+  var observer = Observer { ..Observer(plan), max_remembered: Size(1) << rng.below(8) }
+  observer.watch(start)
+  expect observer.findings().creatures == plain_sightings(start, plan)
+}
+
+// In this phase, each of the engine's two escorts is a clump that flies alone.
+test "a part that flies alone keeps its sighting, and isn't taken for another of its species" {
+  engine = samples.schick_engine
+  follower = samples.evolved(drawn(".o..o/o/o...o/oooo"), life, 2).moved(Cell { y: -2, x: 21 })
+  (ships, lightweights) = each((copy [engine][..], 2), (copy [engine, follower][..], 3))
+  found = watched(Pattern.union(ships).oriented(each(Orientation.all)), Plan {
+    ..ordinary,
+    generations: 3,
+  })
+
+  expect found.creatures == Map.of_pairs([
+    (
+      Species.identify(engine, life, 12) else panic("it travels"),
+      Sightings { individuals: 1, worlds: 1 },
+    ),
+    (species_of(lightweight), Sightings { individuals: lightweights, worlds: 1 }),
+  ])
 }
 
 // The plain version watches every generation, even of a world that has settled or is in a cycle.

@@ -21,6 +21,12 @@ pub const block = drawn("oo/oo")
 pub const blinker = drawn("ooo")
 pub const r_pentomino = drawn(".oo/oo./.o.")
 
+// In Life, two lightweight spaceships escort this west, with a period of 12.
+pub const schick_engine = drawn(
+  ".o..o/o/o...o/oooo.........oo/......ooo.....oo/......oo.oo......ooo/"
+    + "......ooo.....oo/oooo.........oo/o...o/o/.o..o"
+)
+
 // In Seeds, this moves one cell east in every generation.
 pub const moon = drawn("o./.o/.o/o.")
 
@@ -95,6 +101,19 @@ pub fn world_of(pattern: Pattern) -> World {
   }
 
   world
+}
+
+pub fn cells_of(world: World) -> Pattern {
+  var cells = List<Cell>()
+  for y in 0..128 {
+    row = world.row(y)
+    for x in 0..row.width() {
+      word = if x % 2 == 0 { row.even } else { row.odd }
+      if (word >> (x / 2)) & 1 == 1 { cells.push(Cell { y, x }) }
+    }
+  }
+
+  Pattern(cells)
 }
 
 // Returns the clumps that a census is given, or else its wide groups of several clumps.
