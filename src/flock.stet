@@ -56,7 +56,7 @@ fn posed_as(seen: Pattern, take parts: List<Pattern>, whole: Species) -> List<Pa
 
 // Divides a traveler into parts that each make the same journey alone.
 fn independent_parts(whole: Pattern, rule: Rule, gait: Gait) -> List<Pattern> {
-  var parts = touching_pieces(whole)
+  var parts = pieces(whole, reach: 1)
   while parts.size > 1 and first_dependence(parts, rule, gait) is some(indexes) {
     join(edit parts, indexes)
   }
@@ -64,14 +64,18 @@ fn independent_parts(whole: Pattern, rule: Rule, gait: Gait) -> List<Pattern> {
   parts
 }
 
-fn touching_pieces(whole: Pattern) -> List<Pattern> {
-  var pieces = List<Pattern>()
+// Returns the sets of cells that are linked by steps of at most `reach` each way.
+pub fn pieces(whole: Pattern, reach: Int) -> List<Pattern> {
+  var found = List<Pattern>()
+  side = 2 * reach + 1
   for cell in whole.cells {
-    pieces.push(Pattern([cell]))
-    join(edit pieces, owners(pieces, cell.block()))
+    found.push(Pattern([cell]))
+    near =
+      List.filled_by(side * side, i => cell.plus(Cell { y: i / side - reach, x: i % side - reach }))
+    join(edit found, owners(found, near))
   }
 
-  pieces
+  found
 }
 
 // Follows the parts through one period, and returns the indexes of some that depend on each other.

@@ -4,7 +4,7 @@ part proofs/hunt
 import cores
 import parallel
 import ./circuit { Circuit }
-import ./clumps
+import ./clumps { Reach }
 import ./escape { Escape }
 import ./frame { Frame }
 import ./history { History, census_interval, look_back }
@@ -127,7 +127,7 @@ fn Findings.add(edit self, more: Findings) {
 type Observer {
   plan: Plan,
   circuit: Circuit,
-  trials: Trials<Clump>,
+  trials: Trials<Candidate>,
   tally: Tally,
   small_homebodies: Memory = Memory(),
   small_travelers: Map<Key, Traveler> = Map(),
@@ -138,8 +138,8 @@ type Observer {
 }
   claim @circuit.rule == @plan.rule
 
-// A clump that's on trial, and how many of it or its twins were in the census.
-data Clump { census: Census, key: Key?, count: u32 = 1 }
+// A clump or a wide group that's on trial, and how many of it or its twins were in the census.
+data Candidate { census: Census, reach: Reach, key: Key?, count: u32 = 1 }
 
 fn Observer.new(plan: Plan) -> Observer {
   circuit = Circuit(plan.rule)
@@ -147,7 +147,7 @@ fn Observer.new(plan: Plan) -> Observer {
     plan,
     circuit,
     trials: Trials(circuit, Escape.under(plan.rule), plan.max_period),
-    tally: Tally(plan.rule),
+    tally: Tally(plan.rule, plan.max_period),
   }
 }
 
@@ -259,7 +259,7 @@ simd fn Observer.watch(edit self, start: World) {
 simd fn Observer.take_census(edit self, now: World, earlier: World, edit frame: Frame) {
   skips_specks = @plan.rule.lives(false, 2)
   clumps.each_stirring(now, earlier, skips_specks, edit frame, (shape, reach) => {
-    if reach is :clump { @examine(shape) }
+    @examine(shape, reach)
   })
 
   @census.number += 1
@@ -275,7 +275,7 @@ simd fn Observer.take_census(edit self, now: World, earlier: World, edit frame: 
   }
 }
 
-inline fn Observer.examine(edit self, shape: Frame) {
+inline fn Observer.examine(edit self, shape: Frame, reach: Reach) {
   proved require shape.is_trimmed()
 
   key = small.key_of(shape)
@@ -292,7 +292,7 @@ inline fn Observer.examine(edit self, shape: Frame) {
     }
   }
 
-  if @trials.add(Clump { census: @census, key }, shape) is some(ticket) {
+  if @trials.add(Candidate { census: @census, reach, key }, shape) is some(ticket) {
     @new_trials.push((build, ticket))
   } else if key is some(known) {
     @small_homebodies.add(known)
@@ -302,7 +302,7 @@ inline fn Observer.examine(edit self, shape: Frame) {
 fn Observer.hear_verdicts(edit self, to_the_end: Bool) {
   for verdict in @trials.work(to_the_end) {
     if verdict.journey is some(journey) {
-      traveler = @tally.identify(journey.shape, journey.period)
+      traveler = @tally.identify(journey.shape, verdict.tag.reach, journey.period)
       @tally.add(verdict.tag.census, traveler, verdict.tag.count)
       if verdict.tag.key is some(key) { @small_travelers[key] = traveler }
     } else if verdict.tag.key is some(key) {

@@ -2,10 +2,12 @@
 //
 // A creature is seen again at each census, so a world's sightings are the most that were seen there
 // at once. Only those are sure to be different individuals.
+import ./clumps { Reach }
 import ./flock
 import ./rule { Rule }
 import ./shape { Shape }
 import ./species { Species }
+import ./wide
 
 pub data Sightings { individuals: Int = 0, worlds: Int = 0 }
 
@@ -14,16 +16,18 @@ pub fn Sightings.add(edit self, more: Sightings) {
   @worlds += more.worlds
 }
 
-// When a clump was seen. The caller numbers its worlds, and all of their censuses, in order.
+// When a traveler was seen. The caller numbers its worlds, and all of their censuses, in order.
 pub data Census { world: Int, number: Int }
 
 // Glimpses come in any order, and are kept in order of census until `settle` is called.
 pub type Tally {
   rule: Rule,
+  max_period: Int,
   glimpses: List<Glimpse> = [],
 
   // Each traveler's index in `members`, which gives its creatures as indexes in `records`.
-  // Splitting one up is slow, so all of its poses share an index.
+  // Splitting one up is slow, so all of its poses share an index. But a flock that's a wide group
+  // gets one for each shape, since its clumps vary from phase to phase.
   travelers: Map<Shape, Traveler> = Map(),
   wholes: Map<Species, Traveler> = Map(),
   members: List<List<Int>> = [],
@@ -42,26 +46,33 @@ data Glimpse { census: Census, traveler: Traveler, count: u32 }
 
 data Record { in_census: Int = 0, most_in_world: Int = 0, sightings: Sightings = Sightings {} }
 
-pub fn Tally.new(rule: Rule) -> Tally { Tally { rule } }
+pub fn Tally.new(rule: Rule, max_period: Int) -> Tally { Tally { rule, max_period } }
 
-// Finds out which creatures a traveling shape holds, unless it has been seen before.
-pub fn Tally.identify(edit self, shape: Shape, period: Int) -> Traveler {
+// Finds out which creatures a traveling shape holds, unless it has been seen before. For a wide
+// group, that leaves out those that its clumps give, which the same census has to be told of.
+pub fn Tally.identify(edit self, shape: Shape, reach: Reach, period: Int) -> Traveler {
   if @travelers.get(shape) is some(traveler) { return traveler }
-  whole = Species.identify(shape.unpacked(), @rule, period)
+  seen = shape.unpacked()
+  whole = Species.identify(seen, @rule, period)
     else panic("what travels in a pen travels in a plain simulation")
-  traveler = @wholes.get(whole) else @learn(whole)
+  var traveler = @wholes.get(whole) else @learn(flock.split(whole))
+  @wholes[whole] = traveler
+
+  // If it's all one creature, no clump of it is that creature.
+  if reach is :wide and @members[traveler].size > 1 {
+    traveler = @learn(wide.newcomers(seen, whole, @max_period))
+  }
+
   @travelers[shape] = traveler
   traveler
 }
 
-fn Tally.learn(edit self, whole: Species) -> Traveler {
+fn Tally.learn(edit self, creatures: [Species]) -> Traveler {
   traveler = u32(@members.size)
-  creatures = flock.split(whole)
   @members.push(
     creatures.map(species => @species_indexes.get_or_insert(species, @species_indexes.size))
   )
   @records.grow_to(@species_indexes.size, Record {})
-  @wholes[whole] = traveler
   traveler
 }
 

@@ -2,11 +2,12 @@ import ./pattern { Cell, Pattern }
 import ./samples { glider, life, lightweight, packed }
 
 test "a world's sightings are the most in one census, however late they're reported" {
-  var tally = Tally(life)
-  one = tally.identify(packed(glider), 4)
-  two = tally.identify(packed(Pattern.union([glider, glider.moved(Cell { y: 0, x: 5 })])), 4)
-  ship = tally.identify(packed(lightweight), 4)
-  expect tally.identify(packed(glider.next(life).oriented(:mirror_x)), 4) == one
+  var tally = Tally(life, 4)
+  one = tally.identify(packed(glider), :clump, 4)
+  pair = Pattern.union([glider, glider.moved(Cell { y: 0, x: 5 })])
+  two = tally.identify(packed(pair), :clump, 4)
+  ship = tally.identify(packed(lightweight), :clump, 4)
+  expect tally.identify(packed(glider.next(life).oriented(:mirror_x)), :clump, 4) == one
 
   tally.add(Census { world: 0, number: 1 }, one, 2)
   tally.add(Census { world: 1, number: 2 }, one, 1)

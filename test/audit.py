@@ -20,7 +20,7 @@ EXPECTED = {
     "B368/S245": [(7, 5)],
     "B36/S125": [(8, 6)],
     "B2/S": [(1, 4)],
-    "B2/S0": [(1, 4)],
+    "B2/S0": [(1, 4), (6, 12)],
     "B1357/S1357": [],
     "B/S": [],
 }

@@ -1,6 +1,6 @@
 #!/bin/sh
 # Making the hunt faster mustn't change a guide. These checksums are from a build that tried every
-# clump of each census, stirring or not.
+# clump and wide group of each census, stirring or not.
 set -e
 
 while read -r expected arguments; do
@@ -11,12 +11,12 @@ while read -r expected arguments; do
   fi
 done << END
 2590018920 B3/S23
-3438186533 B36/S23
+3223796836 B36/S23
 2745415229 B37/S23
-3474798600 B3678/S34678 -w 6000
+1314946988 B3678/S34678 -w 6000
 2464353868 B368/S245
 633262285  B38/S135
-1107104429 B2/S0
+3067154288 B2/S0
 1323135704 B34/S34
 1768372563 B3/S12345
 2089438283 B2/S -w 500 -s 7

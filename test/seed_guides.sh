@@ -15,7 +15,7 @@ while read -r expected arguments; do
     exit 1
   fi
 done << END
-458420898  B3678/S34678 -s 5,13,24-26
+86073489   B3678/S34678 -s 5,13,24-26
 1055868402 B36/S23 -w 50 --seed 9-9,2,0-1
 3373363239 B3/S2 -w 3 -s 9-11
 1368062057 B3/S23 -w 1 -s 18446744073709551613-18446744073709551615,0
