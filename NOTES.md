@@ -1,12 +1,10 @@
 # Notes
 
 ## Open questions
-- What if a list names a seed twice, as `5,5` and `1-3,2-4` do? The ticket doesn't refuse that, and
-  hunting it twice would count its individuals twice, against rule 5. So it's hunted once, and counts
-  once toward the worlds in all and their limit.
-- Should two seeds count separately if their worlds come out alike? That takes a huge and exact gap:
-  seed 8709371129873690708 starts with seed 0's second world. I count each seed's worlds as its own,
-  since the ticket gives it the ones that it gets alone.
+- Is a wide group tried if the very same one was in the same place two generations before? The
+  ticket sights every wide group that travels, but rule 7 gives up on a clump that's going nowhere,
+  and trying all the still ones would be slow. I treat both alike. That could only miss a traveler
+  whose neighbors are holding it in place, and I haven't seen it happen.
 
 ## Rules that must always hold
 1. Every generation is exactly what a plain cell-by-cell simulation gives.
@@ -15,10 +13,13 @@
 3. A creature gets one entry, however it was turned, mirrored or caught mid-stride.
 4. Creatures that only travel side by side aren't passed off as a new one, unless they touch in
    every phase.
-5. No individual is counted twice, however long it's watched or often its seed is listed.
+5. No individual is counted twice, however long it's watched or often its seed is listed, nor when a
+   census sees it both in a clump and in a wide group.
 6. The same command and collection give the same guide, on any number of cores.
-7. A shortcut never changes a guide. A clump is only given up on if it can't be a traveler, or if
-   it's going nowhere: the very same clump was in the same place two generations before.
+7. A shortcut never changes a guide. Fates and sightings are what a plain simulation of each world
+   gives, with a census every 13 generations and at the end. A clump or a wide group is only given
+   up on if it can't be a traveler, or if it's going nowhere: the very same one was in the same
+   place two generations before.
 8. Whatever happens, a collection keeps every byte that it had, in place, and gains only whole
    patterns.
 9. A collection never gains a creature that it already gives under that rule and those limits, in
@@ -26,8 +27,11 @@
 10. Every finished hunt's finds end up in its collection, though other hunts share it or are killed.
 11. Rules 2 to 4 hold for collected creatures too.
 12. A seed has the same worlds in a list as alone, and a list's counts are the totals of its seeds'.
-13. A single seed gives exactly the guide that it gave before there were lists.
+13. A single seed gives the guide that it gave before there were lists, apart from wide groups,
+    worlds that explode after they settle, repeated options and carriage returns.
 14. The order of a list of seeds changes nothing but the line that quotes it.
+15. No sighting is lost: a census sights the creatures of every clump and every wide group that
+    travels. A clump that flies alone is sighted even if it's part of a wider creature.
 
 ## Other rules
 - A rule is written as B3/S23, in either case, and the slash is optional. 23/3 is refused, since
@@ -36,10 +40,13 @@
   worlds in all, is still refused.
 - A seed may have leading zeros. The guide drops them from a single seed, and keeps them in a list
   or a range, whose line may run past 80 columns.
-- A world has "exploded" if at any census its population has doubled and fills an eighth of it. It's
-  still hunted to the end. It has "settled down" if it's the same as two generations before (or
-  as its start, after just one), and "stayed active" covers the rest that live, including those with
-  only slower oscillators.
+- Different seeds count separately, even where their worlds come out alike. `-s 1,000` is seeds 1
+  and 0. A seed that's listed twice counts once toward the limit on worlds.
+- A world has "exploded" if at any census its population has doubled and fills an eighth of it, even
+  if it had settled by then. It's still hunted to the end. Otherwise it has "settled down" if it's
+  the same as two generations before (or as its start, after just one), and "stayed active" covers
+  the rest that live, including those with only slower oscillators.
+- What a clump gives and what its wide group gives are one individual if they have the same cells.
 - A guide calls a universe explosive if over half of its worlds exploded. An empty guide calls it
   barren if over half died out.
 - Travelers that affect each other, or that touch in every phase, count as one creature.

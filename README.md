@@ -41,8 +41,8 @@ Some other places to visit:
 
 An option that's given twice is refused, in either spelling and even with the same value.
 
-An ordinary hunt takes 0.01 to 0.3 s on four cores with AVX-512, depending on the rule, and about
-three times as long with only AVX2. Even 20,000 worlds need only 11 MB. It exits with 0 even if it
+An ordinary hunt takes 0.01 to 0.9 s on four cores with AVX-512, depending on the rule, and about
+three times as long with only AVX2. Even 20,000 worlds need only 14 MB. It exits with 0 even if it
 finds nothing, with 1 if the collection can't be written, and with 2 for a bad command line or a
 collection that can't be read.
 
@@ -78,6 +78,8 @@ place, so its folder has to be writable, and a hard link to it is left with the 
 symbolic link is followed.
 
 ## Limits
+- A hunt can miss a creature whose parts are always further apart than three cells, since it's never
+  one wide group. A collection's patterns have no such limit.
 - Travelers that touch in every phase count as one creature, even if they never affect each other.
   Under B258/S4567, such a pair is `6bo$8bo$3bo4bo$4o2bo4bo$b10obo$b10obo$4o7bo$3bo!`.
 - A rule with birth on 0 has no empty space, so it isn't hunted, and the collection is ignored.
@@ -86,24 +88,27 @@ symbolic link is followed.
 1. A world is 128 by 128 cells, and its edges wrap around. It starts with 1 to 16 random patches
    (src/patch.stet). Its cells are bits, and about twelve vector instructions advance 512 of them by
    bit-sliced addition, under any rule (world, circuit).
-2. Every 13 generations, and at the end, a census cuts it into clumps of cells that are at most two
-   apart (clumps). Nothing is ever taken out of a world.
-3. Each clump is run alone in empty space, to see whether it travels, unless the very same clump was
-   in the same place two generations before. Dozens run at once, in pens side by side (trials,
+2. Every 13 generations, and at the end, a census cuts it into *clumps*, whose cells are linked by
+   steps of at most two each way, and into *wide groups*, where the steps are at most three
+   (clumps). Nothing is ever taken out of a world.
+3. Each of those is run alone in empty space, to see whether it travels, unless the very same one
+   was in the same place two generations before. Dozens run at once, in pens side by side (trials,
    paddock). It has to fit in 62 by 62 cells in every phase.
 4. A plain cell-by-cell simulation splits a traveler into the parts that fly just as well alone
    (flock), and chooses one portrait from all of each part's poses (species).
-5. A species' sightings in one world are the most that were seen there at once (tally).
+5. A species' sightings in one world are the most that were seen there at once (tally). An
+   individual that's in both a clump and a wide group counts once (wide).
 
 These shortcuts save work, and none is a guess. Each one's reason is in its module.
-- A clump isn't run if it's a small one whose verdict is known (small), or the mirror image of
-  another in its census (twins). With birth on 2, nor is one of one or two cells (specks).
+- A shape isn't run if it's a small one whose verdict is known (small), or the mirror image of
+  another in its census (twins). With birth on 2, most clumps of one or two cells are
+  left out too (specks).
 - A run ends once a glider, or two fronts at the speed of light, can't be caught (escape).
 - A world isn't watched once it has settled or its censuses repeat, and none is taken under a rule
   that lets nothing travel (hunt, history, speed).
 
-A collection's patterns (rle, collection) go through steps 3 and 4, whole. They needn't be clumps,
-so no run of theirs is ended for a glider or a front.
+A collection's patterns (rle, collection) go through steps 3 and 4, whole. They needn't be wide
+groups, so no run of theirs is ended for a glider or a front.
 
 A hunt is a sample, so a creature that isn't listed may still exist. If a rule explodes or yields
 nothing, the guide says so.
@@ -134,7 +139,7 @@ out a panic. `stet prove --list-claims` lists them, and the lemmas are in src/pr
 | Shortcut | What's proved | Claim |
 |-|-|-|
 | No census | Nothing travels under such a rule | `Rule.allows_travel` |
-| Escapes | No clump that travels ever has a shape that's given up on, for its fronts or its glider | `Escape.is_under_way` |
+| Escapes | No clump or wide group that travels ever has a shape that's given up on, for its fronts or its glider | `Escape.is_under_way` |
 | Small shapes | A shape is only recalled if it's a pose of one that was remembered | `keys_are_not_shared`, `Memory.add` |
 | Twins | They're the same cells, turned or mirrored | `are_twins` |
 | Specks | Only clumps of one or two cells are left out, and those never travel | `all_but_specks`, `specks_do_not_travel` |
@@ -143,8 +148,8 @@ out a panic. `stet prove --list-claims` lists them, and the lemmas are in src/pr
 
 A traveler's poses all have its period (`poses_share_a_gait`), which is why one's verdict does for
 another. These proofs stop at the shortcuts themselves. That each is taken at all, that it's given
-the right clump, and that its answer is filed and counted rightly, are only tested. So are counting a
-world's cells, and telling the other three fates apart.
+the right shape, and that its answer is filed and counted rightly, are only tested. So are counting
+a world's cells, and telling the other three fates apart.
 
 **A list of seeds**
 - However its ranges overlap or are ordered, the seeds to hunt are just those in them, each once
@@ -171,12 +176,13 @@ world's cells, and telling the other three fates apart.
 - Indexes and arithmetic stop the program if they go out of range.
 
 ### Only tested
-- Cutting a world into clumps, leaving out those that were there before, running the rest in pens,
-  and reaching their verdicts each match a plain version. That includes ending a trial that's still
-  or in a cycle, and a traveler whose period is 5,648.
+- Cutting a world into clumps and wide groups, leaving out those that were there before, running the
+  rest in pens, and reaching their verdicts each match a plain version. That includes ending a trial
+  that's still or in a cycle, and a traveler whose period is 5,648.
 - With all the shortcuts together, sightings match a census that takes none of them. That's tried
-  under any rule up to period 8, under generated rules with fleets of ships of periods up to 12, and
-  in worlds that are in a cycle. A glider or a convoy that's watched for long counts once.
+  under any rule up to period 8, under generated rules with fleets of ships of periods up to 12,
+  with ships in close formation, and in worlds that are in a cycle. A glider or a convoy that's
+  watched for long counts once.
 - Creatures in close formation are told apart, and a spaceship keeps its sparks.
 - test/audit.py reads full-size guides to nine rules. With a simulation of its own, it checks each
   entry's period, speed and pictures, and looks for duplicates and flocks. It does the same with
