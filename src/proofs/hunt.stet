@@ -23,7 +23,6 @@ proof fn repeats_are_calm(start: World, rule: Rule, generations: Int, taken: Int
       crowding_is(false, start, rule, age)
     }
   } by {
-    prove history.is_a_repeat(start, rule, age / census_interval, taken)
     prove every earlier in 1..taken + 1 {
       if history.agree(start, rule, census_interval * earlier, age) {
         crowding_is(false, start, rule, age)
@@ -37,10 +36,6 @@ proof fn repeats_are_calm(start: World, rule: Rule, generations: Int, taken: Int
 proof fn crowding_agrees(answer: Bool, start: World, rule: Rule, age: Int, other: Int) {
   require history.agree(start, rule, age, other), crowding_is(answer, start, rule, age)
   claim crowding_is(answer, start, rule, other)
-
-  prove every now: World {
-    if now.is_after(start, rule, age) { now.is_after(start, rule, other) }
-  }
 }
 
 spec fn has_settled(past: History) -> Bool {
@@ -69,7 +64,6 @@ proof fn phase_recurs(past: History, phase: World, more: Int) {
   } by {
     laps = (age - past.age - more) / 2
     comes_back(past.start, past.rule, past.latest(), past.age, laps)
-    world.is_after_none(past.latest(), past.rule)
     world.ages_add_up(past.start, past.latest(), phase, past.rule, past.age + 2 * laps, more)
   }
 }
