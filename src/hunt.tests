@@ -286,7 +286,11 @@ test "nor under generated rules that have a traveler, with a fleet of them about
     observer.watch(start)
     found = observer.findings().creatures
     expect found == plain_sightings(start, plan)
-    expect generations > 2 or not found.is_empty()
+
+    // The first plot's ship is seen at once, unless it may be in a phase that isn't one wide group.
+    expect generations > 2 or not found.is_empty() or [0, 1, 2].any(age => {
+      flock.pieces(samples.evolved(drawn(drawing), rule, age + generations), reach: 3).size > 1
+    })
   }
 }
 
