@@ -195,6 +195,6 @@ a world's cells, and telling the other three fates apart.
   one. test/shared_collection.py runs and kills real hunts, on a file of thousands of patterns.
 - A list's guide has the totals of its seeds' own guides (test/seed_totals.py), and its order and
   repeats change only the line that quotes it.
-- A guide is the same on one core as on all, and 22 guides are pinned by their checksums
-  (test/same_guides.sh).
+- A guide is the same on one core as on all, and whole guides are pinned by their checksums
+  (test/pinned_guides.sh).
 - Reading a rule, stirring up worlds, their fates, and the guide's names and wording.
