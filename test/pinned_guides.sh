@@ -35,6 +35,7 @@ expect_guide 633262285 B38/S135
 expect_guide 3067154288 B2/S0
 expect_guide 1323135704 B34/S34
 expect_guide 1768372563 B3/S12345
+expect_guide 1965276070 B2/S
 expect_guide 2089438283 B2/S -w 500 -s 7
 expect_guide 1654591289 B25/S4 -w 500
 expect_guide 633168834 B35678/S5678 -w 500
@@ -52,8 +53,11 @@ expect_guide 2165562737 B368/S245 -w 500 -p 100000
 expect_guide 2136896790 B3678/S34678 -w 500 -g 1503 -p 1000
 
 # Fates
+expect_guide 1422854025 B3/S -w 50
 expect_guide 2042152594 B345678/S45678
 expect_guide 3751774835 B345678/S45678 -s 586 -w 1
+expect_guide 3985215620 B345678/S45678 -s 586 -w 1 -g 27
+expect_guide 2313960523 B345678/S45678 -s 586 -w 1 -g 38
 
 # Seeds
 expect_guide 86073489 B3678/S34678 -s 5,13,24-26
@@ -135,3 +139,25 @@ expect_guide 2027980488 B36/S23 -w 1 -g 1 -p 47 -c zoo.rle
 printf '%s\n' '#N Wide ship, heading west' 'x = 9, y = 6, rule = B2/S0' \
   '3bo4bo$2bob2o$o$o$2bob2o$3bo4bo!' > zoo.rle
 expect_guide 1810953409 B2/S0 -w 27 -g 39 -c zoo.rle
+
+# These two species would have the same name.
+cat > zoo.rle << 'END'
+x = 12, y = 18
+10bo$11bo$7bo3bo$9bo$8bo$7bo$6bo$o4bo3$o4bo$6bo$7bo$8bo$9bo$7bo3bo
+$11bo$10bo!
+x = 7, y = 15
+2bo$4bo$o5bo$6bo2$bo$5bo$6bo$6bo3$2bo2bo$6bo$6bo$5bo!
+END
+expect_guide_and_no_gain 3133275709 B2/S -w 1 -g 1 -c zoo.rle
+
+# These two travelers touch in every phase, so they're one creature.
+printf '%s\n' 'x = 12, y = 8' '6bo$8bo$3bo4bo$4o2bo4bo$b10obo$b10obo$4o7bo$3bo!' > zoo.rle
+expect_guide_and_no_gain 379195576 B258/S4567 -w 1 -g 1 -c zoo.rle
+
+# With birth on 1 nothing travels, but the patterns are still counted.
+printf '%s\n' 'x = 3, y = 3' 'obo$b2o$bo!' > zoo.rle
+expect_guide_and_no_gain 3419962979 b31s -w 5 -g 40 -s 007 -c zoo.rle
+
+# With birth on 0 the file isn't even read.
+echo 'not a pattern' > zoo.rle
+expect_guide_and_no_gain 131139554 B03/S23 -c zoo.rle
