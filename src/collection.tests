@@ -2,7 +2,7 @@ import random
 import ./drawing
 import ./pattern { Cell, Orientation, Pattern }
 import ./rule { Rule }
-import ./samples { drawn, evolved, glider, heavyweight, life, lightweight, members }
+import ./samples { drawn, evolved, glider, heavyweight, life, lightweight, members, species_of }
 import ./seeds { Seeds }
 
 fn plan_for(rule: Rule, max_period: Int) -> Plan {
@@ -17,8 +17,6 @@ fn file_of(patterns: [Pattern]) -> Text {
 fn collected(patterns: [Pattern], rule: Rule, max_period: Int) -> Collection {
   Collection.read(file_of(patterns), plan_for(rule, max_period))
 }
-
-fn species_of(ship: Pattern) -> Species { Species.identify(ship, life, 4) else panic("it travels") }
 
 fn beside(one: Pattern, other: Pattern, x: Int, y: Int) -> Pattern {
   Pattern.union([one, other.at_origin().moved(Cell { y, x })])

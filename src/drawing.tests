@@ -1,8 +1,7 @@
 import ./samples { drawn, life }
 
 fn glider_strip(columns: Int) -> Text {
-  glider = Species.identify(samples.glider, life, 4) else panic("it travels")
-  film_strip(glider, columns).join("\n")
+  film_strip(samples.species_of(samples.glider), columns).join("\n")
 }
 
 test "a film strip shows one whole stride" {

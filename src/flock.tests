@@ -1,7 +1,5 @@
-import ./samples { evolved, glider, heavyweight, life, lightweight, members, moon, seeds }
-
-fn species_of(ship: Pattern, rule: Rule) -> Species {
-  Species.identify(ship, rule, 4) else panic("it travels")
+import ./samples {
+  evolved, glider, heavyweight, life, lightweight, members, moon, seeds, species_of,
 }
 
 test "a spaceship keeps its loose sparks" {

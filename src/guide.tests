@@ -1,5 +1,5 @@
 import ./pattern { Cell, Pattern }
-import ./samples { glider, heavyweight, life, lightweight }
+import ./samples { glider, heavyweight, life, lightweight, species_of }
 import ./seeds { Seeds }
 
 const ordinary = Plan {
@@ -9,8 +9,6 @@ const ordinary = Plan {
   generations: 500,
   max_period: 200,
 }
-
-fn species_of(ship: Pattern) -> Species { Species.identify(ship, life, 4) else panic("it travels") }
 
 fn sighted(ships: [(Pattern, Int)]) -> Findings {
   var findings = Findings { fates: Map.of_pairs([(Fate.active, 1990), (Fate.died_out, 10)]) }
@@ -132,13 +130,8 @@ test paragraph_for {
 }
 
 test "the collection gains the hunt's new species in the guide's order, as the guide has them" {
-  schick_engine = samples.drawn(
-    ".o..o/o/o...o/oooo.........oo/......ooo.....oo/......oo.oo......ooo/"
-      + "......ooo.....oo/oooo.........oo/o...o/o/.o..o"
-  )
-
   var findings = sighted([(glider, 1), (lightweight, 2), (heavyweight, 3)])
-  engine = Species.identify(schick_engine, life, 12) else panic("it travels")
+  engine = species_of(samples.schick_engine, life, 12)
   findings.creatures[engine] = Sightings { individuals: 9, worlds: 9 }
   kept = holding([(lightweight, 1)], 1)
   gained = gains(findings, kept)

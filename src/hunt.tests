@@ -1,7 +1,9 @@
 import random
 import ./flock { Individual }
 import ./pattern { Cell, Orientation, Pattern }
-import ./samples { advanced, blinker, block, drawn, glider, life, lightweight, world_of }
+import ./samples {
+  advanced, blinker, block, drawn, glider, life, lightweight, species_of, world_of,
+}
 import ./species { Gait }
 
 const ordinary = Plan {
@@ -17,8 +19,6 @@ fn watched(start: Pattern, plan: Plan = ordinary) -> Findings {
   observer.watch(world_of(start))
   observer.findings()
 }
-
-fn species_of(ship: Pattern) -> Species { Species.identify(ship, life, 4) else panic("it travels") }
 
 test "a glider is one sighting, however long it's watched" {
   findings = watched(glider, Plan { ..ordinary, generations: each(1, 2, 3, 13, 14, 1100) })
@@ -67,7 +67,7 @@ const wide_ship = "o....o/...oo.o/........o/........o/...oo.o/o....o"
 
 test "a creature is seen though it's never one clump" {
   rule = Rule.parse("B2/S0")
-  species = Species.identify(drawn(wide_ship), rule, 6) else panic("it travels")
+  species = species_of(drawn(wide_ship), rule, 6)
   expect watched(drawn(wide_ship), Plan { ..ordinary, rule }).creatures.get(species)
     == Sightings { individuals: 1, worlds: 1 }
 }
@@ -138,7 +138,7 @@ test "an observer that has to catch up often finds what one that never does find
 
 fn plain_individuals(group: Pattern, plan: Plan) -> List<Individual> {
   period = samples.plain_period(group, plan.rule, plan.max_period) else return []
-  flock.individuals(group, Species.identify(group, plan.rule, period) else panic("it travels"))
+  flock.individuals(group, species_of(group, plan.rule, period))
 }
 
 // The plain version takes every census, and simulates each clump and wide group that it hasn't met
@@ -226,7 +226,7 @@ test "a lone creature is seen at any census, in any phase" {
   set_time_limit(120s)
   (notation, drawing) = menagerie[each(0..menagerie.size)]
   rule = Rule.parse(notation)
-  species = Species.identify(drawn(drawing), rule, 30) else panic("it travels")
+  species = species_of(drawn(drawing), rule, 30)
   for age in 0..8 {
     start = samples.evolved(drawn(drawing), rule, age)
     for generations in [1, 2, 13] {
@@ -329,10 +329,7 @@ test "a part that flies alone keeps its sighting, and isn't taken for another of
   })
 
   expect found.creatures == Map.of_pairs([
-    (
-      Species.identify(engine, life, 12) else panic("it travels"),
-      Sightings { individuals: 1, worlds: 1 },
-    ),
+    (species_of(engine, life, 12), Sightings { individuals: 1, worlds: 1 }),
     (species_of(lightweight), Sightings { individuals: lightweights, worlds: 1 }),
   ])
 }

@@ -70,6 +70,10 @@ pub fn plain_period(start: Pattern, rule: Rule, max_period: Int) -> Int? {
   none
 }
 
+pub fn species_of(ship: Pattern, rule: Rule = life, max_period: Int = 4) -> Species {
+  Species.identify(ship, rule, max_period) else panic("it travels")
+}
+
 // Returns the species of each creature in a pattern. It's empty if the pattern doesn't travel.
 pub fn members(seen: Pattern, rule: Rule, max_period: Int) -> List<Species> {
   flock.split(Species.identify(seen, rule, max_period) else return [])
