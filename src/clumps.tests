@@ -45,7 +45,7 @@ test "a clump comes out whole, wherever it falls in a window or beyond one" {
   }
 }
 
-test "so does a dotted line, which can step over a window's outermost cells" {
+test "a dotted line comes out whole, though it can step over a window's outermost cells" {
   line = drawn("o.".repeat(each(8, 17, 18, 22, 31))).oriented(each(:unchanged, :mirror_diagonal))
   for offset in 120..128 {
     placed = line.moved(Cell { y: offset, x: offset })
@@ -109,7 +109,7 @@ test "the clumps and wide groups are those of a plain search" (seed: u32) {
   expect_plain_census(scattered, Pattern([]))
 }
 
-test "one is only left out if the very same one was there before" (seed: u32) {
+test "a clump or a wide group is only left out if the very same one was there before" (seed: u32) {
   set_time_limit(120s)
   var rng = random.new(seed)
   cells = List.filled_by(rng.below(2000), _ => Cell { y: rng.below(128), x: rng.below(128) })

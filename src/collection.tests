@@ -49,7 +49,7 @@ test "a pattern has to travel exactly as it's given" {
     == Collection { tried: 1, traveled: 0, lines: Map() }
 }
 
-test "it has to do so under this rule, and within the longest period" {
+test "a pattern has to travel under the hunt's rule, and within its longest period" {
   expect collected([glider], life, 3).traveled == 0
   expect collected([glider], Rule.parse(each("B2/S", "B13/S23", "B4/S23")), 200).traveled == 0
 }
@@ -106,7 +106,10 @@ test "a crowd of ships, convoys and debris gives what a plain simulation does" {
   expect 50 < found.traveled < 350
 }
 
-test "so do small patterns under any rule" (rule: Rule, pictures: [u32; 8]) {
+test "small patterns give what a plain simulation does, under any rule" (
+  rule: Rule,
+  pictures: [u32; 8],
+) {
   patterns = pictures.map(bits => samples.from_bits(bits & 0x0f0f_0f0f))
   huntable = samples.huntable(rule)
   expect collected(patterns, huntable, 5) == plainly_collected(patterns, huntable, 5)

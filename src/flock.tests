@@ -40,11 +40,11 @@ test "two creatures in formation are two creatures, however close they fly" {
   expect expect_told_apart(lightweight, evolved(heavyweight, life, phase), life) > 0
 }
 
-test "so are two that move at the speed of light" {
+test "two creatures in formation at the speed of light are two creatures" {
   expect expect_told_apart(moon, moon, seeds) > 0
 }
 
-test "a line of three is three" {
+test "a line of three gliders is three creatures" {
   line = Pattern.union([0, 5, 10].map(x => glider.moved(Cell { y: 0, x })))
   expect members(line, life, 4) == List.filled(3, species_of(glider, life))
 }

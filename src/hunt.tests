@@ -198,7 +198,7 @@ test "no shortcut changes a world's sightings, under any rule" (any_rule: Rule, 
   )
 }
 
-test "nor under rules that have many small creatures" {
+test "no shortcut changes a world's sightings, under rules that have many small creatures" {
   set_time_limit(120s)
   rule = Rule.parse(each("B2/S0", "B2/S", "B368/S245", "B38/S135"))
   expect_plain_sightings(Plan { ..ordinary, rule, generations: 54, max_period: 7 }, each(0..4))
@@ -272,7 +272,7 @@ fn fleet(ship: Pattern, rule: Rule, edit rng: random.Rng) -> World {
   })))
 }
 
-test "nor under generated rules that have a traveler, with a fleet of them about" (seed: u32) {
+test "no shortcut changes a fleet's sightings, under generated rules" (seed: u32) {
   set_time_limit(120s)
   var rng = random.new(seed)
   (notation, drawing) = menagerie[rng.below(menagerie.size)]
@@ -296,7 +296,7 @@ test "nor under generated rules that have a traveler, with a fleet of them about
 
 // Each plot has a few ships that head the same way. Some collide, and the rest fly in one clump, in
 // one wide group or apart.
-test "nor when they fly in close formation" (seed: u32) {
+test "no shortcut changes the sightings of ships in close formation" (seed: u32) {
   set_time_limit(120s)
   var rng = random.new(seed)
   (notation, drawing) = menagerie[rng.below(menagerie.size)]
@@ -389,7 +389,7 @@ fn convoy(age: Int) -> Pattern {
   }))
 }
 
-test "so has one whose creatures are only seen in some of its censuses" {
+test "skipping a cycle loses no creature that's only seen in some of its censuses" {
   set_time_limit(120s)
   start = convoy(each(0, 1))
   plan = Plan { ..ordinary, generations: each(13, 26, 208, 220, 221, 222, 300), max_period: 4 }

@@ -133,7 +133,7 @@ test "a collection keeps what it had and gains what's new, just once" with scena
   })
 }
 
-test "it doesn't gain a creature that it has in another pose, or in a flock" with scenarios {
+test "a collection doesn't gain a creature that it has in another pose or a flock" with scenarios {
   had = "x = 0, y = 0\n" + each("3o$o$bo!", "bo9bo$2bo9bo$3o7b3o!")
   with_tool(() => {
     write_file("zoo", had)
@@ -142,7 +142,7 @@ test "it doesn't gain a creature that it has in another pose, or in a flock" wit
   })
 }
 
-test "nor one that it has on lines that end in carriage returns" with scenarios {
+test "a collection doesn't gain what it has on lines that end in carriage returns" with scenarios {
   had = "#N Block\rx = 2, y = 2\r2o$2o!\r\n\r#N Glider\rx = 3, y = 3\robo$b2o$\rbo!\r"
   with_tool(() => {
     write_file("zoo", had)
@@ -152,7 +152,7 @@ test "nor one that it has on lines that end in carriage returns" with scenarios 
   })
 }
 
-test "neither of two collections is written" with scenarios {
+test "if two collections are given, neither is written" with scenarios {
   with_tool(() => {
     result = run_command("{small_hunt} -c a.rle --collection b.rle")
     expect result.exit_code == 2 and result.stdout == ""
@@ -192,7 +192,7 @@ test "a malformed collection is refused with its line, under any rule that's hun
   })
 }
 
-test "so is one that can't be read" with scenarios {
+test "a collection that can't be read is refused" with scenarios {
   with_tool(() => {
     write_file("folder/zoo", "")
     result = run_command("{small_hunt} -c folder")
@@ -200,7 +200,7 @@ test "so is one that can't be read" with scenarios {
   })
 }
 
-test "if it can't be written, the guide is still printed" with scenarios {
+test "if the collection can't be written, the guide is still printed" with scenarios {
   with_tool(() => {
     result = run_command("{small_hunt} -c nowhere/zoo")
     expect result.exit_code == 1 and result.stderr.contains("can't write the collection")

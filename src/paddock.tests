@@ -77,7 +77,7 @@ test "each pen matches a plain simulation, under any rule" (rule: Rule, seed: u3
   expect_plain_stays(samples.huntable(rule), 2 * rng.between(8, 32), 8 * rng.between(1, 8), seed)
 }
 
-test "so does each pen of Life, in the narrowest and the widest paddock" {
+test "each pen of Life matches a plain simulation, in the narrowest and the widest paddock" {
   expect_plain_stays(life, each(16, 42, 64), each(8, 64), 1)
 }
 

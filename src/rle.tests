@@ -35,7 +35,7 @@ test "a comment or a rule needn't be UTF-8" {
   expect entries(concat(["#O G", [0xf6], "del\nx = 1, y = 1, rule = ", [0xff], "\no!"])).size == 1
 }
 
-test "anything else is refused, with its line" {
+test "a malformed file is refused, with its line" {
   (text, line, problem) = each(
     ("bo$2bo$3o!", 1, Problem.bad_header),
     ("\n#C\nx = 3\no!", 3, Problem.bad_header),

@@ -13,7 +13,7 @@ test "either list of counts can be empty" {
   expect Rule.parse("B/S08") == Rule { birth: 0, survival: 0b1_0000_0001 }
 }
 
-test "anything else is refused" {
+test "a malformed rule is refused" {
   expect Rule.parse(each("", "life", "23/3", "B3", "S23", "B3/23")) fails :malformed
   expect Rule.parse(each("B9/S23", "B3/S2a", "B3//S23", "B3/S23/4", "B3/S²")) fails :bad_count
 }

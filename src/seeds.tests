@@ -32,7 +32,7 @@ test label_of {
   "9,007-08" => "seeds 9,007-08"
 }
 
-test "anything else is refused" {
+test "a malformed list of seeds is refused" {
   expect Seeds.parse(each("", ",", "1,", ",1", "1,,2")) fails :empty_item
   expect Seeds.parse(each("1-0", "1,9-7", "10-9")) fails :backward
   for item in ["x", "-", "-1", "1-", "1--2", "1-2-3", "+1", "1-+2", " 1", "1 -2", "1.0", "1–2"] {

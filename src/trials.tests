@@ -36,7 +36,7 @@ test "spaceships travel, in every direction" {
   expect travel_period(packed(samples.moon.oriented(way)), Circuit(samples.seeds), 9) == 1
 }
 
-test "nothing else does" {
+test "what isn't a spaceship doesn't travel, even if it turns into one" {
   becomes_glider = drawn(".o...o/..o/ooo")
   other = each(samples.block, samples.blinker, samples.r_pentomino, drawn("o"), becomes_glider)
   expect travel_period(packed(other), Circuit(life), Int.max_value()) is none
@@ -71,7 +71,7 @@ test "a traveler isn't taken for a cycle, however long its period" {
   expect travel_period(shape, Circuit(slow_rule), each(255, 256, 257, 5647)) is none
 }
 
-test "nor is it in a crowd, whatever phase it starts in, while its forerunner is given up on" {
+test "a slow traveler in a crowd isn't taken for a cycle, while its forerunner is given up on" {
   set_time_limit(120s)
   var shapes = List<Shape>(), phase = slow_ship
   for _ in 0..5 {
@@ -107,7 +107,7 @@ test "the verdicts are a plain simulation's, under any rule" (rule: Rule, seed: 
   _ = expect_plain_periods(samples.huntable(rule), seed, 20, 1 + seed % 12)
 }
 
-test "so they are when the paddocks are crowded, under rules that have small travelers" {
+test "crowded paddocks give a plain simulation's verdicts, under rules that have small travelers" {
   set_time_limit(120s)
   rule = Rule.parse(each("B3/S23", "B368/S245", "B2/S0"))
   expect expect_plain_periods(rule, 1, 1500, 8).any(period => period is not none)
