@@ -3,7 +3,7 @@ import io
 import ./circuit { Circuit }
 import ./flock
 import ./frame { Frame }
-import ./hunt { Plan }
+import ./plan { Plan }
 import ./rle { Entry }
 import ./species { Species }
 import ./trials { Journey, Trials, Verdict }

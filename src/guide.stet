@@ -1,8 +1,9 @@
 // Writes up a hunt as a field guide.
 import ./collection { Collection, Specimen }
 import ./drawing
-import ./hunt { Fate, Findings, Plan }
+import ./hunt { Fate, Findings }
 import ./names
+import ./plan { Plan }
 import ./row
 import ./rule { Counts, Rule, listed }
 import ./shape

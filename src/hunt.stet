@@ -9,46 +9,14 @@ import ./escape { Escape }
 import ./frame { Frame }
 import ./history { History, census_interval, look_back }
 import ./patch
+import ./plan { Plan }
 import ./rule { Rule }
-import ./seeds { Seeds }
 import ./small { Key, Memory }
 import ./species { Species }
 import ./tally { Census, Sightings, Tally, Traveler }
 import ./trials { Ticket, Trials }
 import ./twins { Build }
 import ./world { World, cell_count }
-
-pub type Positive = Int where it >= 1, "must be at least 1"
-
-pub data Plan {
-  rule: Rule,
-  seeds: Seeds,
-  worlds_per_seed: Positive,
-  generations: Positive,
-  max_period: Positive,
-}
-
-// Returns none if there would be more worlds in all than one seed may have.
-pub fn total_worlds(seeds: Seeds, worlds_per_seed: Positive) -> Positive? {
-  Positive.of(seeds.count() * worlds_per_seed)
-}
-
-pub fn Plan.worlds(self) -> Positive {
-  total_worlds(@seeds, @worlds_per_seed) else panic("too many worlds are refused before a hunt")
-}
-
-// A hunt numbers its worlds from 0, one seed after another. Returns a world's seed, and its index
-// among that seed's worlds.
-fn Plan.origin(self, number: Int) -> (u64, Int) {
-  (@seeds.at(number / @worlds_per_seed), number % @worlds_per_seed)
-}
-
-// No world has two numbers, whatever the list of seeds repeats.
-pub proof fn origins_differ(plan: Plan, earlier: Int, later: Int) {
-  require 0 <= earlier < later < plan.worlds()
-
-  claim plan.origin(earlier) != plan.origin(later)
-}
 
 // How a world was doing when we stopped watching it.
 pub type Fate = died_out | settled | active | overrun

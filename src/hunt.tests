@@ -4,6 +4,7 @@ import ./pattern { Cell, Orientation, Pattern }
 import ./samples {
   advanced, blinker, block, drawn, glider, life, lightweight, species_of, world_of,
 }
+import ./seeds { Seeds }
 import ./species { Gait }
 
 const ordinary = Plan {

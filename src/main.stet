@@ -5,7 +5,8 @@ import cli
 import io
 import ./collection { Collection }
 import ./guide
-import ./hunt { Plan, Positive }
+import ./hunt
+import ./plan { Plan, Positive, total_worlds }
 import ./rule { Rule }
 import ./seeds { Seeds }
 
@@ -37,7 +38,7 @@ fn main() -> u8 {
     return cli.report(cli.invalid("fieldguide", e.message))
   }
 
-  if hunt.total_worlds(seeds, options.worlds) is none {
+  if total_worlds(seeds, options.worlds) is none {
     message: LogLine = "--seed and --worlds come to more than {Int.max_value()} worlds in all"
     return cli.report(cli.invalid("fieldguide", message))
   }
