@@ -102,20 +102,24 @@ type Observer {
   new_trials: List<(Build, Ticket)> = [],  // These are from this census.
   fates: Map<Fate, Int> = Map(),
   census: Census = Census { world: 0, number: 0 },
-  max_remembered: Size = 1 << 13,
+  max_remembered: Size,
 }
   claim @circuit.rule == @plan.rule
 
 // A clump or a wide group that's on trial, and how many of it or its twins were in the census.
 data Candidate { census: Census, reach: Reach, key: Key?, count: u32 = 1 }
 
-fn Observer.new(plan: Plan) -> Observer {
+// An observer catches up once it has this many glimpses, and forgets this many travelers.
+const usual_memory = 1 << 13
+
+fn Observer.new(plan: Plan, max_remembered: Size = usual_memory) -> Observer {
   circuit = Circuit(plan.rule)
   Observer {
     plan,
     circuit,
     trials: Trials(circuit, Escape.under(plan.rule), plan.max_period),
     tally: Tally(plan.rule, plan.max_period),
+    max_remembered,
   }
 }
 

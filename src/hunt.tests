@@ -15,11 +15,14 @@ const ordinary = Plan {
   max_period: 30,
 }
 
-fn watched(start: Pattern, plan: Plan = ordinary) -> Findings {
-  var observer = Observer(plan)
-  observer.watch(world_of(start))
+// What one observer finds in these worlds.
+fn observed(starts: [World], plan: Plan, max_remembered: Size = usual_memory) -> Findings {
+  var observer = Observer(plan, max_remembered)
+  for start in starts { observer.watch(start) }
   observer.findings()
 }
+
+fn watched(start: Pattern, plan: Plan = ordinary) -> Findings { observed([world_of(start)], plan) }
 
 test "a glider is one sighting, however long it's watched" {
   findings = watched(glider, Plan { ..ordinary, generations: each(1, 2, 3, 13, 14, 1100) })
@@ -100,9 +103,7 @@ test "a hunt on all cores adds up to its worlds, each watched with no memory" {
   plan = Plan { ..ordinary, seeds, worlds_per_seed, generations: 60, max_period: 8 }
   listed = list.split(',').map(item => item.to_u64() else panic("it's a seed"))
   worlds = listed.flat_map(seed => List.filled_by(worlds_per_seed, index => {
-    var observer = Observer { ..Observer(plan), max_remembered: 0 }
-    observer.watch(patch.stirred_world(seed, index))
-    observer.findings()
+    observed([patch.stirred_world(seed, index)], plan, max_remembered: 0)
   }))
 
   findings = run(plan)
@@ -127,14 +128,8 @@ test "an observer that has to catch up often finds what one that never does find
     max_period: 4,
   }
 
-  var patient = Observer(plan)
-  var forgetful = Observer { ..Observer(plan), max_remembered: each(1, 8) }
-  for index in 0..30 {
-    patient.watch(patch.stirred_world(plan.seeds.at(0), index))
-    forgetful.watch(patch.stirred_world(plan.seeds.at(0), index))
-  }
-
-  expect forgetful.findings() == patient.findings()
+  starts = List.filled_by(30, index => patch.stirred_world(plan.seeds.at(0), index))
+  expect observed(starts, plan, max_remembered: each(1, 8)) == observed(starts, plan)
 }
 
 fn plain_individuals(group: Pattern, plan: Plan) -> List<Individual> {
@@ -173,9 +168,7 @@ fn plain_sightings(start: World, plan: Plan) -> Map<Species, Sightings> {
 
 fn expect_plain_sightings(plan: Plan, index: Int) {
   start = patch.stirred_world(plan.seeds.at(0), index)
-  var observer = Observer(plan)
-  observer.watch(start)
-  expect observer.findings().creatures == plain_sightings(start, plan)
+  expect observed([start], plan).creatures == plain_sightings(start, plan)
 }
 
 test "a world's sightings are those of a plain census" {
@@ -282,10 +275,8 @@ test "no shortcut changes a fleet's sightings, under generated rules" (seed: u32
   for generations in [rng.between(1, 2), rng.between(3, 80)] {
     plan = Plan { ..ordinary, rule, generations, max_period: rng.between(12, 16) }
 
-    // One that remembers little settles its tally, and forgets its travelers, between censuses.
-    var observer = Observer { ..Observer(plan), max_remembered: Size(1) << rng.below(8) }
-    observer.watch(start)
-    found = observer.findings().creatures
+    // With little memory, the tally is settled and its travelers are forgotten between censuses.
+    found = observed([start], plan, max_remembered: Size(1) << rng.below(8)).creatures
     expect found == plain_sightings(start, plan)
 
     // The first plot's ship is seen at once, unless it may be in a phase that isn't one wide group.
@@ -314,9 +305,8 @@ test "no shortcut changes the sightings of ships in close formation" (seed: u32)
   })))
 
   plan = Plan { ..ordinary, rule, generations: rng.between(1, 15), max_period: 12 }
-  var observer = Observer { ..Observer(plan), max_remembered: Size(1) << rng.below(8) }
-  observer.watch(start)
-  expect observer.findings().creatures == plain_sightings(start, plan)
+  found = observed([start], plan, max_remembered: Size(1) << rng.below(8)).creatures
+  expect found == plain_sightings(start, plan)
 }
 
 // In this phase, each of the engine's two escorts is a clump that flies alone.
@@ -363,19 +353,15 @@ test "a world that has settled explodes if a later census sees its fuller phase"
 
   plan = Plan { ..ordinary, rule: Rule.parse("B345678/S45678"), generations }
   start = patch.stirred_world(586, 0)
-  var observer = Observer(plan)
-  observer.watch(start)
   expect plain_fate(start, plan) == expected
-  expect observer.findings().fates.keys() == [expected]
+  expect observed([start], plan).fates.keys() == [expected]
 }
 
 test "a world that's in a cycle has the fate and sightings that it would if it were watched" {
   set_time_limit(120s)
   plan = Plan { ..ordinary, rule: Rule.parse("B368/S245"), generations: each(130, 131, 132, 200) }
   start = patch.stirred_world(1, each(0..12))
-  var observer = Observer(plan)
-  observer.watch(start)
-  findings = observer.findings()
+  findings = observed([start], plan)
   expect findings.fates.keys() == [plain_fate(start, plan)]
   expect findings.creatures == plain_sightings(start, plan)
 }
