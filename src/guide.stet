@@ -106,7 +106,7 @@ table outcome(fate: Fate) -> Str {
   :died_out => "died out"
   :settled  => "settled down"
   :active   => "stayed active"
-  :overrun  => "exploded"
+  :exploded => "exploded"
 }
 
 fn verdict(plan: Plan, findings: Findings) -> Text {
@@ -142,9 +142,9 @@ fn remark(rule: Rule, usual_fate: Fate?, found_any: Bool) -> Str? {
 }
 
 table advice(usual_fate: Fate?, found_any: Bool) -> Str? {
-  some(:overrun)  | true  => "This universe explodes, so its creatures have to outrun it."
+  some(:exploded) | true  => "This universe explodes, so its creatures have to outrun it."
   _               | true  => none
-  some(:overrun)  | false => "This universe explodes. Try fewer counts for birth or survival."
+  some(:exploded) | false => "This universe explodes. Try fewer counts for birth or survival."
   some(:died_out) | false => "This universe is barren. Try more counts for birth or survival."
   _               | false => "Its creatures may just be rare. Try more --worlds, or another --seed."
 }

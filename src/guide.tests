@@ -75,10 +75,10 @@ test "the commonest come first, and ties don't depend on which was found first" 
 
 test "an empty guide says why it's empty" {
   (notation, fate, expected) = each(
-    ("B3/S12345", Fate.overrun, "This universe explodes."),
+    ("B3/S12345", Fate.exploded, "This universe explodes."),
     ("B3/S", Fate.died_out, "This universe is barren."),
     ("B3/S23", Fate.settled, "Its creatures may just be rare."),
-    ("B13/S23", Fate.overrun, "With birth on 1,"),
+    ("B13/S23", Fate.exploded, "With birth on 1,"),
     ("B45/S23", Fate.settled, "Without birth on 2 or 3,"),
   )
 
@@ -91,7 +91,7 @@ test "several seeds' worlds are counted together, for the columns, the rarities 
   several = Plan { ..ordinary, seeds: Seeds.parse("9,01-3"), worlds_per_seed: 500 }
   var findings = sighted([(glider, each(10, 11, 100, 101, 500, 501))])
   exploded = each(1000, 1001)
-  findings.fates = Map.of_pairs([(Fate.overrun, exploded), (Fate.active, 2000 - exploded)])
+  findings.fates = Map.of_pairs([(Fate.exploded, exploded), (Fate.active, 2000 - exploded)])
   expect write(several, findings) == write(ordinary, findings).replace("seed 7.", "seeds 9,01-3.")
 }
 

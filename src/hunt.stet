@@ -19,7 +19,7 @@ import ./twins { Build }
 import ./world { World, cell_count }
 
 // How a world was doing when we stopped watching it.
-pub type Fate = died_out | settled | active | overrun
+pub type Fate = died_out | settled | active | exploded
 
 pub data Findings { creatures: Map<Species, Sightings> = Map(), fates: Map<Fate, Int> = Map() }
 
@@ -125,14 +125,14 @@ fn Observer.new(plan: Plan, max_remembered: Size = usual_memory) -> Observer {
 
 // Whether the plain simulation's population has doubled by this age, and fills an eighth of the
 // world, or else whether it hasn't.
-spec fn crowding_is(answer: Bool, start: World, rule: Rule, age: Int) -> Bool {
+spec fn looks_exploded_at(answer: Bool, start: World, rule: Rule, age: Int) -> Bool {
   opaque
   any now: World {
-    now.is_after(start, rule, age) and is_crowded(now, start) == answer
+    now.is_after(start, rule, age) and looks_exploded(now, start) == answer
   }
 }
 
-spec fn is_crowded(now: World, start: World) -> Bool {
+spec fn looks_exploded(now: World, start: World) -> Bool {
   now.population() >= 2 * start.population() and 8 * now.population() >= cell_count
 }
 
@@ -140,15 +140,15 @@ spec fn is_census(age: Int, generations: Int) -> Bool {
   1 <= age <= generations and (age % census_interval == 0 or age == generations)
 }
 
-// Whether some census finds the world crowded, or else whether each one finds that it isn't.
-spec fn explosion_is(answer: Bool, start: World, rule: Rule, generations: Int) -> Bool {
+// Whether some census finds that the world looks exploded, or else whether none does.
+spec fn ever_looks_exploded(answer: Bool, start: World, rule: Rule, generations: Int) -> Bool {
   if answer {
     any age: Int {
-      is_census(age, generations) and crowding_is(true, start, rule, age)
+      is_census(age, generations) and looks_exploded_at(true, start, rule, age)
     }
   } else {
     every age: Int {
-      if is_census(age, generations) { crowding_is(false, start, rule, age) }
+      if is_census(age, generations) { looks_exploded_at(false, start, rule, age) }
     }
   }
 }
@@ -165,37 +165,42 @@ simd fn Observer.watch(edit self, start: World) {
 
   // However early it's left, a world has exploded just if one of its censuses would say so.
   claim before fate(has_exploded, _, _) {
-    explosion_is(has_exploded, start, old @plan.rule, old @plan.generations)
+    ever_looks_exploded(has_exploded, start, old @plan.rule, old @plan.generations)
   }
 
   var history = History(start, @circuit), earlier = copy start, scratch = World(), frame = Frame {}
 
-  // A world is overrun once its population has doubled and fills an eighth of it. That stands even
-  // if it dies later, as a replicator does when it meets itself around the edges.
-  overrun_population = max(2 * history.population(), cell_count / 8)
-  var remaining: Int = @plan.generations, is_settled = false, is_overrun = false
+  // A world has exploded once its population has doubled and fills an eighth of it. That stands
+  // even if it dies later, as a replicator does when it meets itself around the edges.
+  exploded_population = max(2 * history.population(), cell_count / 8)
+  var remaining: Int = @plan.generations, is_settled = false, has_exploded = false
   while remaining > 0 and not is_settled {
     invariant remaining >= 0 and history.age + remaining == @plan.generations
     invariant history.is_regular or remaining < census_interval + look_back
     invariant remaining >= look_back
       or earlier.is_after(start, @plan.rule, max(history.age - look_back, 0))
     invariant remaining == 0 or history.age % census_interval == 0
-    invariant if is_overrun {
-      explosion_is(true, start, @plan.rule, @plan.generations)
+    invariant if has_exploded {
+      ever_looks_exploded(true, start, @plan.rule, @plan.generations)
     } else {
-      is_calm_until(history.age, start, @plan.rule, @plan.generations)
+      is_unexploded_until(history.age, start, @plan.rule, @plan.generations)
     }
 
     invariant if is_settled and remaining > 0 {
-      has_settled(history) and (is_overrun or not is_crowded(history.latest(), start))
+      has_settled(history) and (has_exploded or not looks_exploded(history.latest(), start))
     }
 
     stride = min(remaining, census_interval)
     history.advance(@circuit, stride, edit earlier, edit scratch)
     remaining -= stride
     is_settled = history.latest().is_same_as(earlier)
-    is_overrun = is_overrun or history.population() >= overrun_population
-    prove crowding_is(history.population() >= overrun_population, start, @plan.rule, history.age)
+    has_exploded = has_exploded or history.population() >= exploded_population
+    prove looks_exploded_at(
+      history.population() >= exploded_population,
+      start,
+      @plan.rule,
+      history.age,
+    )
     if @plan.rule.allows_travel() { @take_census(history.latest(), earlier, edit frame) }
 
     // Once a world is in a cycle, its censuses only repeat, apart from one that's cut short at the
@@ -203,8 +208,8 @@ simd fn Observer.watch(edit self, start: World) {
     repeats = (remaining - look_back) / census_interval
     spec taken = history.age / census_interval
     if not is_settled and repeats > 0 and history.skip_repeats(repeats) {
-      proof if not is_overrun {
-        repeats_are_calm(start, @plan.rule, @plan.generations, taken, repeats)
+      proof if not has_exploded {
+        repeats_are_unexploded(start, @plan.rule, @plan.generations, taken, repeats)
       }
 
       remaining -= repeats * census_interval
@@ -219,12 +224,17 @@ simd fn Observer.watch(edit self, start: World) {
   if next_stride % 2 == 1 {
     var other = World()
     other.succeed(history.latest(), @circuit, 1, edit scratch)
-    is_overrun = is_overrun or other.population() >= overrun_population
+    has_exploded = has_exploded or other.population() >= exploded_population
     proof phase_recurs(history, other, 1)
-    prove crowding_is(is_crowded(other, start), start, @plan.rule, history.age + next_stride)
+    prove looks_exploded_at(
+      looks_exploded(other, start),
+      start,
+      @plan.rule,
+      history.age + next_stride,
+    )
   }
 
-  @fates.increment(fate(is_overrun, history.population(), is_settled))
+  @fates.increment(fate(has_exploded, history.population(), is_settled))
   @census.world += 1
 }
 
@@ -288,8 +298,8 @@ fn Observer.findings(edit self) -> Findings {
   Findings { creatures: @tally.totals(), fates: @fates }
 }
 
-table fate(is_overrun: Bool, population: Int, is_settled: Bool) -> Fate {
-  true  | _ | _     => :overrun
+table fate(has_exploded: Bool, population: Int, is_settled: Bool) -> Fate {
+  true  | _ | _     => :exploded
   false | 0 | _     => :died_out
   false | _ | true  => :settled
   false | _ | false => :active

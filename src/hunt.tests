@@ -88,12 +88,12 @@ test "a world that's down to blinkers has settled, even one generation after a c
   expect watched(start, Plan { ..ordinary, generations: 14 }).fates.keys() == [:settled]
 }
 
-test "a replicator has overrun its world, though it cancels itself out around the edges" {
+test "a replicator has exploded, though it cancels itself out around the edges" {
   replicator = Rule.parse("B1357/S1357")
   expect advanced(world_of(glider), replicator, 100).population() == 0
   patches =
     Pattern.union([0, 1, 2, 3, 4, 5, 6, 7].map(i => glider.moved(Cell { y: 5 * i, x: 3 * i })))
-  expect watched(patches, Plan { ..ordinary, rule: replicator }).fates.keys() == [:overrun]
+  expect watched(patches, Plan { ..ordinary, rule: replicator }).fates.keys() == [:exploded]
 }
 
 test "a hunt on all cores adds up to its worlds, each watched with no memory" {
@@ -327,28 +327,28 @@ test "a part that flies alone keeps its sighting, and isn't taken for another of
 
 // The plain version watches every generation, even of a world that has settled or is in a cycle.
 fn plain_fate(start: World, plan: Plan) -> Fate {
-  var worlds: List<World> = [start], is_overrun = false
+  var worlds: List<World> = [start], has_exploded = false
   for generation in 1..=plan.generations {
     worlds.push(advanced(worlds[generation - 1], plan.rule, 1))
     if generation % 13 != 0 and generation != plan.generations { continue }
     population = worlds[generation].population()
-    is_overrun = is_overrun or population >= max(2 * start.population(), 2048)
+    has_exploded = has_exploded or population >= max(2 * start.population(), 2048)
   }
 
   last = worlds[plan.generations]
-  fate(is_overrun, last.population(), last == worlds[max(plan.generations - 2, 0)])
+  fate(has_exploded, last.population(), last == worlds[max(plan.generations - 2, 0)])
 }
 
-// From generation 26 on, this world alternates, and it's only crowded in the odd generations.
+// From generation 26 on, this world alternates, and it only looks exploded in odd generations.
 test "a world that has settled explodes if a later census sees its fuller phase" {
   (generations, expected) = each(
     (26, Fate.settled),
-    (27, Fate.overrun),
+    (27, Fate.exploded),
     (28, Fate.settled),
     (38, Fate.settled),
-    (39, Fate.overrun),
-    (40, Fate.overrun),
-    (500, Fate.overrun),
+    (39, Fate.exploded),
+    (40, Fate.exploded),
+    (500, Fate.exploded),
   )
 
   plan = Plan { ..ordinary, rule: Rule.parse("B345678/S45678"), generations }

@@ -1,41 +1,47 @@
 // Why the censuses that aren't taken can't change whether a world has exploded.
 part of hunt
 
-spec fn is_calm_until(end: Int, start: World, rule: Rule, generations: Int) -> Bool {
+spec fn is_unexploded_until(end: Int, start: World, rule: Rule, generations: Int) -> Bool {
   every age: Int {
-    if age <= end and is_census(age, generations) { crowding_is(false, start, rule, age) }
+    if age <= end and is_census(age, generations) { looks_exploded_at(false, start, rule, age) }
   }
 }
 
-proof fn repeats_are_calm(start: World, rule: Rule, generations: Int, taken: Int, repeats: Int) {
+proof fn repeats_are_unexploded(
+  start: World,
+  rule: Rule,
+  generations: Int,
+  taken: Int,
+  repeats: Int,
+) {
   spec end = census_interval * (taken + repeats)
 
   require taken >= 0, repeats >= 0, end < generations
-  require is_calm_until(census_interval * taken, start, rule, generations)
+  require is_unexploded_until(census_interval * taken, start, rule, generations)
   require every census in taken + 1..taken + repeats + 1 {
     history.is_a_repeat(start, rule, census, taken)
   }
 
-  claim is_calm_until(end, start, rule, generations)
+  claim is_unexploded_until(end, start, rule, generations)
 
   prove every age: Int {
     if census_interval * taken < age <= end and age % census_interval == 0 {
-      crowding_is(false, start, rule, age)
+      looks_exploded_at(false, start, rule, age)
     }
   } by {
     prove every earlier in 1..taken + 1 {
       if history.agree(start, rule, census_interval * earlier, age) {
-        crowding_is(false, start, rule, age)
+        looks_exploded_at(false, start, rule, age)
       }
     } by {
-      crowding_agrees(false, start, rule, census_interval * earlier, age)
+      repeat_looks_alike(false, start, rule, census_interval * earlier, age)
     }
   }
 }
 
-proof fn crowding_agrees(answer: Bool, start: World, rule: Rule, age: Int, other: Int) {
-  require history.agree(start, rule, age, other), crowding_is(answer, start, rule, age)
-  claim crowding_is(answer, start, rule, other)
+proof fn repeat_looks_alike(answer: Bool, start: World, rule: Rule, age: Int, other: Int) {
+  require history.agree(start, rule, age, other), looks_exploded_at(answer, start, rule, age)
+  claim looks_exploded_at(answer, start, rule, other)
 }
 
 spec fn has_settled(past: History) -> Bool {
@@ -59,7 +65,7 @@ proof fn phase_recurs(past: History, phase: World, more: Int) {
   require (more == 0 and phase == past.latest()) or phase.is_after(past.latest(), past.rule, more)
   claim every age: Int {
     if age >= past.age + more and (age - past.age - more) % 2 == 0 {
-      crowding_is(is_crowded(phase, past.start), past.start, past.rule, age)
+      looks_exploded_at(looks_exploded(phase, past.start), past.start, past.rule, age)
     }
   } by {
     laps = (age - past.age - more) / 2
