@@ -1,7 +1,8 @@
 // Writes up a hunt as a field guide.
 import ./collection { Collection, Specimen }
 import ./drawing
-import ./hunt { Fate, Findings }
+import ./fate { Fate }
+import ./hunt { Findings }
 import ./names
 import ./plan { Plan }
 import ./row

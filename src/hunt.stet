@@ -1,25 +1,19 @@
 // Runs many worlds, and counts the creatures that turn up in them.
-part proofs/hunt
-
 import cores
 import parallel
 import ./circuit { Circuit }
 import ./clumps { Reach }
 import ./escape { Escape }
+import ./fate { Course, Fate, ever_looks_exploded }
 import ./frame { Frame }
-import ./history { History, census_interval, look_back }
 import ./patch
 import ./plan { Plan }
-import ./rule { Rule }
 import ./small { Key, Memory }
 import ./species { Species }
 import ./tally { Census, Sightings, Tally, Traveler }
 import ./trials { Ticket, Trials }
 import ./twins { Build }
-import ./world { World, cell_count }
-
-// How a world was doing when we stopped watching it.
-pub type Fate = died_out | settled | active | exploded
+import ./world { World }
 
 pub data Findings { creatures: Map<Species, Sightings> = Map(), fates: Map<Fate, Int> = Map() }
 
@@ -123,36 +117,6 @@ fn Observer.new(plan: Plan, max_remembered: Size = usual_memory) -> Observer {
   }
 }
 
-// Whether the plain simulation's population has doubled by this age, and fills an eighth of the
-// world, or else whether it hasn't.
-spec fn looks_exploded_at(answer: Bool, start: World, rule: Rule, age: Int) -> Bool {
-  opaque
-  any now: World {
-    now.is_after(start, rule, age) and looks_exploded(now, start) == answer
-  }
-}
-
-spec fn looks_exploded(now: World, start: World) -> Bool {
-  now.population() >= 2 * start.population() and 8 * now.population() >= cell_count
-}
-
-spec fn is_census(age: Int, generations: Int) -> Bool {
-  1 <= age <= generations and (age % census_interval == 0 or age == generations)
-}
-
-// Whether some census finds that the world looks exploded, or else whether none does.
-spec fn ever_looks_exploded(answer: Bool, start: World, rule: Rule, generations: Int) -> Bool {
-  if answer {
-    any age: Int {
-      is_census(age, generations) and looks_exploded_at(true, start, rule, age)
-    }
-  } else {
-    every age: Int {
-      if is_census(age, generations) { looks_exploded_at(false, start, rule, age) }
-    }
-  }
-}
-
 simd fn Observer.watch(edit self, start: World) {
   // Whatever is skipped, a census is of a true generation of its world, and compares that with the
   // one that was two before it.
@@ -164,77 +128,27 @@ simd fn Observer.watch(edit self, start: World) {
   }
 
   // However early it's left, a world has exploded just if one of its censuses would say so.
-  claim before fate(has_exploded, _, _) {
-    ever_looks_exploded(has_exploded, start, old @plan.rule, old @plan.generations)
+  claim before Observer.end_world(_, fate) {
+    ever_looks_exploded(fate is :exploded, start, old @plan.rule, old @plan.generations)
   }
 
-  var history = History(start, @circuit), earlier = copy start, scratch = World(), frame = Frame {}
+  var course = Course(start, @circuit, @plan.generations), frame = Frame {}
+  while course.remaining > 0 {
+    invariant course.follows(start, @plan.rule, @plan.generations)
 
-  // A world has exploded once its population has doubled and fills an eighth of it. That stands
-  // even if it dies later, as a replicator does when it meets itself around the edges.
-  exploded_population = max(2 * history.population(), cell_count / 8)
-  var remaining: Int = @plan.generations, is_settled = false, has_exploded = false
-  while remaining > 0 and not is_settled {
-    invariant remaining >= 0 and history.age + remaining == @plan.generations
-    invariant history.is_regular or remaining < census_interval + look_back
-    invariant remaining >= look_back
-      or earlier.is_after(start, @plan.rule, max(history.age - look_back, 0))
-    invariant remaining == 0 or history.age % census_interval == 0
-    invariant if has_exploded {
-      ever_looks_exploded(true, start, @plan.rule, @plan.generations)
-    } else {
-      is_unexploded_until(history.age, start, @plan.rule, @plan.generations)
+    course.advance(@circuit)
+    if @plan.rule.allows_travel() {
+      @take_census(course.history.latest(), course.earlier, edit frame)
     }
 
-    invariant if is_settled and remaining > 0 {
-      has_settled(history) and (has_exploded or not looks_exploded(history.latest(), start))
-    }
-
-    stride = min(remaining, census_interval)
-    history.advance(@circuit, stride, edit earlier, edit scratch)
-    remaining -= stride
-    is_settled = history.latest().is_same_as(earlier)
-    has_exploded = has_exploded or history.population() >= exploded_population
-    prove looks_exploded_at(
-      history.population() >= exploded_population,
-      start,
-      @plan.rule,
-      history.age,
-    )
-    if @plan.rule.allows_travel() { @take_census(history.latest(), earlier, edit frame) }
-
-    // Once a world is in a cycle, its censuses only repeat, apart from one that's cut short at the
-    // end. Enough generations are left for the next to look back on.
-    repeats = (remaining - look_back) / census_interval
-    spec taken = history.age / census_interval
-    if not is_settled and repeats > 0 and history.skip_repeats(repeats) {
-      proof if not has_exploded {
-        repeats_are_unexploded(start, @plan.rule, @plan.generations, taken, repeats)
-      }
-
-      remaining -= repeats * census_interval
-    }
+    course.skip_ahead(@circuit)
   }
 
-  proof if remaining > 0 { phase_recurs(history, history.latest(), 0) }
+  @end_world(course.fate())
+}
 
-  // A world that has settled alternates between two phases, so later censuses see nothing stir.
-  // But if the next is an odd number of generations on, it has the other phase's population.
-  next_stride = min(remaining, census_interval)
-  if next_stride % 2 == 1 {
-    var other = World()
-    other.succeed(history.latest(), @circuit, 1, edit scratch)
-    has_exploded = has_exploded or other.population() >= exploded_population
-    proof phase_recurs(history, other, 1)
-    prove looks_exploded_at(
-      looks_exploded(other, start),
-      start,
-      @plan.rule,
-      history.age + next_stride,
-    )
-  }
-
-  @fates.increment(fate(has_exploded, history.population(), is_settled))
+fn Observer.end_world(edit self, fate: Fate) {
+  @fates.increment(fate)
   @census.world += 1
 }
 
@@ -296,11 +210,4 @@ fn Observer.hear_verdicts(edit self, to_the_end: Bool) {
 fn Observer.findings(edit self) -> Findings {
   @hear_verdicts(to_the_end: true)
   Findings { creatures: @tally.totals(), fates: @fates }
-}
-
-table fate(has_exploded: Bool, population: Int, is_settled: Bool) -> Fate {
-  true  | _ | _     => :exploded
-  false | 0 | _     => :died_out
-  false | _ | true  => :settled
-  false | _ | false => :active
 }

@@ -1,6 +1,7 @@
 import random
 import ./flock { Individual }
 import ./pattern { Cell, Orientation, Pattern }
+import ./rule { Rule }
 import ./samples {
   advanced, blinker, block, drawn, glider, life, lightweight, species_of, world_of,
 }
@@ -336,7 +337,9 @@ fn plain_fate(start: World, plan: Plan) -> Fate {
   }
 
   last = worlds[plan.generations]
-  fate(has_exploded, last.population(), last == worlds[max(plan.generations - 2, 0)])
+  if has_exploded { return :exploded }
+  if last.population() == 0 { return :died_out }
+  if last == worlds[max(plan.generations - 2, 0)] { :settled } else { :active }
 }
 
 // From generation 26 on, this world alternates, and it only looks exploded in odd generations.

@@ -1,5 +1,15 @@
 // Why the censuses that aren't taken can't change whether a world has exploded.
-part of hunt
+part of fate
+
+// Whether a world is at a census with this many generations to go, and has what the next one needs.
+spec fn can_advance(past: History, earlier: World, remaining: Int, generations: Int) -> Bool {
+  0 < remaining
+    and past.age + remaining == generations
+    and past.age % census_interval == 0
+    and (past.is_regular or remaining < census_interval + look_back)
+    and (remaining >= look_back
+      or earlier.is_after(past.start, past.rule, max(past.age - look_back, 0)))
+}
 
 spec fn is_unexploded_until(end: Int, start: World, rule: Rule, generations: Int) -> Bool {
   every age: Int {
