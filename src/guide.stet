@@ -2,8 +2,8 @@
 import ./collection { Collection, Specimen }
 import ./drawing
 import ./fate { Fate }
-import ./hunt { Findings }
 import ./names
+import ./observer { Findings }
 import ./plan { Plan }
 import ./row
 import ./rule { Counts, Rule, listed }
