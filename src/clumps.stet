@@ -2,8 +2,8 @@
 // two apart each way, which is as far as they can be and still have a neighbor in common. They're
 // in the same wide group if they're at most three apart, so a wide group is one clump or several.
 //
-// Each is flooded from one of its cells. Most fit in a window that stays in registers, and the rest
-// take sweeps over the whole world.
+// Each is flooded from one of its cells, its source. Most fit in a window that stays in registers,
+// and the rest take sweeps over the whole world.
 import ./frame { Frame, even_columns }
 import ./row { Coordinate, Row, side }
 import ./shape { max_side }
@@ -28,13 +28,13 @@ pub inline fn each_stirring(
   edit frame: Frame,
   found: fn(Frame, Reach),
 ) {
-  var cells: Blocks = [Strip {}; block_count], seeds = Seeds {}
-  sow(now, earlier, edit cells, edit seeds)
+  var cells: Blocks = [Strip {}; block_count], sources = Sources {}
+  find_sources(now, earlier, edit cells, edit sources)
 
   // The wide groups go first, since that deals with each clump that has its group to itself.
-  flood_each(now, cells, :wide, edit seeds, edit frame, found)
-  if skips_specks { weed_out_specks(now, edit seeds.clump) }
-  flood_each(now, cells, :clump, edit seeds, edit frame, found)
+  flood_each(now, cells, :wide, edit sources, edit frame, found)
+  if skips_specks { drop_specks(now, edit sources.clump) }
+  flood_each(now, cells, :clump, edit sources, edit frame, found)
 }
 
 // A world's rows in order, eight to a strip.
@@ -43,12 +43,12 @@ type Blocks = [Strip; block_count]
 const block_count = side / lane_count
 
 // Each clump and wide group that has yet to be flooded has a cell here.
-data Seeds { clump: Blocks = [Strip {}; block_count], wide: Blocks = [Strip {}; block_count] }
+data Sources { clump: Blocks = [Strip {}; block_count], wide: Blocks = [Strip {}; block_count] }
 
-// A seed is a live cell in reach of one that has changed. What has none had the same cells before,
-// and the same empty space around it. Deaths matter as much as births, since a traveler may have no
-// cell that it hadn't two generations ago.
-simd fn sow(now: World, earlier: World, edit cells: Blocks, edit seeds: Seeds) {
+// A source is a live cell in reach of one that has changed. What has none had the same cells
+// before, and the same empty space around it. Deaths matter as much as births, since a traveler may
+// have no cell that it hadn't two generations ago.
+simd fn find_sources(now: World, earlier: World, edit cells: Blocks, edit sources: Sources) {
   var two: Bands = [Strip {}; band_height], three: Bands = [Strip {}; band_height]
   for level in 0..band_height {
     (is_now, was) = (now.bands()[level], earlier.bands()[level])
@@ -59,20 +59,20 @@ simd fn sow(now: World, earlier: World, edit cells: Blocks, edit seeds: Seeds) {
   each_block(level => now.bands()[level], (i, block) => { cells[i] = block })
   each_block(
     level => world.within_two_rows(two, level),
-    (i, block) => { seeds.clump[i] = block.intersection(cells[i]) },
+    (i, block) => { sources.clump[i] = block.intersection(cells[i]) },
   )
 
   each_block(
     level => world.within_two_rows(three, level)
       .union(across_bands(three, level - 3))
       .union(across_bands(three, level + 3)),
-    (i, block) => { seeds.wide[i] = block.intersection(cells[i]) },
+    (i, block) => { sources.wide[i] = block.intersection(cells[i]) },
   )
 }
 
-simd fn weed_out_specks(now: World, edit seeds: Blocks) {
+simd fn drop_specks(now: World, edit sources: Blocks) {
   kept = specks.all_but_specks(now)
-  each_block(level => kept[level], (i, block) => { seeds[i] = seeds[i].intersection(block) })
+  each_block(level => kept[level], (i, block) => { sources[i] = sources[i].intersection(block) })
 }
 
 // Given the strip at each level of the bands, passes on each block with its index.
@@ -90,19 +90,19 @@ inline fn flood_each(
   now: World,
   cells: Blocks,
   reach: Reach,
-  edit seeds: Seeds,
+  edit sources: Sources,
   edit frame: Frame,
   found: fn(Frame, Reach),
 ) {
   for block in 0..block_count {
     loop {
-      pending = if reach is :wide { seeds.wide[block] } else { seeds.clump[block] }
+      pending = if reach is :wide { sources.wide[block] } else { sources.clump[block] }
       lane = pending.live_lanes().trailing_zeros()
       if lane == lane_count { break }
-      x = pending.row(lane).first_column() else panic("the row has a seed")
+      x = pending.row(lane).first_column() else panic("the row has a source")
       y = block * lane_count + lane
-      flooded = flood_window(cells, x, y, reach, edit seeds, edit frame)
-        else flood_world(now, x, y, reach, edit seeds, edit frame)
+      flooded = flood_window(cells, x, y, reach, edit sources, edit frame)
+        else flood_world(now, x, y, reach, edit sources, edit frame)
       if frame.trim(flooded.row_count) is not none { found(frame, flooded.reach) }
     }
   }
@@ -111,35 +111,35 @@ inline fn flood_each(
 // How many rows of the frame were used, and the least reach that links their cells.
 data Flooded { row_count: Size, reach: Reach }
 
-// Floods the clump or the wide group that has cell (x, y), takes it out of the seeds and puts it in
-// the frame. If it has several clumps, each gets seeds. Returns none if it comes too near the
+// Floods the clump or the wide group that has cell (x, y), takes it out of the sources and puts it
+// in the frame. If it has several clumps, each gets sources. Returns none if it comes too near the
 // window's edge.
 inline fn flood_window(
   cells: Blocks,
   x: Coordinate,
   y: Coordinate,
   reach: Reach,
-  edit seeds: Seeds,
+  edit sources: Sources,
   edit frame: Frame,
 ) -> Flooded? {
-  // Seeds are taken from the top down, so most of a group is below its first.
+  // Sources are taken from the top down, so most of a group is below its first.
   top = y + side - 4
   place = Place { first_block: top / lane_count, turn: (x / 2 + 48) % 64 }
-  seed = Row.only(32 + x % 2).folded()
+  source = Row.only(32 + x % 2).folded()
   var short = [words(_ => 0); 3], needed = Reach.clump
   for i in 0..2 {
     short[i] =
-      words(k => if u64(i * lane_count + k) == u64(top % lane_count + 4) { seed } else { 0 })
+      words(k => if u64(i * lane_count + k) == u64(top % lane_count + 4) { source } else { 0 })
   }
 
   if place.flood(cells, reach, edit short, edit needed) {
-    return place.claim(short, reach, needed, edit seeds, edit frame)
+    return place.claim(short, reach, needed, edit sources, edit frame)
   }
 
   higher = Place { ..place, first_block: place.first_block - 1 }
   var tall = [words(_ => 0), short[0], short[1], short[2], words(_ => 0), words(_ => 0)]
   if higher.flood(cells, reach, edit tall, edit needed) {
-    return higher.claim(tall, reach, needed, edit seeds, edit frame)
+    return higher.claim(tall, reach, needed, edit sources, edit frame)
   }
 
   none
@@ -238,7 +238,7 @@ inline fn Place.claim<n>(
   group: [Words; n],
   reach: Reach,
   needed: Reach,
-  edit seeds: Seeds,
+  edit sources: Sources,
   edit frame: Frame,
 ) -> Flooded {
   for i in 0..n {
@@ -248,8 +248,8 @@ inline fn Place.claim<n>(
       odd: words(k => (group[i][k] >> 32).rotate_left(@turn)),
     }
 
-    if reach is :wide { seeds.wide[block] = seeds.wide[block].without(cells) }
-    edit clump = seeds.clump[block]
+    if reach is :wide { sources.wide[block] = sources.wide[block].without(cells) }
+    edit clump = sources.clump[block]
     clump = if needed is :wide { clump.union(cells) } else { clump.without(cells) }
     for k in 0..lane_count { frame.rows[i * lane_count + k] = group[i][k] }
   }
@@ -263,7 +263,7 @@ simd fn flood_world(
   x: Coordinate,
   y: Coordinate,
   reach: Reach,
-  edit seeds: Seeds,
+  edit sources: Sources,
   edit frame: Frame,
 ) -> Flooded {
   var bands: Bands = [Strip {}; band_height], group: Blocks = [Strip {}; block_count]
@@ -274,19 +274,19 @@ simd fn flood_world(
 
   // A clump that's too large is done with, whatever else its group has.
   if not has_more or row_count == 0 {
-    for i in 0..block_count { seeds.clump[i] = seeds.clump[i].without(group[i]) }
+    for i in 0..block_count { sources.clump[i] = sources.clump[i].without(group[i]) }
   }
 
   if has_more {
     while sweep(now, :wide, edit bands, -1) and sweep(now, :wide, edit bands, 1) {}
     row_count = framed(bands, x, y, edit group, edit frame)
     if row_count > 0 {
-      for i in 0..block_count { seeds.clump[i] = seeds.clump[i].union(group[i]) }
+      for i in 0..block_count { sources.clump[i] = sources.clump[i].union(group[i]) }
     }
   }
 
   if reach is :wide {
-    for i in 0..block_count { seeds.wide[i] = seeds.wide[i].without(group[i]) }
+    for i in 0..block_count { sources.wide[i] = sources.wide[i].without(group[i]) }
   }
 
   Flooded { row_count, reach: if has_more { :wide } else { :clump } }
@@ -312,9 +312,9 @@ inline fn framed(
 
   columns = Row { even: strip.union_of(in_lanes.even), odd: strip.union_of(in_lanes.odd) }
 
-  // A group that's small enough can't cross the column or the row opposite its seed.
+  // A group that's small enough can't cross the column or the row opposite its source.
   cut = (x + side / 2) % side
-  left = (cut + (columns.starting_at(cut).first_column() else panic("it has its seed"))) % side
+  left = (cut + (columns.starting_at(cut).first_column() else panic("it has its source"))) % side
   if columns.starting_at(left).width() > max_side { return 0 }
 
   var top = y + side / 2

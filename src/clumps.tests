@@ -49,9 +49,9 @@ test "a dotted line comes out whole, though it can step over a window's outermos
   line = drawn("o.".repeat(each(8, 17, 18, 22, 31))).oriented(each(:unchanged, :mirror_diagonal))
   for offset in 120..128 {
     placed = line.moved(Cell { y: offset, x: offset })
-    for seed in placed.cells {
-      all_but_seed = Pattern(placed.cells.filter(cell => cell != seed))
-      expect stirring(world_of(placed), world_of(all_but_seed)) == [packed(placed)]
+    for source in placed.cells {
+      all_but_source = Pattern(placed.cells.filter(cell => cell != source))
+      expect stirring(world_of(placed), world_of(all_but_source)) == [packed(placed)]
     }
   }
 }
@@ -67,9 +67,9 @@ test "a wide group comes out whole and once, wherever it falls, and so do its cl
   line = drawn("o..".repeat(dots)).oriented(each(:unchanged, :mirror_diagonal))
   for offset in 120..128 {
     placed = line.moved(Cell { y: offset, x: offset })
-    for seed in placed.cells {
+    for source in placed.cells {
       (now, earlier) =
-        (world_of(placed), world_of(Pattern(placed.cells.filter(cell => cell != seed))))
+        (world_of(placed), world_of(Pattern(placed.cells.filter(cell => cell != source))))
       expect stirring(now, earlier, :wide) == [packed(placed)]
       expect stirring(now, earlier).size == dots
     }
