@@ -4,7 +4,7 @@
 //
 // Each is flooded from one of its cells, its source. Most fit in a window that stays in registers,
 // and the rest take sweeps over the whole world.
-import ./frame { Frame, even_columns }
+import ./frame { Frame, even_columns, frame_side }
 import ./row { Coordinate, Row, side }
 import ./shape { max_side }
 import ./specks
@@ -86,6 +86,8 @@ inline fn each_block(band_strip: fn(Int) -> Strip, use: fn(Int, Strip)) {
   }
 }
 
+// Floods from each source of one reach. A flood goes as far as its reach allows, so a wide one may
+// find one clump or several.
 inline fn flood_each(
   now: World,
   cells: Blocks,
@@ -103,17 +105,33 @@ inline fn flood_each(
       y = block * lane_count + lane
       flooded = flood_window(cells, x, y, reach, edit sources, edit frame)
         else flood_world(now, x, y, reach, edit sources, edit frame)
-      if frame.trim(flooded.row_count) is not none { found(frame, flooded.reach) }
+      if frame.trim(flooded.row_count) is not none {
+        found(frame, if flooded.has_several_clumps { :wide } else { :clump })
+      }
     }
   }
 }
 
-// How many rows of the frame were used, and the least reach that links their cells.
-data Flooded { row_count: Size, reach: Reach }
+// What a flood found. It uses no rows of the frame if it's too large.
+data Flooded { row_count: Size, has_several_clumps: Bool }
 
-// Floods the clump or the wide group that has cell (x, y), takes it out of the sources and puts it
-// in the frame. If it has several clumps, each gets sources. Returns none if it comes too near the
-// window's edge.
+// Takes account of a flood, given the cells that it covered in one block.
+inline fn Sources.update(edit self, flooded: Flooded, block: Int, cells: Strip) {
+  @wide[block] = @wide[block].without(cells)
+  if not flooded.has_several_clumps {
+    @clump[block] = @clump[block].without(cells)
+  } else if flooded.row_count > 0 {
+    // The group is passed on, so each of its clumps has to be too, whether it's stirring or not.
+    @clump[block] = @clump[block].union(cells)
+  }
+}
+
+inline fn Sources.update_all(edit self, flooded: Flooded, cells: Blocks) {
+  for block in 0..block_count { @update(flooded, block, cells[block]) }
+}
+
+// Floods the clump or the wide group that has cell (x, y), updates the sources and puts it in the
+// frame. Returns none if it comes too near the window's edge.
 inline fn flood_window(
   cells: Blocks,
   x: Coordinate,
@@ -122,62 +140,74 @@ inline fn flood_window(
   edit sources: Sources,
   edit frame: Frame,
 ) -> Flooded? {
-  // Sources are taken from the top down, so most of a group is below its first.
-  top = y + side - 4
-  place = Place { first_block: top / lane_count, turn: (x / 2 + 48) % 64 }
-  source = Row.only(32 + x % 2).folded()
-  var short = [words(_ => 0); 3], needed = Reach.clump
-  for i in 0..2 {
-    short[i] =
-      words(k => if u64(i * lane_count + k) == u64(top % lane_count + 4) { source } else { 0 })
-  }
-
-  if place.flood(cells, reach, edit short, edit needed) {
-    return place.claim(short, reach, needed, edit sources, edit frame)
-  }
-
-  higher = Place { ..place, first_block: place.first_block - 1 }
-  var tall = [words(_ => 0), short[0], short[1], short[2], words(_ => 0), words(_ => 0)]
-  if higher.flood(cells, reach, edit tall, edit needed) {
-    return higher.claim(tall, reach, needed, edit sources, edit frame)
-  }
-
+  var short = window_around(x, y)
+  if short.flood(cells, reach) { return short.finish(edit sources, edit frame) }
+  var tall = heightened(short)
+  if tall.flood(cells, reach) { return tall.finish(edit sources, edit frame) }
   none
 }
 
-// Where a window is. It has folded rows of 64 cells, starting at column 2 * turn.
-data Place { first_block: Size, turn: Int where 0 <= it < 64 }
+// A flood in n blocks of a world. Its rows are folded, and have the 64 cells from column 2 * turn.
+type Window<n> {
+  first_block: Size,
+  turn: Int where 0 <= it < 64,
+  group: [Words; n],
+  has_several_clumps: Bool = false,
+}
 
-// Grows a group until it's whole. Gives up and returns false as soon as it could reach outside.
-// A wide group starts as one clump, and `needed` says whether it has taken more to link it.
-inline fn Place.flood<n>(
-  self,
-  cells: Blocks,
-  reach: Reach,
-  edit group: [Words; n],
-  edit needed: Reach,
-) -> Bool {
-  var window = [words(_ => 0); n]
+// A group may lie to either side of its source, so that goes in the middle of a window's columns.
+// But sources are taken from the top down, so most of a group is below it.
+const columns_to_west = frame_side / 2
+const min_rows_above = 4
+
+// Starts a flood at cell (x, y). A window begins at an even column, and at the top of a block.
+inline fn window_around(x: Coordinate, y: Coordinate) -> Window<3> {
+  (left, top) = (x + side - columns_to_west, y + side - min_rows_above)
+  source = Row.only(columns_to_west + x % 2).folded()
+  source_row = u64(top % lane_count + min_rows_above)
+  var group = [words(_ => 0); 3]
+  for i in 0..2 {
+    group[i] = words(k => if u64(i * lane_count + k) == source_row { source } else { 0 })
+  }
+
+  Window { first_block: top / lane_count, turn: left / 2 % 64, group }
+}
+
+// Returns the same flood, with one more block above it and two below.
+inline fn heightened(short: Window<3>) -> Window<6> {
+  empty = words(_ => 0)
+  Window {
+    first_block: short.first_block - 1,
+    turn: short.turn,
+    group: [empty, short.group[0], short.group[1], short.group[2], empty, empty],
+    has_several_clumps: short.has_several_clumps,
+  }
+}
+
+// Grows the group until it's whole. Gives up and returns false as soon as it could reach outside.
+inline fn Window.flood<n>(edit self, cells: Blocks, reach: Reach) -> Bool {
+  var live = [words(_ => 0); n]
   for i in 0..n {
     block = cells[(@first_block + i) % block_count]
-    window[i] = words(k => {
+    live[i] = words(k => {
       (block.even[k].rotate_right(@turn) & even_columns)
         | (block.odd[k].rotate_right(@turn ^ 32) & ~even_columns)
     })
   }
 
-  if needed is :clump {
+  // The source's own clump is finished first, so whatever a wide step then adds is another clump.
+  if not @has_several_clumps {
     loop {
-      if reaches_outside(group, :clump) { return false }
-      if not spread(window, :clump, edit group) { break }
+      if reaches_outside(@group, :clump) { return false }
+      if not spread(live, :clump, edit @group) { break }
     }
   }
 
   if reach is :clump { return true }
   loop {
-    if reaches_outside(group, :wide) { return false }
-    if not spread(window, :wide, edit group) { return true }
-    needed = :wide
+    if reaches_outside(@group, :wide) { return false }
+    if not spread(live, :wide, edit @group) { return true }
+    @has_several_clumps = true
   }
 }
 
@@ -197,14 +227,14 @@ inline fn reaches_outside<n>(group: [Words; n], reach: Reach) -> Bool {
   lanes_where(k => outside[k] != 0) != 0
 }
 
-// Adds the window's cells that are in reach of the group. Returns whether there were any.
-inline fn spread<n>(window: [Words; n], reach: Reach, edit group: [Words; n]) -> Bool {
+// Adds the live cells that are in reach of the group. Returns whether there were any.
+inline fn spread<n>(live: [Words; n], reach: Reach, edit group: [Words; n]) -> Bool {
   var above = words(_ => 0), gained = words(_ => 0)
   for i in 0..n {
     here = group[i]
     below = if i + 1 < n { group[i + 1] } else { words(_ => 0) }
     near = rows_in_reach(above, here, below, reach)
-    grown = words(k => columns_in_reach(near[k], reach) & window[i][k])
+    grown = words(k => columns_in_reach(near[k], reach) & live[i][k])
     gained = words(k => gained[k] | (grown[k] ^ here[k]))
     (group[i], above) = (grown, here)
   }
@@ -233,31 +263,23 @@ inline fn columns_in_reach(folded: u64, reach: Reach) -> u64 {
   pairs | (pairs <<% 1) | (pairs >> 1) | (odds <<% 2) | (evens >> 2)
 }
 
-inline fn Place.claim<n>(
-  self,
-  group: [Words; n],
-  reach: Reach,
-  needed: Reach,
-  edit sources: Sources,
-  edit frame: Frame,
-) -> Flooded {
+// Updates the sources for a group that's whole, and puts it in the frame.
+inline fn Window.finish<n>(self, edit sources: Sources, edit frame: Frame) -> Flooded {
+  flooded = Flooded { row_count: n * lane_count, has_several_clumps: @has_several_clumps }
   for i in 0..n {
-    block = (@first_block + i) % block_count
     cells = Strip {
-      even: words(k => (group[i][k] & even_columns).rotate_left(@turn)),
-      odd: words(k => (group[i][k] >> 32).rotate_left(@turn)),
+      even: words(k => (@group[i][k] & even_columns).rotate_left(@turn)),
+      odd: words(k => (@group[i][k] >> 32).rotate_left(@turn)),
     }
 
-    if reach is :wide { sources.wide[block] = sources.wide[block].without(cells) }
-    edit clump = sources.clump[block]
-    clump = if needed is :wide { clump.union(cells) } else { clump.without(cells) }
-    for k in 0..lane_count { frame.rows[i * lane_count + k] = group[i][k] }
+    sources.update(flooded, (@first_block + i) % block_count, cells)
+    for k in 0..lane_count { frame.rows[i * lane_count + k] = @group[i][k] }
   }
 
-  Flooded { row_count: n * lane_count, reach: needed }
+  flooded
 }
 
-// Does what flood_window does, for any group. It uses no rows if the group is too large.
+// Does what flood_window does, for any group.
 simd fn flood_world(
   now: World,
   x: Coordinate,
@@ -270,26 +292,20 @@ simd fn flood_world(
   bands[y % band_height].set_row(y / band_height, Row.only(x))
   while sweep(now, :clump, edit bands, 1) and sweep(now, :clump, edit bands, -1) {}
   var row_count = framed(bands, x, y, edit group, edit frame)
-  has_more = reach is :wide and sweep(now, :wide, edit bands, 1)
+  has_several_clumps = reach is :wide and sweep(now, :wide, edit bands, 1)
+  if has_several_clumps {
+    // A clump that's too large is done with, whatever else its group has.
+    if row_count == 0 {
+      sources.update_all(Flooded { row_count, has_several_clumps: false }, group)
+    }
 
-  // A clump that's too large is done with, whatever else its group has.
-  if not has_more or row_count == 0 {
-    for i in 0..block_count { sources.clump[i] = sources.clump[i].without(group[i]) }
-  }
-
-  if has_more {
     while sweep(now, :wide, edit bands, -1) and sweep(now, :wide, edit bands, 1) {}
     row_count = framed(bands, x, y, edit group, edit frame)
-    if row_count > 0 {
-      for i in 0..block_count { sources.clump[i] = sources.clump[i].union(group[i]) }
-    }
   }
 
-  if reach is :wide {
-    for i in 0..block_count { sources.wide[i] = sources.wide[i].without(group[i]) }
-  }
-
-  Flooded { row_count, reach: if has_more { :wide } else { :clump } }
+  flooded = Flooded { row_count, has_several_clumps }
+  sources.update_all(flooded, group)
+  flooded
 }
 
 // Sorts a group that has cell (x, y) into blocks, and puts it in the frame if it's small enough.
