@@ -135,7 +135,7 @@ inline fn Observer.examine(edit self, shape: Frame, reach: Reach) {
 fn Observer.hear_verdicts(edit self, to_the_end: Bool) {
   for verdict in @trials.work(to_the_end) {
     if verdict.journey is some(journey) {
-      traveler = @tally.identify(journey.shape, verdict.tag.reach, journey.period)
+      traveler = @tally.identify(journey, verdict.tag.reach)
       @tally.add(verdict.tag.census, traveler, verdict.tag.count)
       if verdict.tag.key is some(key) { @small_travelers[key] = traveler }
     } else if verdict.tag.key is some(key) {

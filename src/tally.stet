@@ -7,6 +7,7 @@ import ./flock
 import ./rule { Rule }
 import ./shape { Shape }
 import ./species { Species }
+import ./trials { Journey }
 import ./wide
 
 pub data Sightings { individuals: Int = 0, worlds: Int = 0 }
@@ -50,20 +51,18 @@ pub fn Tally.new(rule: Rule, max_period: Int) -> Tally { Tally { rule, max_perio
 
 // Finds out which creatures a traveling shape holds, unless it has been seen before. For a wide
 // group, that leaves out those that its clumps give, which the same census has to be told of.
-pub fn Tally.identify(edit self, shape: Shape, reach: Reach, period: Int) -> Traveler {
-  if @travelers.get(shape) is some(traveler) { return traveler }
-  seen = shape.unpacked()
-  whole = Species.identify(seen, @rule, period)
-    else panic("what travels in a pen travels in a plain simulation")
+pub fn Tally.identify(edit self, journey: Journey, reach: Reach) -> Traveler {
+  if @travelers.get(journey.shape) is some(traveler) { return traveler }
+  whole = journey.species(@rule)
   var traveler = @wholes.get(whole) else @learn(flock.split(whole))
   @wholes[whole] = traveler
 
   // If it's all one creature, no clump of it is that creature.
   if reach is :wide and @members[traveler].size > 1 {
-    traveler = @learn(wide.newcomers(seen, whole, @max_period))
+    traveler = @learn(wide.newcomers(journey.shape.unpacked(), whole, @max_period))
   }
 
-  @travelers[shape] = traveler
+  @travelers[journey.shape] = traveler
   traveler
 }
 

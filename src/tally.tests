@@ -1,13 +1,15 @@
 import ./pattern { Cell, Pattern }
 import ./samples { glider, life, lightweight, packed }
 
+fn journey_of(ship: Pattern) -> Journey { Journey { shape: packed(ship), period: 4 } }
+
 test "a world's sightings are the most in one census, however late they're reported" {
   var tally = Tally(life, 4)
-  one = tally.identify(packed(glider), :clump, 4)
+  one = tally.identify(journey_of(glider), :clump)
   pair = Pattern.union([glider, glider.moved(Cell { y: 0, x: 5 })])
-  two = tally.identify(packed(pair), :clump, 4)
-  ship = tally.identify(packed(lightweight), :clump, 4)
-  expect tally.identify(packed(glider.next(life).oriented(:mirror_x)), :clump, 4) == one
+  two = tally.identify(journey_of(pair), :clump)
+  ship = tally.identify(journey_of(lightweight), :clump)
+  expect tally.identify(journey_of(glider.next(life).oriented(:mirror_x)), :clump) == one
 
   tally.add(Census { world: 0, number: 1 }, one, 2)
   tally.add(Census { world: 1, number: 2 }, one, 1)

@@ -8,11 +8,35 @@ import ./circuit { Circuit }
 import ./escape { Escape }
 import ./frame { Frame }
 import ./paddock { Departure, Guest, Likeness, Paddock, PenHeight, PenWidth, Yard }
+import ./rule { Rule }
 import ./shape { Shape }
+import ./species { Species }
 import ./strip { Words, lane_count }
 
 // After `period` generations, the shape is itself again in a new place.
 pub data Journey { shape: Shape, period: Int }
+
+// Identifies the traveler as if it were one creature, though it may be a flock.
+pub fn Journey.species(self, rule: Rule) -> Species {
+  Species.identify(@shape.unpacked(), rule, @period)
+    else panic("what travels in a pen travels in a plain simulation")
+}
+
+// Tries all the shapes there and then, and returns the journey of each that has one, in its place.
+// No escape is looked for, since a shape may be a convoy, whose leader is never caught.
+pub fn journeys(shapes: [Shape?], rule: Rule, max_period: Int) -> List<Journey?> {
+  var trials = Trials<Int>(Circuit(rule), :nothing_known, max_period)
+  var found = List.filled_by<Journey?>(shapes.size, _ => none)
+  for index, given in shapes {
+    if given is some(shape) { _ = trials.add(index, Frame.of(shape)) }
+    is_last = index == shapes.size - 1
+    if is_last or trials.has_backlog() {
+      for verdict in trials.work(to_the_end: is_last) { found[verdict.tag] = verdict.journey }
+    }
+  }
+
+  found
+}
 
 // There's no journey if it would take more than max_period, or if the shape outgrows a Shape on the
 // way.
