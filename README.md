@@ -97,7 +97,7 @@ symbolic link is followed.
 4. A plain cell-by-cell simulation splits a traveler into the parts that fly just as well alone
    (flock), and chooses one portrait from all of each part's poses (species).
 5. A species' sightings in one world are the most that were seen there at once (tally). An
-   individual that's in both a clump and a wide group counts once (wide).
+   individual that's in both a clump and a wide group counts once (overlap).
 
 These shortcuts save work, and none is a guess. Each one's reason is in its module.
 - A shape isn't run if it's a small one whose verdict is known (small), or the mirror image of

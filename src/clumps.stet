@@ -11,8 +11,12 @@ import ./specks
 import ./strip { Strip, Words, lane_count, lanes_where, words }
 import ./world { Bands, World, across_bands, band_height }
 
-// Whether cells are linked as a clump's are, or as a wide group's.
-pub type Reach = clump | wide
+// Whether cells are linked as a clump's are, or as a wide group's, and the longest step that links
+// them.
+pub table Reach | max_step: Int {
+  clump         | 2
+  wide          | 3
+}
 
 // Passes on each clump and wide group that's small enough to be a Shape, with the least reach that
 // links it. So one that's both comes once, as a clump.
@@ -214,10 +218,9 @@ inline fn Window.flood<n>(edit self, cells: Blocks, reach: Reach) -> Bool {
 inline fn reaches_outside<n>(group: [Words; n], reach: Reach) -> Bool {
   // The two or three columns at each side of a folded row.
   side_columns: u64 = if reach is :wide { 0xc000_0001_8000_0003 } else { 0x8000_0001_8000_0001 }
-  rows = if reach is :wide { 3 } else { 2 }
   var outside = words(k => {
-    (if k < rows { group[0][k] } else { 0 })
-      | (if k >= lane_count - rows { group[n - 1][k] } else { 0 })
+    (if k < reach.max_step { group[0][k] } else { 0 })
+      | (if k >= lane_count - reach.max_step { group[n - 1][k] } else { 0 })
   })
 
   for i in 0..n {

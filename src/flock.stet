@@ -56,7 +56,7 @@ fn posed_as(seen: Pattern, take parts: List<Pattern>, whole: Species) -> List<Pa
 
 // Divides a traveler into parts that each make the same journey alone.
 fn independent_parts(whole: Pattern, rule: Rule, gait: Gait) -> List<Pattern> {
-  var parts = pieces(whole, reach: 1)
+  var parts = pieces(whole, max_step: 1)
   while parts.size > 1 and first_dependence(parts, rule, gait) is some(indexes) {
     join(edit parts, indexes)
   }
@@ -64,14 +64,16 @@ fn independent_parts(whole: Pattern, rule: Rule, gait: Gait) -> List<Pattern> {
   parts
 }
 
-// Returns the sets of cells that are linked by steps of at most `reach` each way.
-pub fn pieces(whole: Pattern, reach: Int) -> List<Pattern> {
+// Returns the sets of cells that are linked by steps of at most `max_step` each way.
+pub fn pieces(whole: Pattern, max_step: Int) -> List<Pattern> {
   var found = List<Pattern>()
-  side = 2 * reach + 1
+  side = 2 * max_step + 1
   for cell in whole.cells {
     found.push(Pattern([cell]))
-    near =
-      List.filled_by(side * side, i => cell.plus(Cell { y: i / side - reach, x: i % side - reach }))
+    near = List.filled_by(side * side, i => {
+      cell.plus(Cell { y: i / side - max_step, x: i % side - max_step })
+    })
+
     join(edit found, owners(found, near))
   }
 

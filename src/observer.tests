@@ -242,7 +242,7 @@ test "no shortcut changes a fleet's sightings, under generated rules" (seed: u32
 
     // The first plot's ship is seen at once, unless it may be in a phase that isn't one wide group.
     expect generations > 2 or not found.is_empty() or [0, 1, 2].any(age => {
-      flock.pieces(samples.evolved(drawn(drawing), rule, age + generations), reach: 3).size > 1
+      flock.pieces(samples.evolved(drawn(drawing), rule, age + generations), max_step: 3).size > 1
     })
   }
 }

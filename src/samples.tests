@@ -123,16 +123,16 @@ pub fn cells_of(world: World) -> Pattern {
 // Returns the clumps that a census is given, or else its wide groups of several clumps.
 pub fn stirring(now: World, earlier: World, reach: Reach = :clump) -> List<Shape> {
   var found = List<Shape>(), frame = Frame {}
-  clumps.each_stirring(now, earlier, false, edit frame, (shape, needed) => {
-    if needed == reach { found.push(shape.shape()) }
+  clumps.each_stirring(now, earlier, false, edit frame, (shape, least) => {
+    if least == reach { found.push(shape.shape()) }
   })
 
   found
 }
 
-// Returns each set of a world's cells that's linked by steps of at most `reach` each way, if it
+// Returns each set of a world's cells that's linked by steps of at most `max_step` each way, if it
 // fits in 62 by 62. It follows one cell at a time, and doesn't wrap the positions that it keeps.
-pub fn plain_groups(pattern: Pattern, reach: Int) -> List<Pattern> {
+pub fn plain_groups(pattern: Pattern, max_step: Int) -> List<Pattern> {
   var left = List.filled(128 * 128, false), found = List<Pattern>()
   for cell in pattern.cells { left[cell.y * 128 + cell.x] = true }
   for first in pattern.cells {
@@ -140,8 +140,8 @@ pub fn plain_groups(pattern: Pattern, reach: Int) -> List<Pattern> {
     var cells: List<Cell> = [first], done = 0
     while done < cells.size {
       from = cells[done]
-      for y in from.y - reach..=from.y + reach {
-        for x in from.x - reach..=from.x + reach {
+      for y in from.y - max_step..=from.y + max_step {
+        for x in from.x - max_step..=from.x + max_step {
           if replace(edit left[(y & 127) * 128 + (x & 127)], false) { cells.push(Cell { y, x }) }
         }
       }

@@ -4,11 +4,11 @@
 // at once. Only those are sure to be different individuals.
 import ./clumps { Reach }
 import ./flock
+import ./overlap
 import ./rule { Rule }
 import ./shape { Shape }
 import ./species { Species }
 import ./trials { Journey }
-import ./wide
 
 pub data Sightings { individuals: Int = 0, worlds: Int = 0 }
 
@@ -59,7 +59,7 @@ pub fn Tally.identify(edit self, journey: Journey, reach: Reach) -> Traveler {
 
   // If it's all one creature, no clump of it is that creature.
   if reach is :wide and @members[traveler].size > 1 {
-    traveler = @learn(wide.newcomers(journey.shape.unpacked(), whole, @max_period))
+    traveler = @learn(overlap.newcomers(journey.shape.unpacked(), whole, @max_period))
   }
 
   @travelers[journey.shape] = traveler

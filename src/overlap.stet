@@ -1,4 +1,5 @@
 // Counts an individual once, though a census may see it both in a clump and in a wide group.
+import ./clumps { Reach }
 import ./flock { Individual }
 import ./pattern { Pattern }
 import ./shape { Shape }
@@ -9,7 +10,7 @@ import ./trials
 // They're told apart by their cells, since a clump that flies alone may be part of a wider
 // creature, and of the same species as another in the group.
 pub fn newcomers(group: Pattern, whole: Species, max_period: Int) -> List<Species> {
-  clumps = flock.pieces(group, reach: 2)
+  clumps = flock.pieces(group, Reach.clump.max_step)
   shapes = clumps.map(clump => Shape.of(clump))
   var sighted = List<Individual>()
   for index, outcome in trials.journeys(shapes, whole.rule, max_period) {
