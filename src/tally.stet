@@ -26,12 +26,11 @@ pub type Tally {
   max_period: Int,
   glimpses: List<Glimpse> = [],
 
-  // Each traveler's index in `members`, which gives its creatures as indexes in `records`.
-  // Splitting one up is slow, so all of its poses share an index. But a flock that's a wide group
-  // gets one for each shape, since its clumps vary from phase to phase.
+  // A traveler is an index in `members`, which gives its creatures as indexes in `records`. Shapes
+  // that have the same creatures are the same traveler.
   travelers: Map<Shape, Traveler> = Map(),
-  wholes: Map<Species, Traveler> = Map(),
-  members: List<List<Int>> = [],
+  members: Set<List<Int>> = Set(),
+  splits: Map<Species, List<Int>> = Map(),
   species_indexes: Map<Species, Int> = Map(),
   records: List<Record> = [],
 
@@ -54,25 +53,34 @@ pub fn Tally.new(rule: Rule, max_period: Int) -> Tally { Tally { rule, max_perio
 pub fn Tally.identify(edit self, journey: Journey, reach: Reach) -> Traveler {
   if @travelers.get(journey.shape) is some(traveler) { return traveler }
   whole = journey.species(@rule)
-  var traveler = @wholes.get(whole) else @learn(flock.split(whole))
-  @wholes[whole] = traveler
+  all = @split(whole)
 
   // If it's all one creature, no clump of it is that creature.
-  if reach is :wide and @members[traveler].size > 1 {
-    traveler = @learn(overlap.newcomers(journey.shape.unpacked(), whole, @max_period))
+  creatures = if reach is :wide and all.size > 1 {
+    @indexes_of(overlap.newcomers(journey.shape.unpacked(), whole, @max_period))
+  } else {
+    all
   }
 
+  @members.add(creatures)
+  traveler = u32(@members.position(creatures) else panic("it was just added"))
   @travelers[journey.shape] = traveler
   traveler
 }
 
-fn Tally.learn(edit self, creatures: [Species]) -> Traveler {
-  traveler = u32(@members.size)
-  @members.push(
-    creatures.map(species => @species_indexes.get_or_insert(species, @species_indexes.size))
-  )
+// Splitting a traveler up is slow, so it's done once for all of its poses.
+fn Tally.split(edit self, whole: Species) -> List<Int> {
+  if @splits.get(whole) is some(known) { return known }
+  creatures = @indexes_of(flock.split(whole))
+  @splits[whole] = creatures
+  creatures
+}
+
+// Returns each creature's index in `records`, and starts a record for any species that's new.
+fn Tally.indexes_of(edit self, creatures: [Species]) -> List<Int> {
+  indexes = creatures.map(species => @species_indexes.get_or_insert(species, @species_indexes.size))
   @records.grow_to(@species_indexes.size, Record {})
-  traveler
+  indexes
 }
 
 // A glimpse is seldom very late, so its place is looked for from the end.
@@ -97,7 +105,7 @@ pub fn Tally.settle(edit self) {
     if glimpse.census.number != @census.number { @end_census() }
     if glimpse.census.world != @census.world { @end_world() }
     @census = glimpse.census
-    for index in @members[glimpse.traveler] {
+    for index in @members.key_at(glimpse.traveler) {
       if @records[index].in_census == 0 { @in_census.push(index) }
       @records[index].in_census += glimpse.count
     }
@@ -112,8 +120,8 @@ pub fn Tally.forget_travelers(edit self) {
   require @unsettled() == 0
 
   @travelers.clear()
-  @wholes.clear()
   @members.clear()
+  @splits.clear()
 }
 
 pub fn Tally.traveler_count(self) -> Size { @travelers.size }
