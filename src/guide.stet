@@ -8,7 +8,7 @@ import ./plan { Plan }
 import ./row
 import ./rule { Counts, Rule, listed }
 import ./shape
-import ./species { Gait, Species }
+import ./species { Gait, Species, Velocity }
 import ./tally { Sightings }
 
 const page_width = 80
@@ -183,12 +183,11 @@ fn fact(label: Str, value: Str) -> Text { label.pad_end(label_width) + value }
 
 // Gives a speed in lowest terms, where c is one cell in each generation.
 fn speed(gait: Gait) -> Text {
-  divisor = gait.period.gcd(gait.step.x).gcd(gait.step.y)
-  (x, y, period) = (gait.step.x / divisor, gait.step.y / divisor, gait.period / divisor)
-  if y != 0 and y != x { return "({x},{y})c/{period} oblique" }
-  cells = if x == 1 { "" } else { "{x}" }
-  generations = if period == 1 { "" } else { "/{period}" }
-  "{cells}c{generations} {if y == 0 { "orthogonal" } else { "diagonal" }}"
+  Velocity { x, y, generations } = gait.velocity()
+  if y != 0 and y != x { return "({x},{y})c/{generations} oblique" }
+  distance = if x == 1 { "" } else { "{x}" }
+  time = if generations == 1 { "" } else { "/{generations}" }
+  "{distance}c{time} {if y == 0 { "orthogonal" } else { "diagonal" }}"
 }
 
 fn stride(gait: Gait) -> Text {

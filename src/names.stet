@@ -38,11 +38,10 @@ pub fn for_all(all_species: [Species]) -> List<Text> {
 }
 
 fn latin_name(species: Species) -> Text {
-  gait = species.gait
-  divisor = gait.period.gcd(gait.step.x).gcd(gait.step.y)
-  velocity = [gait.period, gait.step.x, gait.step.y].map(n => n / divisor)
+  velocity = species.gait.velocity()
+  genus = word([velocity.generations, velocity.x, velocity.y], genus_starts, genus_ends)
   outline = species.portrait.cells.flat_map(cell => [cell.x, cell.y])
-  "{word(velocity, genus_starts, genus_ends)} {word(outline, epithet_starts, epithet_ends)}"
+  "{genus} {word(outline, epithet_starts, epithet_ends)}"
 }
 
 // Chooses the two halves of a word, with a hash of the numbers as the seed.

@@ -8,6 +8,14 @@ import ./rule { Rule }
 // After `period` generations, and no sooner, a pattern is its own shape again, `step` further on.
 pub data Gait { period: Int, step: Cell }
 
+// A gait in lowest terms: x cells east and y south in so many generations.
+pub data Velocity { x: Int, y: Int, generations: Int }
+
+pub fn Gait.velocity(self) -> Velocity {
+  divisor = @period.gcd(@step.x).gcd(@step.y)
+  Velocity { x: @step.x / divisor, y: @step.y / divisor, generations: @period / divisor }
+}
+
 // Watches a pattern alone in empty space. Returns none if it stays where it is, or if its shape
 // doesn't come back in time.
 pub fn Gait.measure(start: Pattern, rule: Rule, max_period: Int) -> Gait? {
