@@ -1,5 +1,4 @@
 import random
-import ./drawing
 import ./pattern { Cell, Orientation, Pattern }
 import ./rule { Rule }
 import ./samples { drawn, evolved, glider, heavyweight, life, lightweight, members, species_of }
@@ -11,7 +10,7 @@ fn plan_for(rule: Rule, max_period: Int) -> Plan {
 
 // Each pattern takes two lines, so their headers are at 1, 3, 5 and so on.
 fn file_of(patterns: [Pattern]) -> Text {
-  patterns.flat_map(pattern => drawing.rle(pattern, life, Int.max_value())).join("\n")
+  patterns.flat_map(pattern => rle.write(pattern, life, Int.max_value())).join("\n")
 }
 
 fn collected(patterns: [Pattern], rule: Rule, max_period: Int) -> Collection {

@@ -1,6 +1,5 @@
 // Draws creatures as lines of text.
 import ./pattern { Bounds, Cell, Pattern }
-import ./rule { Rule }
 import ./species { Species }
 
 const max_frames = 5
@@ -63,25 +62,4 @@ table glyph(is_full_scale: Bool, is_alive: Bool, is_alive_below: Bool) -> Str {
   false | true  | false => "▀"
   false | false | true  => "▄"
   false | false | false => " "
-}
-
-// Returns a portrait in the run-length encoding that Golly and other Life programs read.
-pub fn rle(portrait: Pattern, rule: Rule, columns: Int) -> List<Text> {
-  var symbols = "", cursor = Cell { y: 0, x: 0 }
-  for cell in portrait.at_origin().cells {
-    dead_cells = if cell.y == cursor.y { cell.x - cursor.x } else { cell.x }
-    symbols += "$".repeat(cell.y - cursor.y) + "b".repeat(dead_cells) + "o"
-    cursor = Cell { ..cell, x: cell.x + 1 }
-  }
-
-  symbols += "!"
-  bounds = portrait.bounds()
-  var lines: List<Text> = ["x = {bounds.width}, y = {bounds.height}, rule = {rule.notation()}", ""]
-  for run in symbols.bytes.chunks_by(symbol => symbol) {
-    item = if run.size == 1 { "{Char(run[0])}" } else { "{run.size}{Char(run[0])}" }
-    if lines[lines.size - 1].size + item.size > columns { lines.push("") }
-    lines[lines.size - 1] += item
-  }
-
-  lines
 }

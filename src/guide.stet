@@ -5,6 +5,7 @@ import ./fate { Fate }
 import ./names
 import ./observer { Findings }
 import ./plan { Plan }
+import ./rle
 import ./row
 import ./rule { Counts, Rule, listed }
 import ./shape
@@ -29,7 +30,7 @@ pub fn gains(findings: Findings, kept: Collection) -> List<Specimen> {
   contents(findings, kept).filter_map(listing => {
     species = listing.species
     if kept.lines.has(species) { return none }
-    lines = drawing.rle(species.portrait, species.rule, rle_width)
+    lines = rle.write(species.portrait, species.rule, rle_width)
     Specimen { species, text: "#N {listing.name}\n{lines.join("\n")}\n" }
   })
 }
@@ -171,7 +172,7 @@ fn entry(number: Int, listing: Listing, plan: Plan, collection: Collection?) -> 
   lines.push(fact("Size", counted(species.portrait.population(), "cell")))
   lines.push(fact("Sightings", seen(listing.sightings, plan)))
   if collection is some(kept) { lines.push(fact("Collected", provenance(species, kept))) }
-  for i, line in drawing.rle(species.portrait, species.rule, rle_width) {
+  for i, line in rle.write(species.portrait, species.rule, rle_width) {
     lines.push(fact(if i == 0 { "RLE" } else { "" }, line))
   }
 

@@ -1,6 +1,7 @@
-// Reads a file of patterns in the run-length encoding that Golly and other Life programs write.
+// Reads and writes patterns in the run-length encoding that Golly and other Life programs use.
 import big { Integer }
 import ./pattern { Cell, Pattern }
+import ./rule { Rule }
 import ./shape { Shape, max_side }
 
 // `line` is where its header is. It has no shape if it's empty, or too large to be a creature.
@@ -119,4 +120,25 @@ fn nearby(position: Integer) -> Int? {
 
 fn Draft.shape(self) -> Shape? {
   if @is_too_large { none } else { Shape.of(Pattern(@cells)) }
+}
+
+// Returns a portrait's header, and then its runs in lines of at most `columns`.
+pub fn write(portrait: Pattern, rule: Rule, columns: Int) -> List<Text> {
+  var symbols = "", cursor = Cell { y: 0, x: 0 }
+  for cell in portrait.at_origin().cells {
+    dead_cells = if cell.y == cursor.y { cell.x - cursor.x } else { cell.x }
+    symbols += "$".repeat(cell.y - cursor.y) + "b".repeat(dead_cells) + "o"
+    cursor = Cell { ..cell, x: cell.x + 1 }
+  }
+
+  symbols += "!"
+  bounds = portrait.bounds()
+  var lines: List<Text> = ["x = {bounds.width}, y = {bounds.height}, rule = {rule.notation()}", ""]
+  for run in symbols.bytes.chunks_by(symbol => symbol) {
+    item = if run.size == 1 { "{Char(run[0])}" } else { "{run.size}{Char(run[0])}" }
+    if lines[lines.size - 1].size + item.size > columns { lines.push("") }
+    lines[lines.size - 1] += item
+  }
+
+  lines
 }

@@ -1,4 +1,3 @@
-import ./drawing
 import ./samples { drawn, glider, life, packed }
 
 fn shape_of(runs: Str) -> Shape? {
@@ -103,10 +102,15 @@ test "a count may be of any size" {
   expect shape_of("{huge}${huge}bbo{huge}b${huge}b2bo${huge}b3o{huge}$!") == packed(glider)
 }
 
+test "RLE counts runs, and breaks its lines between them" {
+  expect write(glider, life, 70) == ["x = 3, y = 3, rule = B3/S23", "bo$2bo$3o!"]
+  expect write(drawn("oooooooooooo///..o"), life, 4)[1..] == ["12o", "3$2b", "o!"]
+}
+
 test "what a guide prints reads back" (bits: u64, gap: u8, columns: u8) {
   part = samples.from_bits(bits | 1)
   pattern = Pattern.union([part, part.moved(Cell { y: gap % 55, x: -Int(gap) / 5 })])
-  lines = drawing.rle(pattern, life, columns)
+  lines = write(pattern, life, columns)
   expect entries(lines.join("\n")) == [Entry { line: 1, shape: packed(pattern) }]
 }
 
