@@ -1,5 +1,5 @@
-// Remembers which small shapes don't travel. Most clumps are small, and the same ones keep turning
-// up.
+// Remembers which small shapes don't travel. Most clumps and wide groups are small, and the same
+// ones keep turning up.
 part proofs/small
 
 import ./frame { Frame }

@@ -1,5 +1,5 @@
-// Recognizes a clump's mirror image. Most patches are symmetric, so many clumps come in such pairs,
-// and either both travel or neither does.
+// Recognizes a shape's mirror image. Most patches are symmetric, so many clumps and wide groups
+// come in such pairs, and either both travel or neither does.
 import masks
 import ./frame { Frame }
 import ./plane { Motion, Spot, shift }
