@@ -45,7 +45,7 @@ pub spec fn ever_looks_exploded(answer: Bool, start: World, rule: Rule, generati
 pub type Course {
   pub readonly history: History,
   pub readonly earlier: World,
-  scratch: World = World(),
+  scratch: World,
   pub readonly generations: ProofOnly<Int>,
   pub readonly remaining: Int,
   exploded_population: Int,
@@ -75,6 +75,7 @@ pub inline fn Course.new(start: World, circuit: Circuit, generations: Positive) 
   Course {
     history,
     earlier: start,
+    scratch: World(),  // As a default, this would be copied, which is slower.
     generations: proof_only(generations),
     remaining: generations,
     exploded_population,
