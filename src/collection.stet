@@ -17,9 +17,9 @@ pub fn Collection.read(contents: [u8], plan: Plan) -> Collection {
   var collection = Collection { tried: entries.size, traveled: 0, lines: Map() }
   if not plan.rule.allows_travel() { return collection }
 
-  shapes = entries.map(entry => entry.shape)
+  outcomes = trials.journeys(entries, entry => entry.shape, plan.rule, plan.max_period)
   var wholes = Set<Species>()
-  for index, outcome in trials.journeys(shapes, plan.rule, plan.max_period) {
+  for index, outcome in outcomes {
     journey = outcome else continue
     collection.traveled += 1
     whole = journey.species(plan.rule)

@@ -11,9 +11,9 @@ import ./trials
 // creature, and of the same species as another in the group.
 pub fn newcomers(group: Pattern, whole: Species, max_period: Int) -> List<Species> {
   clumps = flock.pieces(group, Reach.clump.max_step)
-  shapes = clumps.map(clump => Shape.of(clump))
+  outcomes = trials.journeys(clumps, clump => Shape.of(clump), whole.rule, max_period)
   var sighted = List<Individual>()
-  for index, outcome in trials.journeys(shapes, whole.rule, max_period) {
+  for index, outcome in outcomes {
     journey = outcome else continue
     sighted.append(flock.individuals(clumps[index], journey.species(whole.rule)))
   }

@@ -22,14 +22,19 @@ pub fn Journey.species(self, rule: Rule) -> Species {
     else panic("what travels in a pen travels in a plain simulation")
 }
 
-// Tries all the shapes there and then, and returns the journey of each that has one, in its place.
+// Tries the shape of each item that has one, and returns the journeys in the items' order.
 // No escape is looked for, since a shape may be a convoy, whose leader is never caught.
-pub fn journeys(shapes: [Shape?], rule: Rule, max_period: Int) -> List<Journey?> {
+pub fn journeys<T>(
+  items: [T],
+  shape_of: fn(T) -> Shape?,
+  rule: Rule,
+  max_period: Int,
+) -> List<Journey?> {
   var trials = Trials<Int>(Circuit(rule), :nothing_known, max_period)
-  var found = List.filled_by<Journey?>(shapes.size, _ => none)
-  for index, given in shapes {
-    if given is some(shape) { _ = trials.add(index, Frame.of(shape)) }
-    is_last = index == shapes.size - 1
+  var found = List.filled_by<Journey?>(items.size, _ => none)
+  for index, item in items {
+    if shape_of(item) is some(shape) { _ = trials.add(index, Frame.of(shape)) }
+    is_last = index == items.size - 1
     if is_last or trials.has_backlog() {
       for verdict in trials.work(to_the_end: is_last) { found[verdict.tag] = verdict.journey }
     }
