@@ -1,12 +1,20 @@
 # Field Guide to Invented Universes
 
-Give `fieldguide` the neighbor counts for birth and survival in a Life-like cellular automaton. It
-stirs up random patches of cells, lets them evolve, and prints a guide to whatever travels.
+`fieldguide` finds out what lives in a Life-like cellular automaton. You give it a rule, which is
+the neighbor counts for birth and survival. It stirs up random patches of cells in many small
+worlds, lets them evolve, and prints a guide to the patterns that travel. Each creature gets a name,
+a portrait, a period, a speed and a count of sightings.
+
+## Running a hunt
+Conway's Life is written B3/S23, since a cell is born with 3 live neighbors and survives with 2
+or 3. These commands, run in this folder, build the program and hunt under a rule that also has
+birth on 6:
 
     stet build -o tmp/fieldguide
     tmp/fieldguide B36/S23
 
-One of that guide's entries, whose RLE can be pasted into Golly:
+The guide says how the worlds fared, and then lists the creatures. This is its first entry, whose
+last two lines give the pattern in the run-length encoding (RLE) that Golly reads:
 
 ```
 1. Micronympha magnirostris
@@ -25,11 +33,14 @@ One of that guide's entries, whose RLE can be pasted into Golly:
               obo$b2o$bo!
 ```
 
-Some other places to visit:
+These rules are worth a visit too:
 
     tmp/fieldguide B368/S245                      # a small creature that moves at c/7
     tmp/fieldguide B2/S0                          # explodes, but much outruns the blast
     tmp/fieldguide B3678/S34678 --worlds 20000    # large and rare creatures
+
+A hunt is a sample, so a creature that isn't listed may still exist. If a rule explodes or yields
+nothing, the guide says so. These options change the hunt:
 
 | Option | Default | What it sets |
 |-|-|-|
@@ -47,6 +58,8 @@ finds nothing, with 1 if the collection can't be written, and with 2 for a bad c
 collection that can't be read.
 
 ## Hunting several seeds
+A seed decides which worlds are stirred up, and one hunt can cover a list of them:
+
     tmp/fieldguide B3678/S34678 -s 5,13,24-26    # one guide to 10,000 worlds
 
 A list has seeds and ranges, with commas between them and no spaces. A seed is a whole number from 0
@@ -58,6 +71,8 @@ An empty item, a range that runs backward, and an item that's neither a seed nor
 before the hunt. So are more than 9223372036854775807 worlds in all.
 
 ## Keeping a collection
+A collection is a file that keeps what your hunts find, so that it can be tried under other rules:
+
     tmp/fieldguide B37/S13 -c zoo.rle     # finds two creatures, and keeps them
     tmp/fieldguide B3/S1367 -c zoo.rle    # finds none, but one of those flies here too
 
@@ -77,16 +92,12 @@ hunts can share it, and any of them can be killed. To make that safe, a longer c
 place, so its folder has to be writable, and a hard link to it is left with the old contents. A
 symbolic link is followed.
 
-## Limits
-- A hunt can miss a creature whose parts are always further apart than three cells, since it's never
-  one wide group. A collection's patterns have no such limit.
-- Travelers that touch in every phase count as one creature, even if they never affect each other.
-  Under B258/S4567, such a pair is `6bo$8bo$3bo4bo$4o2bo4bo$b10obo$b10obo$4o7bo$3bo!`.
-- A rule with birth on 0 has no empty space, so it isn't hunted, and the collection is ignored.
-
 ## How it hunts
+The names in parentheses are modules in src/. A hunt shares its worlds among the cores (plan, hunt),
+and each world goes through these steps (observer).
+
 1. A world is 128 by 128 cells, and its edges wrap around. It starts with 1 to 16 random patches
-   (src/patch.stet). Its cells are bits, and about twelve vector instructions advance 512 of them by
+   (patch). Its cells are bits, and about twelve vector instructions advance 512 of them by
    bit-sliced addition, under any rule (world, circuit).
 2. Every 13 generations, and at the end, a census cuts it into *clumps*, whose cells are linked by
    steps of at most two each way, and into *wide groups*, where the steps are at most three
@@ -95,7 +106,8 @@ symbolic link is followed.
    was in the same place two generations before. Dozens run at once, in pens side by side (trials,
    paddock). It has to fit in 62 by 62 cells in every phase.
 4. A plain cell-by-cell simulation splits a traveler into the parts that fly just as well alone
-   (flock), and chooses one portrait from all of each part's poses (species).
+   (flock), and chooses one portrait from all of each part's *poses*, which are its phases however
+   they're turned, mirrored or moved (species).
 5. A species' sightings in one world are the most that were seen there at once (tally). An
    individual that's in both a clump and a wide group counts once (overlap).
 
@@ -105,96 +117,116 @@ These shortcuts save work, and none is a guess. Each one's reason is in its modu
   left out too (specks).
 - A run ends once a glider, or two fronts at the speed of light, can't be caught (escape).
 - A world isn't watched once it has settled or its censuses repeat, and none is taken under a rule
-  that lets nothing travel (hunt, history, speed).
+  that lets nothing travel (fate, history, speed).
 
 A collection's patterns (rle, collection) go through steps 3 and 4, whole. They needn't be wide
 groups, so no run of theirs is ended for a glider or a front.
 
-A hunt is a sample, so a creature that isn't listed may still exist. If a rule explodes or yields
-nothing, the guide says so.
+## Limits
+- A hunt can miss a creature whose parts are always further apart than three cells, since it's never
+  one wide group. A collection's patterns have no such limit.
+- Travelers that touch in every phase count as one creature, even if they never affect each other.
+  Under B258/S4567, such a pair is `6bo$8bo$3bo4bo$4o2bo4bo$b10obo$b10obo$4o7bo$3bo!`.
+- A rule with birth on 0 has no empty space, so it isn't hunted, and the collection is ignored.
 
-## What's checked
-### Proved
-The claims are stated in two plain cell-by-cell simulations: `World.will_have` for a world, and
-src/plane.stet for empty space with no edges. They're about calls that return, so they don't rule
-out a panic. `stet prove --list-claims` lists them, and the lemmas are in src/proofs/. A pattern's
-*poses* are its phases, however they're turned, mirrored or moved.
+## What's proved
+`stet prove` proves the claims below for every input. They're stated in two plain cell-by-cell
+simulations: `World.will_have` for a world, and src/plane.stet for empty space with no edges.
+They're about calls that return, so they don't rule out a panic. `stet prove --list-claims` lists
+them, and the lemmas are in src/proofs/. Each covers just what it says, and the code around it is
+[only tested](#whats-only-tested).
 
-**The brief's promises**
+### Worlds and creatures
 - Under every rule, and after any number of generations, each cell of a packed world is what the
   plain simulation gives (`World.succeed`). Each census compares such a generation with the one two
-  before it (`Observer.watch`). The same adder runs the pens, but that they keep their patterns
-  apart is only tested.
+  before it (`Observer.watch`).
 - Every species' portrait, alone in empty space, is its own shape again after its period and no
-  sooner, and has then moved by its step, which isn't zero (`Species`). Printing those figures and
-  drawing the portrait are only tested.
+  sooner, and has then moved by its step, which isn't zero (`Species`). That holds whether it was
+  hunted or collected.
 - If one species' portrait is a phase of another's, however it's turned, mirrored or moved, they're
-  the same species (`has_one_entry`). That the guide prints each species once is only tested.
+  the same species (`has_one_entry`).
 - Once a traveler has been found, it's always given a species, whose portrait is one of its poses
-  (`Species.identify`). Finding the travelers in a world or a collection, splitting up those that
-  fly side by side, and counting their sightings are only tested.
+  (`Species.identify`).
 
-**The shortcuts**
+### Shortcuts
+- Nothing travels under a rule for which no census is taken (`Rule.allows_travel`).
+- No clump or wide group that travels ever has a shape that's given up on for its fronts or its
+  glider (`Escape.is_under_way`).
+- A small shape is only recalled if it's a pose of one that was remembered (`keys_are_not_shared`,
+  `Memory.add`), and two shapes are only taken for twins if they're the same cells, turned or
+  mirrored (`are_twins`). A traveler's poses all have its period (`poses_share_a_gait`), which is
+  why one's verdict does for another.
+- Only clumps of one or two cells are left out as specks, and those never travel (`all_but_specks`,
+  `specks_do_not_travel`).
+- Each census that's skipped in a cycle would have seen what an earlier one saw, and the world goes
+  on from the right generation (`History.skip_repeats`).
+- Even if it has settled or is in a cycle, a world is taken to have exploded just if one of its
+  censuses would say so (`Observer.watch`).
 
-| Shortcut | What's proved | Claim |
-|-|-|-|
-| No census | Nothing travels under such a rule | `Rule.allows_travel` |
-| Escapes | No clump or wide group that travels ever has a shape that's given up on, for its fronts or its glider | `Escape.is_under_way` |
-| Small shapes | A shape is only recalled if it's a pose of one that was remembered | `keys_are_not_shared`, `Memory.add` |
-| Twins | They're the same cells, turned or mirrored | `are_twins` |
-| Specks | Only clumps of one or two cells are left out, and those never travel | `all_but_specks`, `specks_do_not_travel` |
-| Cycles | Each census that's skipped would have seen what an earlier one saw, and the world goes on from the right generation | `History.skip_repeats` |
-| Leaving early | Though it has settled or is in a cycle, a world is taken to have exploded just if one of its censuses would say so | `Observer.watch` |
-
-A traveler's poses all have its period (`poses_share_a_gait`), which is why one's verdict does for
-another. These proofs stop at the shortcuts themselves. That each is taken at all, that it's given
-the right shape, and that its answer is filed and counted rightly, are only tested. So are counting
-a world's cells, and telling the other three fates apart.
-
-**A list of seeds**
-- However its ranges overlap or are ordered, the seeds to hunt are just those in them, each once
-  (`Seeds.of`, `Seeds.at`, `no_seed_is_left_out`, `no_seed_comes_twice`). Reading those ranges from
-  the command line is only tested.
+### Lists of seeds
+- However a list's ranges overlap or are ordered, the seeds to hunt are just those in them, each
+  once (`Seeds.of`, `Seeds.at`, `no_seed_is_left_out`, `no_seed_comes_twice`).
 - A hunt numbers its worlds, and no two numbers stand for the same world of the same seed
-  (`origins_differ`). That each seed gets all of its worlds, that each number is watched once, and
-  the totals and their limit, are only tested.
+  (`origins_differ`).
 
-**The collection**
+### Collections
 - The new contents that are worked out for the file are the old bytes, and then just the finds that
   weren't found in it, each whole, after any missing newline. With no such finds they're the old
-  bytes (`extended`). Choosing the finds, seeing which the file already has, writing them as RLE,
-  and saving the new contents safely among other hunts are only tested.
+  bytes (`extended`).
 - A hunt doesn't start unless the collection was read, and doesn't exit with 0 unless adding to it
   succeeded (`hunt_and_collect`). Adding to it is the only way that the program writes a file, and
   with no finds to add, nothing is written (`main`, `collection.add`).
-- A collected creature is a `Species` like any other, so what's proved of those holds for it too.
 
-### Checked on every run
+## What's checked on every run
+The program stops if one of these checks fails.
 - What traveled in a pen has to travel in the plain simulation, and so do its portrait and each
   part that it's split into.
-- A glimpse can't be added to a census that has already been counted.
-- Indexes and arithmetic stop the program if they go out of range.
+- A glimpse of a traveler can't be added to a census that has already been counted.
+- Indexes and arithmetic have to stay in range.
 
-### Only tested
-- Cutting a world into clumps and wide groups, leaving out those that were there before, running the
-  rest in pens, and reaching their verdicts each match a plain version. That includes ending a trial
-  that's still or in a cycle, and a traveler whose period is 5,648.
+## What's only tested
+Nothing in this section is proved. `stet test --thorough --scripts` runs all of the tests.
+
+### Worlds and creatures
+- Stirring up worlds, counting their cells, and telling apart those that died out, settled down or
+  stayed active are only tested.
+- Finding the travelers in a world is only tested. Cutting it into clumps and wide groups, leaving
+  out those that were there before, running the rest in pens that keep them apart, and reaching
+  their verdicts each match a plain version. That includes ending a trial that's still or in a
+  cycle, and a traveler whose period is 5,648.
+- Splitting up the travelers that fly side by side, and counting their sightings, are only tested.
+  Creatures in close formation are told apart, a spaceship keeps its sparks, and a glider or a
+  convoy that's watched for long counts once.
+
+### Shortcuts
+- That each shortcut is taken at all, that it's given the right shape, and that its answer is filed
+  and counted rightly are only tested.
 - With all the shortcuts together, sightings match a census that takes none of them. That's tried
   under any rule up to period 8, under generated rules with fleets of ships of periods up to 12,
-  with ships in close formation, and in worlds that are in a cycle. A glider or a convoy that's
-  watched for long counts once.
-- Creatures in close formation are told apart, and a spaceship keeps its sparks.
+  with ships in close formation, and in worlds that are in a cycle.
+
+### Lists of seeds
+- Reading a list from the command line is only tested, and so are the limit on worlds, that each
+  seed gets all of its worlds, and that each world is watched once.
+- A list's guide has the totals of its seeds' own guides (test/seed_totals.py), and its order and
+  repeats change only the line that quotes it.
+
+### Collections
+- Reading and writing RLE are only tested. What a guide prints reads back, counts may be of any
+  size, and any mix of line ends reads as newlines do.
+- Finding a collection's travelers, and choosing the finds that it lacks, are only tested. It gives
+  what a plain simulation of each pattern does, for convoys, debris and small patterns under any
+  rule.
+- Saving the new contents safely is only tested. Hunts that share a collection keep all their finds,
+  without doubles, wherever one of them is paused. A kill, a power cut or a failing disk at any file
+  operation leaves the old file or the new one. test/shared_collection.py runs and kills real hunts,
+  on a file of thousands of patterns.
+
+### The guide
+- Reading a rule, the guide's names and wording, its figures and pictures, and that it prints each
+  species once are only tested.
 - test/audit.py reads full-size guides to nine rules. With a simulation of its own, it checks each
   entry's period, speed and pictures, and looks for duplicates and flocks. It does the same with
   all of their creatures in one collection.
-- A collection gives what a plain simulation of each pattern does, for convoys, debris and small
-  patterns under any rule. What a guide prints reads back, counts may be of any size, and any mix of
-  line ends reads as newlines do.
-- Hunts that share a collection keep all their finds, without doubles, wherever one of them is
-  paused. A kill, a power cut or a failing disk at any file operation leaves the old file or the new
-  one. test/shared_collection.py runs and kills real hunts, on a file of thousands of patterns.
-- A list's guide has the totals of its seeds' own guides (test/seed_totals.py), and its order and
-  repeats change only the line that quotes it.
-- A guide is the same on one core as on all, and whole guides are pinned by their checksums
-  (test/pinned_guides.sh).
-- Reading a rule, stirring up worlds, their fates, and the guide's names and wording.
+- A guide is the same on one core as on all (test/repeatable.sh), and whole guides are pinned by
+  their checksums (test/pinned_guides.sh).
