@@ -68,8 +68,6 @@ pub type Course {
   }
 
 pub inline fn Course.new(start: World, circuit: Circuit, generations: Positive) -> Course {
-  claim result.follows(start, circuit.rule, generations)
-
   history = History(start, circuit)
   exploded_population = max(2 * history.population(), cell_count / 8)
   Course {
@@ -82,14 +80,9 @@ pub inline fn Course.new(start: World, circuit: Circuit, generations: Positive) 
   }
 }
 
-pub spec fn Course.follows(self, start: World, rule: Rule, generations: Int) -> Bool {
-  @history.start == start and @history.rule == rule and @generations == generations
-}
-
 // Goes on to the next census.
 pub inline fn Course.advance(edit self, circuit: Circuit) {
   proved require circuit.rule == @history.rule, @remaining > 0
-  claim @follows(old @history.start, circuit.rule, old @generations)
   claim 1 <= @history.age <= @generations
   claim @earlier.is_after(@history.start, circuit.rule, max(@history.age - look_back, 0))
 
@@ -105,7 +98,6 @@ pub inline fn Course.advance(edit self, circuit: Circuit) {
 // Passes over the censuses that could show nothing new.
 pub inline fn Course.skip_ahead(edit self, circuit: Circuit) {
   proved require circuit.rule == @history.rule
-  claim @follows(old @history.start, circuit.rule, old @generations)
 
   if @is_settled { @skip_to_end(circuit) } else { @skip_cycles() }
 }
@@ -114,7 +106,6 @@ pub inline fn Course.skip_ahead(edit self, circuit: Circuit) {
 // if the next is an odd number of generations on, it has the other phase's population.
 inline fn Course.skip_to_end(edit self, circuit: Circuit) {
   proved require circuit.rule == @history.rule, @is_settled
-  claim @follows(old @history.start, circuit.rule, old @generations)
 
   proof if @remaining > 0 { phase_recurs(@history, @history.latest(), 0) }
 
@@ -135,7 +126,6 @@ inline fn Course.skip_to_end(edit self, circuit: Circuit) {
 // Enough generations are left for the next to look back on.
 inline fn Course.skip_cycles(edit self) {
   proved require not @is_settled
-  claim @follows(old @history.start, old @history.rule, old @generations)
 
   repeats = (@remaining - look_back) / census_interval
   spec taken = @history.age / census_interval

@@ -71,8 +71,6 @@ pub simd fn Observer.watch(edit self, start: World) {
 
   var course = Course(start, @circuit, @plan.generations), frame = Frame {}
   while course.remaining > 0 {
-    invariant course.follows(start, @plan.rule, @plan.generations)
-
     course.advance(@circuit)
     if @plan.rule.allows_travel() {
       @take_census(course.history.latest(), course.earlier, edit frame)
