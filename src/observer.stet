@@ -40,7 +40,7 @@ pub type Observer {
 // A clump or a wide group that's on trial, and how many of it or its twins were in the census.
 data Candidate { census: Census, reach: Reach, key: Key?, count: u32 = 1 }
 
-// An observer catches up once it has this many glimpses, and forgets this many travelers.
+// An observer catches up at this many glimpses, and forgets its travelers if it has as many.
 const usual_memory = 1 << 13
 
 pub fn Observer.new(plan: Plan, max_remembered: Size = usual_memory) -> Observer {
